@@ -1,0 +1,64 @@
+// Scenes, people, and the page that each person should have of each scene.
+import unicode
+
+// A speech with no speaker is a stage direction.
+pub data Speech { speaker: Text? = none, text: Text }
+
+pub data Content { heading: Text, cast: List<Text>, speeches: List<Speech>, props: List<Text> }
+
+pub type DraftNumber = Int where it >= 1
+
+// A draft with no content omits the scene from the episode.
+pub data Draft { number: DraftNumber, content: Content? }
+
+// A scene can be scheduled before it's written, and written before it's scheduled.
+pub data Scene { draft: Draft? = none, shoots_at: Moment? = none }
+
+pub type Part = cast | speeches | props
+
+// An actor `plays` characters, and a crew member `follows` some parts of every scene.
+pub data Duties { plays: List<Text> = [], follows: List<Part> = [] }
+
+// One person's view of a scene. It leaves out the parts that don't concern them, so that a change
+// to those can't make it outdated. `roles` are the characters that they play in it.
+pub data Page { draft: DraftNumber, shoots_at: Moment?, roles: List<Text>, content: Content }
+
+// Scripts write characters in capitals, and keyboards disagree on which i goes with which I. Taking
+// all four for one letter may send an actor a spare scene, but never loses one.
+fn character_key(name: Str) -> Text { unicode.name_key(name.replace("İ", "i").replace("ı", "i")) }
+
+// A character who speaks is in the scene, even if the cast list forgets them.
+fn Content.has_character(self, character: Str) -> Bool {
+  key = character_key(character)
+  @cast.any(name => character_key(name) == key)
+    or @speeches.any(speech => speech.speaker is some(name) and character_key(name) == key)
+}
+
+// Returns none if the person has nothing to do with the scene.
+pub fn Scene.page_for(self, duties: Duties) -> Page? {
+  draft = try @draft
+  content = try draft.content
+  roles = duties.plays.filter(character => content.has_character(character))
+  is_acting = not roles.is_empty()
+  if not is_acting and duties.follows.is_empty() { return none }
+
+  shown = Content {
+    heading: content.heading,
+    cast: if is_acting or duties.follows.has(:cast) { content.cast } else { [] },
+    speeches: if is_acting or duties.follows.has(:speeches) { content.speeches } else { [] },
+    props: if duties.follows.has(:props) { content.props } else { [] },
+  }
+
+  Page { draft: draft.number, shoots_at: @shoots_at, roles, content: shown }
+}
+
+// Whether somebody who holds one page could work from it in place of the other. Only the draft's
+// number may differ.
+pub fn reads_the_same(first: Page?, second: Page?) -> Bool {
+  match (first, second) {
+    (some(a), some(b)) =>
+      a.shoots_at == b.shoots_at and a.roles == b.roles and a.content == b.content
+    (none, none) => true
+    else => false
+  }
+}

@@ -1,0 +1,55 @@
+import ./samples { actor, defne_says, props_master, without_defne }
+
+fn scene_of(content: Content?, number: DraftNumber = 1) -> Scene {
+  Scene { draft: Draft { number, content } }
+}
+
+// Whether the person is affected when `defne_says("No.")` is rewritten as `content`.
+fn affects(content: Content?, duties: Duties) -> Bool {
+  before = scene_of(defne_says("No.")).page_for(duties)
+  not reads_the_same(before, scene_of(content, 2).page_for(duties))
+}
+
+const wardrobe = Duties { follows: [:cast] }
+const sound = Duties { follows: [:speeches] }
+const other_actor = Duties { plays: ["Neriman"] }
+
+fn affected_by(content: Content?) -> List<Duties> {
+  everybody: List<Duties> = [actor, other_actor, wardrobe, sound, props_master]
+  everybody.filter(duties => affects(content, duties))
+}
+
+test "a change affects those who act in the scene, or follow that part" {
+  same = defne_says("No.")
+  expect affected_by(same).is_empty()
+  expect affected_by(defne_says("Yes.")) == [actor, sound]
+  expect affected_by(Content { ..same, props: ["ring"] }) == [props_master]
+  expect affected_by(Content { ..same, cast: same.cast + ["NERİMAN"] })
+    == [actor, other_actor, wardrobe]
+  expect affected_by(Content { ..same, heading: "EXT. PIER" })
+    == [actor, wardrobe, sound, props_master]
+  expect affected_by(none) == [actor, wardrobe, sound, props_master]
+}
+
+test "a new shooting time changes the page" {
+  scene = scene_of(defne_says("No."))
+  moved = Scene { ..scene, shoots_at: Moment.epoch() }
+  expect not reads_the_same(scene.page_for(actor), moved.page_for(actor))
+}
+
+test "an actor has a page if their character is listed or speaks" {
+  expect scene_of(without_defne()).page_for(actor) is none
+  expect scene_of(Content { ..defne_says("No."), cast: [] }).page_for(actor) is not none
+  expect scene_of(Content { ..defne_says("No."), speeches: [] }).page_for(actor) is not none
+}
+
+test "a scene that's only scheduled has no pages" {
+  expect Scene { shoots_at: Moment.epoch() }.page_for(props_master) is none
+}
+
+test "Turkish names match whatever their case" {
+  expect character_key("IŞIK") == character_key("Işık")
+  expect character_key("İPEK") == character_key("ipek")
+  expect character_key("ÖMER") == character_key("O\u{308}mer")
+  expect character_key("ÖMER") != character_key("Omer")
+}
