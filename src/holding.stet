@@ -1,0 +1,62 @@
+// What one person has been sent of one scene, and what they've confirmed.
+import ./script { DraftNumber, Page, reads_the_same }
+
+pub type PacketNumber = Int where it >= 1
+
+// One scene of a packet: `page`, marked against `against`. A sheet with no page tells the person
+// that they're cut, and one with nothing to mark against is all new.
+pub data Sheet { scene: Text, draft: DraftNumber, against: Page?, page: Page? }
+
+pub data Sent { packet: PacketNumber, sheet: Sheet }
+
+// The person may be working from the confirmed page, or from any that was sent after it. Those are
+// in `unconfirmed`, oldest first.
+pub type Holding { pub readonly confirmed: Page? = none, pub readonly unconfirmed: List<Sent> = [] }
+
+pub type Standing =
+  | settled                    // They've confirmed the right page, and were sent nothing since.
+  | unconfirmed(PacketNumber)  // The right page is in this packet.
+  | owed                       // The last page that they were sent isn't the right one.
+
+// `wanted` is the page that the person should have now.
+pub fn Holding.standing(self, wanted: Page?) -> Standing {
+  // Nobody is left alone while any page that they may be working from is wrong.
+  claim if result is :settled {
+    reads_the_same(@confirmed, wanted)
+      and every sent in @unconfirmed { reads_the_same(sent.sheet.page, wanted) }
+  }
+
+  // Nobody who is up to date is bothered.
+  claim if @unconfirmed.is_empty() and reads_the_same(@confirmed, wanted) { result is :settled }
+
+  // This compares with the last page sent, and not the confirmed one, so that a change which is
+  // taken back, or a cut from a scene that was never confirmed, is owed too.
+  if @unconfirmed.last() is some(latest) {
+    if reads_the_same(latest.sheet.page, wanted) { :unconfirmed(latest.packet) } else { :owed }
+  } else if reads_the_same(@confirmed, wanted) {
+    :settled
+  } else {
+    :owed
+  }
+}
+
+pub fn Holding.record_sent(edit self, packet: PacketNumber, sheet: Sheet) {
+  claim @confirmed == old @confirmed
+  claim @unconfirmed == old @unconfirmed + [Sent { packet, sheet }]
+
+  @unconfirmed.push(Sent { packet, sheet })
+}
+
+// Confirming a packet also settles those that were sent before it, so a confirmation of one of
+// those that arrives later does nothing. Those that were sent after it stay unconfirmed.
+pub fn Holding.confirm(edit self, packet: PacketNumber) {
+  claim if (old @unconfirmed).find_where(sent => sent.packet == packet) is some(at) {
+    @confirmed == (old @unconfirmed)[at].sheet.page and @unconfirmed == (old @unconfirmed)[at + 1..]
+  } else {
+    self == old self
+  }
+
+  position = @unconfirmed.find_where(sent => sent.packet == packet) else return
+  @confirmed = @unconfirmed[position].sheet.page
+  @unconfirmed.remove_range(0, position + 1)
+}
