@@ -18,6 +18,8 @@ pub type Standing =
   | unconfirmed(PacketNumber)  // The right page is in this packet.
   | owed                       // The last page that they were sent isn't the right one.
 
+pub fn Holding.new() -> Holding { Holding {} }
+
 // `wanted` is the page that the person should have now.
 pub fn Holding.standing(self, wanted: Page?) -> Standing {
   // Nobody is left alone while any page that they may be working from is wrong.

@@ -6,7 +6,7 @@ fn page(text: Str) -> Page {
 
 // Sends the pages in packets 1, 2 and so on.
 fn holding_sent(pages: [Page?]) -> Holding {
-  var holding = Holding {}
+  var holding = Holding.new()
   for index, each_page in pages {
     holding.record_sent(index + 1, Sheet { scene: "7", draft: 1, against: none, page: each_page })
   }
@@ -15,8 +15,8 @@ fn holding_sent(pages: [Page?]) -> Holding {
 }
 
 test "a page is owed, then unconfirmed, and then settled" {
-  expect Holding {}.standing(none) == :settled
-  expect Holding {}.standing(page("No.")) == :owed
+  expect Holding.new().standing(none) == :settled
+  expect Holding.new().standing(page("No.")) == :owed
   var holding = holding_sent([page("No.")])
   expect holding.standing(page("No.")) == :unconfirmed(1)
   holding.confirm(1)

@@ -1,0 +1,107 @@
+// All that the worker knows: the scenes, the people, and who holds what. It decides what goes in a
+// packet, but not when.
+import ./holding { Holding, PacketNumber, Sheet, Standing }
+import ./script { Draft, Duties, Page, Scene }
+
+// One person and one scene.
+pub data Slot { person: Text, scene: Text }
+
+pub data Packet { number: PacketNumber, person: Text, sheets: List<Sheet> }
+
+// The record of a packet that has been sent. `file` has its formatted pages.
+pub data Dispatch { person: Text, scenes: List<Text>, file: Text, last_sent: Moment }
+
+pub type Board {
+  pub readonly scenes: Map<Text, Scene> = Map(),
+  pub readonly people: Map<Text, Duties> = Map(),
+  pub readonly holdings: Map<Slot, Holding> = Map(),
+  pub readonly dispatches: Map<PacketNumber, Dispatch> = Map(),
+  next_packet: PacketNumber = 1,
+}
+
+pub table Refusal   | message: LogLine {
+  older_draft       | "the scene already has a later draft"
+  conflicting_draft | "the scene already has a different draft with this number"
+  not_their_packet  | "this person wasn't sent that packet"
+}
+
+const empty_holding = Holding.new()
+
+pub fn Board.new() -> Board { Board {} }
+
+// A repeat of the current draft is accepted, and changes nothing.
+pub fn Board.revise(edit self, name: Str, draft: Draft) {
+  if @scenes.get(name)?.draft is some(current) {
+    if draft.number < current.number { fail Refusal.older_draft }
+    if draft.number == current.number and draft != current { fail Refusal.conflicting_draft }
+  }
+
+  @scenes.get_or_insert(name, Scene {}).draft = draft
+}
+
+pub fn Board.schedule(edit self, name: Str, shoots_at: Moment?) {
+  @scenes.get_or_insert(name, Scene {}).shoots_at = shoots_at
+}
+
+// People are never removed. One who leaves is given no duties, and so is told that they're cut.
+pub fn Board.assign(edit self, person: Str, duties: Duties) { @people[person] = duties }
+
+pub fn Board.confirm(edit self, person: Str, packet: PacketNumber) {
+  dispatch = @dispatches.get(packet) else fail Refusal.not_their_packet
+  if dispatch.person != person { fail Refusal.not_their_packet }
+
+  for scene in dispatch.scenes {
+    edit held = @holdings.get(Slot { person, scene }) else panic("what was sent is held")
+    held.confirm(packet)
+  }
+}
+
+pub fn Board.holding(self, slot: Slot) -> read Holding { @holdings.get(slot) else empty_holding }
+
+// The page that the person should have now.
+pub fn Board.wanted(self, slot: Slot) -> Page? {
+  scene = try @scenes.get(slot.scene)
+  scene.page_for(try @people.get(slot.person))
+}
+
+pub fn Board.standing(self, slot: Slot) -> Standing { @holding(slot).standing(@wanted(slot)) }
+
+// The sheet that would bring the person up to date, or none if they need none.
+pub fn Board.sheet(self, slot: Slot) -> Sheet? {
+  draft = try @scenes.get(slot.scene)?.draft
+  if @standing(slot) is :settled { return none }
+  Sheet {
+    scene: slot.scene,
+    draft: draft.number,
+    against: @holding(slot).confirmed,
+    page: @wanted(slot),
+  }
+}
+
+// Numbers a packet of those of the scenes that the person needs. It isn't sent yet.
+pub fn Board.new_packet(edit self, person: Str, scenes: [Text]) -> Packet {
+  sheets = scenes.filter_map(scene => @sheet(Slot { person, scene }))
+  @next_packet += 1
+  Packet { number: @next_packet - 1, person, sheets }
+}
+
+// False once a newer draft, a new time, a change of duties or a confirmation has overtaken it.
+pub fn Board.is_sheet_current(self, person: Str, sheet: Sheet) -> Bool {
+  @sheet(Slot { person, scene: sheet.scene }) == sheet
+}
+
+pub fn Board.is_current(self, packet: Packet) -> Bool {
+  packet.sheets.all(sheet => @is_sheet_current(packet.person, sheet))
+}
+
+pub fn Board.record_sent(edit self, packet: Packet, file: Str, now: Moment) {
+  require @is_current(packet)
+
+  for sheet in packet.sheets {
+    slot = Slot { person: packet.person, scene: sheet.scene }
+    @holdings.get_or_insert(slot, Holding.new()).record_sent(packet.number, sheet)
+  }
+
+  scenes = packet.sheets.map(sheet => copy sheet.scene)
+  @dispatches[packet.number] = Dispatch { person: packet.person, scenes, file, last_sent: now }
+}

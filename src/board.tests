@@ -1,0 +1,90 @@
+import ./samples { actor, defne_says, without_defne }
+import ./script { Content }
+
+const elif = Slot { person: "Elif", scene: "7" }
+
+// An actor's page has no props.
+fn as_elif_sees(text: Str) -> Content { Content { ..defne_says(text), props: [] } }
+
+fn Board.write(edit self, number: Int, content: Content?) {
+  @revise("7", Draft { number, content })
+}
+
+fn Board.send(edit self) -> Packet {
+  packet = @new_packet("Elif", ["7"])
+  @record_sent(packet, "file", Moment.epoch())
+  packet
+}
+
+// Elif has been sent draft 1 in packet 1.
+fn board_after_first_packet() -> Board {
+  var board = Board.new()
+  board.assign("Elif", actor)
+  board.write(1, defne_says("One."))
+  _ = board.send()
+  board
+}
+
+test "a sheet is marked against the confirmed draft, however many came between" {
+  var board = board_after_first_packet()
+  expect board.sheet(elif) is some(Sheet { against: none, .. })
+  board.confirm("Elif", 1)
+  expect board.sheet(elif) is none
+  for number in 2..=5 {
+    board.write(number, defne_says("Take {number}."))
+    sheet = copy board.send().sheets[0]
+    expect sheet.against?.content == as_elif_sees("One.")
+    expect sheet.page?.content == as_elif_sees("Take {number}.")
+  }
+
+  board.confirm("Elif", 3)
+  expect board.sheet(elif)?.against?.draft == 3
+}
+
+test "an actor is owed a notice of a cut, an omission or a recasting" {
+  var board = board_after_first_packet()
+  if each(true, false) { board.confirm("Elif", 1) }
+  match each(0..3) {
+    0 => board.write(2, without_defne())
+    1 => board.write(2, none)
+    else => board.assign("Elif", Duties {})
+  }
+
+  expect board.standing(elif) == :owed
+  expect board.send().sheets is [Sheet { page: none, .. }]
+  board.confirm("Elif", 2)
+  expect board.standing(elif) == :settled
+}
+
+test "a packet is overtaken by any newer draft, a new time or a confirmation" {
+  var board = board_after_first_packet()
+  board.write(2, defne_says("Two."))
+  packet = board.new_packet("Elif", ["7"])
+  board.revise("8", Draft { number: 1, content: defne_says("Elsewhere.") })
+  expect board.is_current(packet)
+  match each(0..3) {
+    0 => board.write(3, defne_says("Two."))
+    1 => board.schedule("7", Moment.epoch())
+    else => board.confirm("Elif", 1)
+  }
+
+  expect not board.is_current(packet)
+}
+
+test "a draft that arrives late or reuses a number is refused, but a repeat isn't" {
+  var board = board_after_first_packet()
+  board.write(3, defne_says("Three."))
+  board.write(3, defne_says("Three."))
+  expect board.write(2, defne_says("Two.")) fails :older_draft
+  expect board.write(3, defne_says("Other.")) fails :conflicting_draft
+  expect board.wanted(elif)?.content == as_elif_sees("Three.")
+}
+
+test "people can only confirm what they were sent" {
+  var board = board_after_first_packet()
+  board.assign("Barış", actor)
+  unsent = board.new_packet("Elif", ["7"])
+  expect board.confirm("Barış", 1) fails :not_their_packet
+  expect board.confirm("Elif", unsent.number) fails :not_their_packet
+  expect board.standing(elif) == :unconfirmed(1)
+}
