@@ -1,0 +1,92 @@
+// Writes a packet as plain text, with its changes marked.
+import diff
+import printf
+import zone
+import ./board { Packet }
+import ./holding { Sheet }
+import ./script { Page, Speech, reads_the_same }
+
+// Istanbul has kept UTC+3 all year since 2016.
+pub fn shooting_time(at: Moment?) -> Text {
+  moment = at else return "not scheduled"
+  zone.Offset { seconds: 3 * 3600, name: "TRT" }.format("%a %Y-%m-%d %H:%M", moment)
+}
+
+table Section | title: Str {
+  setting     | "Setting"
+  shoots      | "Shoots"
+  roles       | "You play"
+  cast        | "Cast"
+  props       | "Props"
+  speeches    | "Speeches"
+}
+
+fn speech_text(speech: Speech) -> Text {
+  if speech.speaker is some(name) { "{name}: {speech.text}" } else { "({speech.text})" }
+}
+
+fn Section.items(self, page: Page) -> List<Text> {
+  match self {
+    :setting => [page.content.heading]
+    :shoots => [shooting_time(page.shoots_at)]
+    :roles => page.roles
+    :cast => page.content.cast
+    :props => page.content.props
+    :speeches => page.content.speeches.map(speech_text)
+  }
+}
+
+// Every line of the item gets the mark, so that nothing in a script can pass for one.
+fn marked(mark: Str, item: Str) -> Text {
+  item.lines().map(line => "{mark}   {printf.replace_control_chars(line)}\n").join("")
+}
+
+fn marked_items(before: [Text], after: [Text]) -> Text {
+  changes = diff.items(before, after).map(change => match change {
+    :same(_, at) => marked(" ", after[at])
+    :removed(at) => marked("-", before[at])
+    :added(at) => marked("+", after[at])
+  })
+
+  changes.join("")
+}
+
+fn marked_page(against: Page?, page: Page) -> Text {
+  var text = ""
+  for section in Section.all {
+    before = against.map(confirmed => section.items(confirmed)) else []
+    items = marked_items(before, section.items(page))
+    if not items.is_empty() { text.add("  {section.title}\n{items}") }
+  }
+
+  text
+}
+
+fn explanation(sheet: Sheet) -> Text {
+  if sheet.page is none {
+    return "YOU ARE CUT from this scene. Throw away your pages of it."
+  }
+
+  against = sheet.against else return "All new: you have no confirmed pages of this scene."
+  if reads_the_same(sheet.page, against) {
+    "Back to draft {against.draft}, as you confirmed it. Ignore the changes sent since."
+  } else {
+    "Marked against draft {against.draft}, which you confirmed."
+  }
+}
+
+fn sheet_text(sheet: Sheet) -> Text {
+  pages = sheet.page.map(page => marked_page(sheet.against, page)) else ""
+  name = printf.replace_control_chars(sheet.scene)
+  "SCENE {name}, draft {sheet.draft}\n{explanation(sheet)}\n{pages}"
+}
+
+pub fn packet_text(packet: Packet) -> Text {
+  """
+    PACKET {packet.number} for {printf.replace_control_chars(packet.person)}
+    These pages replace any others that you have of the same scenes. Please confirm them.
+    A line with + is new, and one with - is gone.
+
+    {packet.sheets.map(sheet_text).join("\n")}
+    """
+}
