@@ -1,0 +1,67 @@
+// The lines that stream in, each of which is one JSON object.
+import json { Json }
+import unicode
+import ./board { Board }
+import ./holding { PacketNumber }
+import ./script { Content, Draft, DraftNumber, Duties, Part }
+
+type Name = Text where not unicode.trim(it).is_empty(), "can't be blank"
+
+pub type Event =
+  | draft(NewDraft)
+  | omit(Omission)
+  | schedule(NewTime)
+  | person(Assignment)
+  | confirm(Confirmation)
+
+// A draft is the whole scene. No list has a default, since leaving one out would cut people.
+pub data NewDraft {
+  scene: Name,
+  draft: DraftNumber,
+  heading: Text,
+  cast: List<Name>,
+  speeches: List<NewSpeech>,
+  props: List<Name>,
+}
+
+pub data NewSpeech { speaker: Name? = none, text: Text }
+pub data Omission { scene: Name, draft: DraftNumber }
+pub data NewTime { scene: Name, at: Moment? = none }
+pub data Assignment { name: Name, plays: List<Name> = [], follows: List<Part> = [] }
+pub data Confirmation { person: Name, packet: PacketNumber }
+
+Event is Json { tag = :member("type") }
+
+// An unknown field is refused, so that a misspelled one can't pass for a missing one.
+pub fn parse(line: [u8]) -> Event { json.decode_strict<Event>(line) }
+
+// Editors differ in how they encode a letter such as ş, and that isn't a rewrite.
+fn tidy(text: Str) -> Text { unicode.nfc(unicode.trim(text)) }
+
+// Nor is a new order of the cast or the props.
+fn tidy_names(names: [Name]) -> List<Text> { names.map(name => tidy(name)).sorted() }
+
+fn NewDraft.content(self) -> Content {
+  Content {
+    heading: tidy(@heading),
+    cast: tidy_names(@cast),
+    speeches: @speeches.map(speech => script.Speech {
+      speaker: speech.speaker.map(name => tidy(name)),
+      text: tidy(speech.text),
+    }),
+    props: tidy_names(@props),
+  }
+}
+
+pub fn Event.apply_to(self, edit board: Board) {
+  match self {
+    :draft(new) =>
+      board.revise(tidy(new.scene), Draft { number: new.draft, content: new.content() })
+    :omit(omitted) =>
+      board.revise(tidy(omitted.scene), Draft { number: omitted.draft, content: none })
+    :schedule(new) => board.schedule(tidy(new.scene), new.at)
+    :person(new) =>
+      board.assign(tidy(new.name), Duties { plays: tidy_names(new.plays), follows: new.follows })
+    :confirm(confirmed) => board.confirm(tidy(confirmed.person), confirmed.packet)
+  }
+}
