@@ -27,6 +27,9 @@ pub table Refusal   | message: LogLine {
 
 const empty_holding = Holding.new()
 
+// Later than any shooting time, so that scenes which have none sort last.
+pub const never_needed = Moment.epoch() + forever
+
 pub fn Board.new() -> Board { Board {} }
 
 // A repeat of the current draft is accepted, and changes nothing.
@@ -104,4 +107,25 @@ pub fn Board.record_sent(edit self, packet: Packet, file: Str, now: Moment) {
 
   scenes = packet.sheets.map(sheet => copy sheet.scene)
   @dispatches[packet.number] = Dispatch { person: packet.person, scenes, file, last_sent: now }
+}
+
+// When the person needs to know by. If a scene is put off, that's still the time on their pages, or
+// they'd turn up for it.
+pub fn Board.needed_at(self, slot: Slot) -> Moment? {
+  var times = @holding(slot).times()
+  if @scenes.get(slot.scene)?.shoots_at is some(at) { times.push(at) }
+  times.min()
+}
+
+// Every person and scene that isn't settled.
+pub fn Board.open_slots(self) -> List<Slot> {
+  var slots = List<Slot>()
+  for person, _ in @people {
+    for scene, _ in @scenes {
+      slot = Slot { person, scene }
+      if @standing(slot) is not :settled { slots.push(slot) }
+    }
+  }
+
+  slots
 }

@@ -88,3 +88,15 @@ test "people can only confirm what they were sent" {
   expect board.confirm("Elif", unsent.number) fails :not_their_packet
   expect board.standing(elif) == :unconfirmed(1)
 }
+
+test "news of a scene that's put off is needed by its old time, until it's confirmed" {
+  (today, next_week) = (Moment.epoch() + 2h, Moment.epoch() + 168h)
+  var board = board_after_first_packet()
+  expect board.needed_at(elif) is none
+  board.schedule("7", today)
+  _ = board.send()
+  board.schedule("7", next_week)
+  expect board.needed_at(elif) == today
+  board.confirm("Elif", board.send().number)
+  expect board.needed_at(elif) == next_week
+}

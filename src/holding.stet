@@ -62,3 +62,10 @@ pub fn Holding.confirm(edit self, packet: PacketNumber) {
   @confirmed = @unconfirmed[position].sheet.page
   @unconfirmed.remove_range(0, position + 1)
 }
+
+// The shooting times on all the pages that the person may be working from.
+pub fn Holding.times(self) -> List<Moment> {
+  var times = @unconfirmed.filter_map(sent => sent.sheet.page?.shoots_at)
+  if @confirmed?.shoots_at is some(at) { times.push(at) }
+  times
+}
