@@ -1,0 +1,110 @@
+// Decides when packets are made, and which scenes travel together. It uses no ports, and nothing in
+// it has to outlast a restart.
+import ./board { Board, Packet, Slot, never_needed }
+import ./holding { PacketNumber }
+
+pub data Policy {
+  gather: Duration,  // How long a change to a distant scene waits for others.
+  rush: Duration,    // How long before it shoots a scene stops being distant.
+}
+
+// When a scene stops being distant.
+fn Policy.rush_from(self, needed_at: Moment?) -> Moment {
+  if needed_at is some(at) { at - @rush } else { never_needed }
+}
+
+pub fn Policy.is_rush(self, needed_at: Moment?, now: Moment) -> Bool {
+  @rush_from(needed_at) <= now
+}
+
+// A slot that needs a packet. More changes don't put `gather_until` off.
+data Wait { gather_until: Moment }
+
+// Scenes that would go in one packet, which starts as soon as any of them is due. Rushed scenes
+// travel apart from distant ones, whose rewrites could otherwise overtake their packet.
+data Group { person: Text, is_rush: Bool }
+data Batch { scenes: List<Text> = [], due: Moment = never_needed, needed_at: Moment = never_needed }
+
+pub type Planner {
+  pub readonly policy: Policy,
+  waits: Map<Slot, Wait> = Map(),
+  formatting: Map<PacketNumber, Packet> = Map(),
+}
+
+// `started` are for the helpers. Unless something else happens, plan again at `wake_at`.
+pub data Plan { started: List<Packet> = [], wake_at: Moment = never_needed }
+
+pub fn Planner.new(policy: Policy) -> Planner { Planner { policy } }
+
+// Stops gathering for all the changes that there have been so far.
+pub fn Planner.hurry(edit self, board: Board, now: Moment) {
+  for slot in board.open_slots() {
+    @waits.get_or_insert(slot, Wait { gather_until: now }).gather_until = now
+  }
+}
+
+fn Planner.slots_in_formatting(self) -> Set<Slot> {
+  var slots = Set<Slot>()
+  for _, packet in @formatting {
+    for sheet in packet.sheets {
+      slots.add(Slot { person: packet.person, scene: sheet.scene })
+    }
+  }
+
+  slots
+}
+
+// Brings `waits` into line with the board.
+fn Planner.note_waits(edit self, board: Board, now: Moment) {
+  var waits = Map<Slot, Wait>()
+  for slot in board.open_slots() {
+    if board.standing(slot) is :owed {
+      waits[slot] = @waits.get(slot) else Wait { gather_until: now + @policy.gather }
+    }
+  }
+
+  @waits = waits
+}
+
+// The packets that could be made, with the most pressing first.
+fn Planner.batches(self, board: Board, now: Moment) -> List<(Group, Batch)> {
+  busy = @slots_in_formatting()
+  var batches = Map<Group, Batch>()
+  for slot, wait in @waits {
+    if busy.has(slot) { continue }
+    needed_at = board.needed_at(slot)
+    group = Group { person: slot.person, is_rush: @policy.is_rush(needed_at, now) }
+    edit batch = batches.get_or_insert(group, Batch {})
+    batch.scenes.push(slot.scene)
+    batch.due = min(batch.due, min(wait.gather_until, @policy.rush_from(needed_at)))
+    batch.needed_at = min(batch.needed_at, needed_at else never_needed)
+  }
+
+  batches.map((group, batch) => (group, batch)).sorted_by(((_, batch)) => batch.needed_at)
+}
+
+pub fn Planner.plan(edit self, edit board: Board, now: Moment, free_helpers: Int) -> Plan {
+  var plan = Plan {}
+  @note_waits(board, now)
+  for (group, batch) in @batches(board, now) {
+    if batch.due > now {
+      plan.wake_at = min(plan.wake_at, batch.due)
+    } else if plan.started.size < free_helpers {
+      packet = board.new_packet(group.person, batch.scenes)
+      @formatting[packet.number] = packet
+      plan.started.push(packet)
+    }
+  }
+
+  plan
+}
+
+// Call this when a helper has finished. It returns the packet, which the caller then has to send.
+pub fn Planner.finish(edit self, number: PacketNumber) -> Packet? {
+  packet = try @formatting.swap_remove(number)
+  for sheet in packet.sheets {
+    @waits.swap_remove(Slot { person: packet.person, scene: sheet.scene })
+  }
+
+  packet
+}

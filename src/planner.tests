@@ -1,0 +1,86 @@
+import ./samples { actor, defne_says, props_master }
+import ./script { Draft }
+
+const start = Moment.epoch()
+
+// A board and a planner, with Elif as the only person to begin with.
+type Office { board: Board, planner: Planner, now: Moment = start, wake_at: Moment = start }
+
+fn Office.new() -> Office {
+  var state = Board.new()
+  state.assign("Elif", actor)
+  Office { board: state, planner: Planner.new(Policy { gather: 30m, rush: 3h }) }
+}
+
+fn Office.rewrite(edit self, scene: Str) {
+  number = (@board.scenes.get(scene)?.draft?.number else 0) + 1
+  @board.revise(scene, Draft { number, content: defne_says("Take {number}.") })
+}
+
+// Plans at this time after the start, and describes the packets as in "1 Elif 7+9".
+fn Office.plan(edit self, time: Duration, free_helpers: Int = 3) -> Text {
+  @now = start + time
+  plan = @planner.plan(edit @board, @now, free_helpers)
+  @wake_at = plan.wake_at
+  plan.started.map(describe).join(", ")
+}
+
+fn describe(packet: Packet) -> Text {
+  "{packet.number} {packet.person} {packet.sheets.map(sheet => copy sheet.scene).join("+")}"
+}
+
+// Returns whether the packet was sent.
+fn Office.finish(edit self, number: PacketNumber) -> Bool {
+  packet = @planner.finish(number) else return false
+  @board.record_sent(packet, "file", @now)
+  true
+}
+
+test "changes to distant scenes are gathered, counting from the first" {
+  var office = Office.new()
+  office.rewrite("7")
+  expect office.plan(0m) == ""
+  office.rewrite("7")
+  office.rewrite("9")
+  expect office.plan(29m) == "" and office.wake_at == start + 30m
+  expect office.plan(30m) == "1 Elif 7+9"
+  expect office.plan(31m) == ""
+  expect office.finish(1)
+  office.rewrite("7")
+  expect office.plan(32m) == "" and office.wake_at == start + 62m
+}
+
+test "a scene that's about to shoot, or is late, goes at once and without distant ones" {
+  var office = Office.new()
+  office.rewrite("7")
+  office.rewrite("9")
+  office.board.schedule("9", start + each(3h, 0h, -1h))
+  expect office.plan(0m) == "1 Elif 9"
+}
+
+test "gathering ends when a scene draws near" {
+  var office = Office.new()
+  office.rewrite("7")
+  office.board.schedule("7", start + 3h + 10m)
+  expect office.plan(0m) == "" and office.wake_at == start + 10m
+  expect office.plan(10m) == "1 Elif 7"
+}
+
+test "a free helper takes the packet that's needed soonest" {
+  var office = Office.new()
+  office.rewrite("7")
+  expect office.plan(0m) == ""
+  office.board.assign("Barış", props_master)
+  office.rewrite("9")
+  office.board.schedule("9", start + 2h)
+  expect office.plan(30m, free_helpers: 0) == ""
+  expect office.plan(31m, free_helpers: 2) == "1 Elif 9, 2 Barış 9"
+  expect office.plan(32m) == "3 Elif 7"
+}
+
+test "hurrying ends the gathering" {
+  var office = Office.new()
+  office.rewrite("7")
+  office.planner.hurry(office.board, start)
+  expect office.plan(0m) == "1 Elif 7"
+}
