@@ -17,12 +17,17 @@ pub fn Policy.is_rush(self, needed_at: Moment?, now: Moment) -> Bool {
   @rush_from(needed_at) <= now
 }
 
-// A slot that needs a packet. More changes don't put `gather_until` off.
-data Wait { gather_until: Moment }
+// A slot that needs a packet. More changes don't put `gather_until` off. `setbacks` counts the
+// packets that it has spoiled since it was last sent.
+data Wait { gather_until: Moment, setbacks: Int = 0 }
+
+// A scene that's rewritten faster than it can be formatted would hold up the rest of its packet,
+// and the helpers, for as long as that went on. So it travels alone, and lets others go first.
+fn Wait.is_restless(self) -> Bool { @setbacks >= 3 }
 
 // Scenes that would go in one packet, which starts as soon as any of them is due. Rushed scenes
 // travel apart from distant ones, whose rewrites could otherwise overtake their packet.
-data Group { person: Text, is_rush: Bool }
+data Group { person: Text, is_rush: Bool, restless_scene: Text? }
 data Batch { scenes: List<Text> = [], due: Moment = never_needed, needed_at: Moment = never_needed }
 
 pub type Planner {
@@ -73,14 +78,21 @@ fn Planner.batches(self, board: Board, now: Moment) -> List<(Group, Batch)> {
   for slot, wait in @waits {
     if busy.has(slot) { continue }
     needed_at = board.needed_at(slot)
-    group = Group { person: slot.person, is_rush: @policy.is_rush(needed_at, now) }
+    group = Group {
+      person: slot.person,
+      is_rush: @policy.is_rush(needed_at, now),
+      restless_scene: if wait.is_restless() { slot.scene } else { none },
+    }
+
     edit batch = batches.get_or_insert(group, Batch {})
     batch.scenes.push(slot.scene)
     batch.due = min(batch.due, min(wait.gather_until, @policy.rush_from(needed_at)))
     batch.needed_at = min(batch.needed_at, needed_at else never_needed)
   }
 
-  batches.map((group, batch) => (group, batch)).sorted_by(((_, batch)) => batch.needed_at)
+  batches.map((group, batch) => (group, batch)).sorted_by(((group, batch)) => {
+    (not group.is_rush, group.restless_scene is not none, batch.needed_at)
+  })
 }
 
 pub fn Planner.plan(edit self, edit board: Board, now: Moment, free_helpers: Int) -> Plan {
@@ -99,9 +111,34 @@ pub fn Planner.plan(edit self, edit board: Board, now: Moment, free_helpers: Int
   plan
 }
 
-// Call this when a helper has finished. It returns the packet, which the caller then has to send.
-pub fn Planner.finish(edit self, number: PacketNumber) -> Packet? {
+// Gives up the packets that have been overtaken, and returns their numbers so that their helpers
+// can be stopped. Their scenes go back to waiting.
+pub fn Planner.drop_overtaken(edit self, board: Board) -> List<PacketNumber> {
+  var dropped = List<PacketNumber>()
+  for number, packet in @formatting {
+    if board.is_current(packet) { continue }
+    dropped.push(number)
+    for sheet in packet.sheets {
+      slot = Slot { person: packet.person, scene: sheet.scene }
+      if not board.is_sheet_current(packet.person, sheet) and edit @waits.get(slot) is some(wait) {
+        wait.setbacks += 1
+      }
+    }
+  }
+
+  for number in dropped { @formatting.swap_remove(number) }
+  dropped
+}
+
+// Call this when a helper has finished. It returns the packet, which the caller then has to send,
+// or none if it has been overtaken.
+pub fn Planner.finish(edit self, board: Board, number: PacketNumber) -> Packet? {
+  claim result == (old @formatting).get(number) or result is none
+  claim (result is not none)
+    == ((old @formatting).get(number) is some(made) and board.is_current(made))
+
   packet = try @formatting.swap_remove(number)
+  if not board.is_current(packet) { return none }
   for sheet in packet.sheets {
     @waits.swap_remove(Slot { person: packet.person, scene: sheet.scene })
   }

@@ -31,7 +31,7 @@ fn describe(packet: Packet) -> Text {
 
 // Returns whether the packet was sent.
 fn Office.finish(edit self, number: PacketNumber) -> Bool {
-  packet = @planner.finish(number) else return false
+  packet = @planner.finish(@board, number) else return false
   @board.record_sent(packet, "file", @now)
   true
 }
@@ -83,4 +83,32 @@ test "hurrying ends the gathering" {
   office.rewrite("7")
   office.planner.hurry(office.board, start)
   expect office.plan(0m) == "1 Elif 7"
+}
+
+test "an overtaken packet isn't sent, and is made again without gathering" {
+  var office = Office.new()
+  office.rewrite("7")
+  expect office.plan(0m) == "" and office.plan(30m) == "1 Elif 7"
+  expect office.planner.drop_overtaken(office.board).is_empty()
+  office.rewrite("7")
+  if each(true, false) { expect office.planner.drop_overtaken(office.board) == [1] }
+  expect not office.finish(1)
+  expect office.plan(31m) == "2 Elif 7" and office.finish(2)
+}
+
+test "a scene that keeps being rewritten stops holding up the others" {
+  var office = Office.new()
+  for scene in ["7", "9"] { office.rewrite(scene) }
+  office.board.schedule("7", start + 1h)
+  office.board.schedule("9", start + 2h)
+  for number in 1..=3 {
+    expect office.plan(0m, free_helpers: 1) == "{number} Elif 7+9"
+    office.rewrite("7")
+    expect office.planner.drop_overtaken(office.board) == [number]
+  }
+
+  expect office.plan(0m, free_helpers: 1) == "4 Elif 9"
+  office.rewrite("7")
+  expect office.finish(4)
+  expect office.plan(0m, free_helpers: 1) == "5 Elif 7"
 }
