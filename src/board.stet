@@ -129,3 +129,19 @@ pub fn Board.open_slots(self) -> List<Slot> {
 
   slots
 }
+
+// A packet may go out again as it is only if each of its sheets is what a new one would say.
+pub fn Board.can_resend(self, number: PacketNumber) -> Bool {
+  dispatch = @dispatches.get(number) else return false
+  dispatch.scenes.all(scene => {
+    @holding(Slot { person: dispatch.person, scene }).unconfirmed.last() is some(sent)
+      and sent.packet == number
+      and @is_sheet_current(dispatch.person, sent.sheet)
+  })
+}
+
+pub fn Board.record_resent(edit self, number: PacketNumber, now: Moment) {
+  require @can_resend(number)
+
+  @dispatches[number].last_sent = now
+}

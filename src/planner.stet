@@ -4,8 +4,10 @@ import ./board { Board, Packet, Slot, never_needed }
 import ./holding { PacketNumber }
 
 pub data Policy {
-  gather: Duration,  // How long a change to a distant scene waits for others.
-  rush: Duration,    // How long before it shoots a scene stops being distant.
+  gather: Duration,       // How long a change to a distant scene waits for others.
+  rush: Duration,         // How long before it shoots a scene stops being distant.
+  resend: Duration,       // How long a packet of distant scenes may go unconfirmed.
+  rush_resend: Duration,  // The same, for one with a scene that's about to shoot.
 }
 
 // When a scene stops being distant.
@@ -15,6 +17,10 @@ fn Policy.rush_from(self, needed_at: Moment?) -> Moment {
 
 pub fn Policy.is_rush(self, needed_at: Moment?, now: Moment) -> Bool {
   @rush_from(needed_at) <= now
+}
+
+fn Policy.resend_at(self, last_sent: Moment, needed_at: Moment?) -> Moment {
+  min(last_sent + @resend, max(last_sent + @rush_resend, @rush_from(needed_at)))
 }
 
 // A slot that needs a packet. More changes don't put `gather_until` off. `setbacks` counts the
@@ -36,8 +42,11 @@ pub type Planner {
   formatting: Map<PacketNumber, Packet> = Map(),
 }
 
-// `started` are for the helpers. Unless something else happens, plan again at `wake_at`.
-pub data Plan { started: List<Packet> = [], wake_at: Moment = never_needed }
+pub data Plan {
+  started: List<Packet> = [],       // These are for the helpers.
+  resent: List<PacketNumber> = [],  // These go out again as they are.
+  wake_at: Moment = never_needed,   // When to plan again, if nothing else happens.
+}
 
 pub fn Planner.new(policy: Policy) -> Planner { Planner { policy } }
 
@@ -59,16 +68,43 @@ fn Planner.slots_in_formatting(self) -> Set<Slot> {
   slots
 }
 
-// Brings `waits` into line with the board.
-fn Planner.note_waits(edit self, board: Board, now: Moment) {
-  var waits = Map<Slot, Wait>()
-  for slot in board.open_slots() {
-    if board.standing(slot) is :owed {
+fn Planner.resend_at(self, board: Board, slot: Slot, packet: PacketNumber) -> Moment {
+  dispatch = board.dispatches.get(packet) else panic("an unconfirmed packet was sent")
+  @policy.resend_at(dispatch.last_sent, board.needed_at(slot))
+}
+
+fn Planner.resend(self, edit board: Board, open: [Slot], now: Moment) -> List<PacketNumber> {
+  var resent = List<PacketNumber>()
+  for slot in open {
+    :unconfirmed(packet) = board.standing(slot) else continue
+    if @resend_at(board, slot, packet) <= now and board.can_resend(packet) {
+      board.record_resent(packet, now)
+      resent.push_unique(packet)
+    }
+  }
+
+  resent
+}
+
+// Brings `waits` into line with the board, and returns when the next resend is due.
+fn Planner.note_waits(edit self, board: Board, open: [Slot], now: Moment) -> Moment {
+  var waits = Map<Slot, Wait>(), next_resend = never_needed
+  for slot in open {
+    if board.standing(slot) is :unconfirmed(packet) {
+      // A packet that's still due couldn't go out as it was, so this scene needs a new one.
+      due = @resend_at(board, slot, packet)
+      if due <= now {
+        waits[slot] = @waits.get(slot) else Wait { gather_until: now }
+      } else {
+        next_resend = min(next_resend, due)
+      }
+    } else {
       waits[slot] = @waits.get(slot) else Wait { gather_until: now + @policy.gather }
     }
   }
 
   @waits = waits
+  next_resend
 }
 
 // The packets that could be made, with the most pressing first.
@@ -96,8 +132,9 @@ fn Planner.batches(self, board: Board, now: Moment) -> List<(Group, Batch)> {
 }
 
 pub fn Planner.plan(edit self, edit board: Board, now: Moment, free_helpers: Int) -> Plan {
-  var plan = Plan {}
-  @note_waits(board, now)
+  open = board.open_slots()
+  var plan = Plan { resent: @resend(edit board, open, now) }
+  plan.wake_at = @note_waits(board, open, now)
   for (group, batch) in @batches(board, now) {
     if batch.due > now {
       plan.wake_at = min(plan.wake_at, batch.due)

@@ -9,7 +9,8 @@ type Office { board: Board, planner: Planner, now: Moment = start, wake_at: Mome
 fn Office.new() -> Office {
   var state = Board.new()
   state.assign("Elif", actor)
-  Office { board: state, planner: Planner.new(Policy { gather: 30m, rush: 3h }) }
+  policy = Policy { gather: 30m, rush: 3h, resend: 2h, rush_resend: 10m }
+  Office { board: state, planner: Planner.new(policy) }
 }
 
 fn Office.rewrite(edit self, scene: Str) {
@@ -17,12 +18,12 @@ fn Office.rewrite(edit self, scene: Str) {
   @board.revise(scene, Draft { number, content: defne_says("Take {number}.") })
 }
 
-// Plans at this time after the start, and describes the packets as in "1 Elif 7+9".
+// Plans at this time after the start, and describes the packets as in "1 Elif 7+9, 2 again".
 fn Office.plan(edit self, time: Duration, free_helpers: Int = 3) -> Text {
   @now = start + time
   plan = @planner.plan(edit @board, @now, free_helpers)
   @wake_at = plan.wake_at
-  plan.started.map(describe).join(", ")
+  (plan.started.map(describe) + plan.resent.map(number => "{number} again")).join(", ")
 }
 
 fn describe(packet: Packet) -> Text {
@@ -111,4 +112,45 @@ test "a scene that keeps being rewritten stops holding up the others" {
   office.rewrite("7")
   expect office.finish(4)
   expect office.plan(0m, free_helpers: 1) == "5 Elif 7"
+}
+
+// Elif is sent scenes 7 and 9 in packet 1, at the start.
+fn office_after_first_packet(shoots_in: Duration) -> Office {
+  var office = Office.new()
+  for scene in ["7", "9"] {
+    office.rewrite(scene)
+    office.board.schedule(scene, start + shoots_in)
+  }
+
+  office.planner.hurry(office.board, start)
+  expect office.plan(0m) == "1 Elif 7+9" and office.finish(1)
+  office
+}
+
+test "a packet is resent until it's confirmed, and more often as its scenes draw near" {
+  var office = office_after_first_packet(shoots_in: 6h)
+  expect office.plan(119m) == "" and office.wake_at == start + 2h
+  expect office.plan(2h) == "1 again" and office.wake_at == start + 3h
+  expect office.plan(3h) == "1 again" and office.wake_at == start + 3h + 10m
+  expect office.plan(3h + 10m, free_helpers: 0) == "1 again"
+  office.board.confirm("Elif", 1)
+  expect office.plan(24h) == "" and office.wake_at == never_needed
+}
+
+test "a packet with an outdated scene isn't resent, and its other scenes get a new one" {
+  var office = office_after_first_packet(shoots_in: 1h)
+  office.rewrite("7")
+  expect office.plan(1m) == "2 Elif 7" and office.finish(2)
+  office.board.confirm("Elif", 2)
+  expect office.plan(10m) == "3 Elif 9" and office.finish(3)
+  expect office.plan(20m) == "3 again"
+}
+
+test "a packet is marked afresh if an earlier one was confirmed after it went out" {
+  var office = office_after_first_packet(shoots_in: 1h)
+  office.rewrite("7")
+  expect office.plan(1m) == "2 Elif 7" and office.finish(2)
+  office.board.confirm("Elif", 1)
+  expect office.plan(11m) == "3 Elif 7"
+  expect office.planner.formatting[3].sheets[0].against?.draft == 1
 }
