@@ -1,0 +1,193 @@
+// Plays generated days against the board and the planner, and judges all that goes out by a plain
+// model. The model is written from SPEC.md, and calls none of the code that it checks.
+import ./board { Board, Packet, Slot }
+import ./planner { Planner, Policy }
+import ./script { Content, Draft, Duties, Page, Speech }
+
+// Elif and Barış act, and Can looks after the props.
+type Who = elif | baris | can
+type Where = yali | pier
+
+// A scene, in just enough detail for it to change in each way.
+data Version { has_elif: Bool, has_baris: Bool, is_angry: Bool, has_gun: Bool }
+
+type Step =
+  | write(Where, Version)
+  | omit(Where)
+  | schedule(Where, hours: Hours)
+  | confirm(choice: u8)
+  | finish(choice: u8)
+  | finish_all
+  | pass(minutes: u8)
+
+type Hours = Int where 0 <= it <= 8
+type Steps = List<Step> where it.size <= 60
+
+data ModelScene { draft: Int = 0, version: Version? = none, at: Moment? = none }
+
+// All of a page that matters to its reader.
+data Gist { at: Moment?, cast: List<Text>, speech: Text?, props: List<Text> }
+
+fn Version.cast(self) -> List<Text> {
+  Who.all
+    .filter(who => who is :elif and @has_elif or who is :baris and @has_baris)
+    .map(who => copy who.name)
+}
+
+fn Version.speech(self) -> Text {
+  if @is_angry { "Go!" } else { "Stay." }
+}
+
+fn Version.props(self) -> List<Text> {
+  if @has_gun { ["gun"] } else { [] }
+}
+
+fn ModelScene.gist_for(self, person: Str) -> Gist? {
+  version = try @version
+  if person == "can" {
+    return Gist { at: @at, cast: [], speech: none, props: version.props() }
+  }
+
+  if not version.cast().has(person) { return none }
+  Gist { at: @at, cast: version.cast(), speech: version.speech(), props: [] }
+}
+
+fn gist_of(page: Page?) -> Gist? {
+  Page { shoots_at, content, .. } = try page
+  Gist {
+    at: shoots_at,
+    cast: content.cast,
+    speech: content.speeches.first()?.text,
+    props: content.props,
+  }
+}
+
+type Day {
+  board: Board,
+  planner: Planner,
+  now: Moment = Moment.epoch(),
+  formatting: List<Int> = [],
+  scenes: Map<Text, ModelScene> = Map(),
+  sent: List<Packet> = [],  // In the order that they first went out.
+  confirmed: Set<Int> = Set(),
+}
+
+const helpers = 2
+
+fn Day.new() -> Day {
+  policy = Policy { gather: 30m, rush: 3h, resend: 2h, rush_resend: 10m }
+  var day = Day { board: Board.new(), planner: Planner.new(policy) }
+  for name in ["elif", "baris"] { day.board.assign(name, Duties { plays: [name] }) }
+  day.board.assign("can", Duties { follows: [:props] })
+  for place in Where.all { day.scenes[place.name] = ModelScene {} }
+  day
+}
+
+// The pages that the person was sent of the scene, and whether they confirmed each.
+fn Day.history(self, person: Str, scene: Str) -> List<(Gist?, Bool)> {
+  @sent.filter(packet => packet.person == person).filter_map(packet => {
+    sheet = try packet.sheets.first_where(each_sheet => each_sheet.scene == scene)
+    (gist_of(sheet.page), @confirmed.has(packet.number))
+  })
+}
+
+fn Day.last_confirmed(self, person: Str, scene: Str) -> Gist? {
+  @history(person, scene).last_where(entry => entry.1)?.0
+}
+
+fn Day.is_up_to_date(self, person: Str, scene: Str) -> Bool {
+  (last, is_confirmed) = @history(person, scene).last() else (none, true)
+  is_confirmed and last == @scenes[scene].gist_for(person)
+}
+
+fn Day.judge(self, packet: Packet) {
+  expect not packet.sheets.is_empty()
+  for sheet in packet.sheets {
+    expect sheet.draft == @scenes[sheet.scene].draft
+    expect gist_of(sheet.page) == @scenes[sheet.scene].gist_for(packet.person)
+    expect gist_of(sheet.against) == @last_confirmed(packet.person, sheet.scene)
+    expect not @is_up_to_date(packet.person, sheet.scene)
+  }
+}
+
+fn Day.write(edit self, place: Where, version: Version?) {
+  edit scene = @scenes[place.name]
+  scene.draft += 1
+  scene.version = version
+  content = version.map(written => Content {
+    heading: place.name,
+    cast: written.cast(),
+    speeches: [Speech { text: written.speech() }],
+    props: written.props(),
+  })
+
+  @board.revise(place.name, Draft { number: scene.draft, content })
+}
+
+fn Day.finish(edit self, position: Int) {
+  packet = @planner.finish(@board, @formatting.remove(position)) else return
+  @judge(packet)
+  @board.record_sent(packet, "file", @now)
+  @sent.push(packet)
+}
+
+fn Day.confirm(edit self, position: Int) {
+  @board.confirm(@sent[position].person, @sent[position].number)
+  @confirmed.add(@sent[position].number)
+}
+
+fn Day.take_step(edit self, step: Step) {
+  match step {
+    :write(place, version) => @write(place, version)
+    :omit(place) => @write(place, none)
+    :schedule(place, hours) => {
+      @scenes[place.name].at = @now + 1h * hours
+      @board.schedule(place.name, @now + 1h * hours)
+    }
+    :confirm(choice) => if not @sent.is_empty() { @confirm(Int(choice) % @sent.size) }
+    :finish(choice) => if not @formatting.is_empty() { @finish(Int(choice) % @formatting.size) }
+    :finish_all => while not @formatting.is_empty() { @finish(0) }
+    :pass(minutes) => @now += 1m * Int(minutes)
+  }
+
+  dropped = @planner.drop_overtaken(@board)
+  @formatting.retain(number => not dropped.has(number))
+  plan = @planner.plan(edit @board, @now, helpers - @formatting.size)
+  @formatting += plan.started.map(packet => packet.number)
+  expect @formatting.size <= helpers and plan.wake_at > @now
+  for number in plan.resent {
+    @judge(@sent.first_where(packet => packet.number == number) else panic("it was never sent"))
+  }
+
+  open = @board.open_slots()
+  for who in Who.all {
+    for name, scene in @scenes {
+      expect open.has(Slot { person: who.name, scene: name }) != @is_up_to_date(who.name, name)
+
+      // No helper is idle while news of a scene that's about to shoot is unsent.
+      if @formatting.is_empty() and scene.at is some(at) and at <= @now + 3h {
+        expect @history(who.name, name).last()?.0 == scene.gist_for(who.name)
+      }
+    }
+  }
+}
+
+// Lets the gathering end, and the helpers do all that there is to do.
+fn Day.catch_up(edit self) {
+  @take_step(:pass(30))
+  while not @formatting.is_empty() { @take_step(:finish_all) }
+}
+
+test "all that goes out is right, and everybody is told in the end" (steps: Steps) {
+  var day = Day.new()
+  for step in steps { day.take_step(step) }
+  day.catch_up()
+  for who in Who.all {
+    for name, scene in day.scenes {
+      expect day.history(who.name, name).last()?.0 == scene.gist_for(who.name)
+    }
+  }
+
+  for position in reverse 0..day.sent.size { day.confirm(position) }
+  expect day.board.open_slots().is_empty()
+}
