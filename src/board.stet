@@ -27,8 +27,9 @@ pub table Refusal   | message: LogLine {
 
 const empty_holding = Holding.new()
 
-// Later than any shooting time, so that scenes which have none sort last.
-pub const never_needed = Moment.epoch() + forever
+// Later than any shooting time, whose year has four digits, so that scenes which have none sort
+// last.
+pub const never_needed = Moment.from_seconds(500_000_000_000)
 
 pub fn Board.new() -> Board { Board {} }
 

@@ -65,7 +65,7 @@ fn gist_of(page: Page?) -> Gist? {
 type Day {
   board: Board,
   planner: Planner,
-  now: Moment = Moment.epoch(),
+  now: Moment = Moment.from_seconds(1_800_000_000),
   formatting: List<Int> = [],
   scenes: Map<Text, ModelScene> = Map(),
   sent: List<Packet> = [],  // In the order that they first went out.

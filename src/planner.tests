@@ -1,7 +1,7 @@
 import ./samples { actor, defne_says, props_master }
 import ./script { Draft }
 
-const start = Moment.epoch()
+const start = Moment.from_seconds(1_800_000_000)  // This is in January 2027.
 
 // A board and a planner, with Elif as the only person to begin with.
 type Office { board: Board, planner: Planner, now: Moment = start, wake_at: Moment = start }
