@@ -52,9 +52,10 @@ pub fn Helpers.stop(edit self, packet: PacketNumber) { @running.stop(packet) }
 
 pub fn Helpers.stop_all(edit self) { @running.stop_all() }
 
-// Returns when a helper has finished, or the task is canceled, which loses nothing.
+// Returns when a helper has finished, or the task is canceled, which loses nothing. Even then it
+// serves the helpers once, so that steady input can't starve them.
 pub fn Helpers.wait(edit self) {
-  while @finished.is_empty() and not tasks.is_canceled() {
+  loop {
     @running.wait()
     while @running.next() is some(event) {
       match event {
@@ -66,6 +67,8 @@ pub fn Helpers.wait(edit self) {
         :error(_, _) | :writable(_) => {}
       }
     }
+
+    if not @finished.is_empty() or tasks.is_canceled() { return }
   }
 }
 

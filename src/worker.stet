@@ -1,0 +1,134 @@
+// The event loop. It waits for input, for the helpers and for the clock, all at once.
+import clock
+import io
+import json { Json }
+import tasks
+import ./board { Board, Packet, Slot }
+import ./events
+import ./folder { Folder }
+import ./helpers { Formatter, Helpers, Outcome }
+import ./holding { PacketNumber }
+import ./input { Input }
+import ./marks
+import ./outdated
+import ./planner { Planner, Policy }
+
+pub data Settings { policy: Policy, formatter: Formatter, extension: Text }
+
+// A line of output.
+type Notice = packet(Delivery)
+
+data Delivery {
+  packet: PacketNumber,
+  person: Text,
+  file: Text,
+  scenes: List<Text>,
+  rush: Bool,
+  resend: Bool,
+}
+
+Notice is Json { tag = :member("type") }
+
+type Worker {
+  folder: Folder,
+  extension: Text,
+  board: Board,
+  planner: Planner,
+  helpers: Helpers,
+  input: Input,
+  refused_lines: Int = 0,
+}
+
+// Works until the input has ended and all that's owed has been sent, or until the task is canceled.
+// Returns how many lines were refused.
+pub fn run(folder: Folder, settings: Settings) -> Int {
+  var worker = Worker {
+    folder,
+    extension: settings.extension,
+    board: Board.new(),
+    planner: Planner.new(settings.policy),
+    helpers: Helpers.new(settings.formatter),
+    input: Input.new(),
+  }
+
+  folder.save_outdated(outdated.report(worker.board))
+  loop {
+    // A signal doesn't cut a round short.
+    wake_at = tasks.uncanceled(forever, () => worker.round())
+    if tasks.is_canceled() or (worker.input.has_ended and worker.helpers.is_idle()) { break }
+    worker.wait(wake_at)
+  }
+
+  worker.helpers.stop_all()
+  worker.refused_lines
+}
+
+fn Worker.wait(edit self, wake_at: Moment) {
+  has_ended = @input.has_ended
+  (_, read, _) =
+    tasks.race(() => @helpers.wait(), () => input.wait(has_ended), () => clock.sleep_until(wake_at))
+
+  @input.accept(read)
+}
+
+// Deals with all that has happened, and returns when the next round is due.
+fn Worker.round(edit self) -> Moment {
+  // The input comes first. Any draft that arrived before a helper finished is then on the board by
+  // the time that the helper's packet is looked at.
+  lines_before = @input.line_count()
+  @read_input()
+  now = Clock.now()
+  for number in @planner.drop_overtaken(@board) { @helpers.stop(number) }
+
+  var notices = List<Notice>()
+  for (number, outcome) in @helpers.take_finished() {
+    packet = @planner.finish(@board, number) else continue
+    @send(packet, outcome, now)
+    notices.push(@delivery(number, now, resend: false))
+  }
+
+  if @input.has_ended { @planner.hurry(@board, now) }
+  plan = @planner.plan(edit @board, now, @helpers.free())
+  for packet in plan.started { @helpers.start(packet.number, marks.packet_text(packet)) }
+  for number in plan.resent { notices.push(@delivery(number, now, resend: true)) }
+
+  if @input.line_count() > lines_before or not notices.is_empty() { @publish(notices) }
+  plan.wake_at
+}
+
+fn Worker.read_input(edit self) {
+  @input.catch_up((number, line) => {
+    if line.trim().is_empty() { return }
+    events.parse(line).apply_to(edit @board) catch e {
+      @refused_lines += 1
+      match e {
+        json.Error(problem) => Log.line("line {number}: {problem}")
+        board.Refusal(refusal) => Log.line("line {number}: {refusal.message}")
+      }
+    }
+  })
+}
+
+fn Worker.send(edit self, packet: Packet, outcome: Outcome, now: Moment) {
+  file = match outcome {
+    :formatted(pages) => @folder.save_packet(packet.number, @extension, pages)
+    :failed(reason) => {
+      // Plain pages are better than none, and another try might fail in the same way.
+      Log.line("packet {packet.number} goes as plain text, because the formatter {reason}")
+      @folder.save_packet(packet.number, "txt", marks.packet_text(packet))
+    }
+  }
+
+  @board.record_sent(packet, file, now)
+}
+
+fn Worker.delivery(self, packet: PacketNumber, now: Moment, resend: Bool) -> Notice {
+  board.Dispatch { person, scenes, file, .. } = @board.dispatches[packet]
+  rush = scenes.any(scene => @planner.policy.is_rush(@board.needed_at(Slot { person, scene }), now))
+  :packet(Delivery { packet, person, file, scenes, rush, resend })
+}
+
+fn Worker.publish(self, notices: [Notice]) {
+  for notice in notices { io.write_stdout("{json.encode(notice)}\n") }
+  @folder.save_outdated(outdated.report(@board))
+}
