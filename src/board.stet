@@ -1,5 +1,6 @@
 // All that the worker knows: the scenes, the people, and who holds what. It decides what goes in a
 // packet, but not when.
+import bytes { Bytes }
 import ./holding { Holding, PacketNumber, Sheet, Standing }
 import ./script { Draft, Duties, Page, Scene }
 
@@ -18,6 +19,8 @@ pub type Board {
   pub readonly dispatches: Map<PacketNumber, Dispatch> = Map(),
   next_packet: PacketNumber = 1,
 }
+
+pub Board is Bytes { is_saved = true }
 
 pub table Refusal   | message: LogLine {
   older_draft       | "the scene already has a later draft"

@@ -1,13 +1,28 @@
 // The worker's folder. Nothing else touches files.
+import bytes
+import error
 import io
+import ./board { Board }
 import ./holding { PacketNumber }
 
-pub type Folder { top: Path }
+// The lock keeps out a second worker, which would give its packets the same numbers.
+pub type Folder { top: Path, lock: io.Lock }
 
-pub fn Folder.create(top: Path) -> Folder {
+pub fn Folder.open(top: Path) -> Folder {
   io.make_folders("{top}/packets")
-  Folder { top }
+  lock = io.lock("{top}/", 0s) catch io.Error { reason: :busy, .. } {
+    fail error.other("another worker is using the folder")
+  }
+
+  Folder { top, lock }
 }
+
+pub fn Folder.load_board(self) -> Board {
+  saved = io.read("{@top}/board") catch io.Error { reason: :missing, .. } { return Board.new() }
+  bytes.try_decode<Board>(saved) else fail error.other("the folder's file \"board\" is damaged")
+}
+
+pub fn Folder.save_board(self, state: Board) { io.save("{@top}/board", bytes.encode(state)) }
 
 // Returns the file's name inside the folder.
 pub fn Folder.save_packet(self, number: PacketNumber, extension: Str, pages: [u8]) -> Text {
@@ -16,6 +31,4 @@ pub fn Folder.save_packet(self, number: PacketNumber, extension: Str, pages: [u8
   "packets/{name}"
 }
 
-pub fn Folder.save_outdated(self, report: Str) {
-  io.save("{@top}/outdated.txt", report, durable: false)
-}
+pub fn Folder.save_outdated(self, report: Str) { io.save("{@top}/outdated.txt", report) }

@@ -1,4 +1,5 @@
 // What one person has been sent of one scene, and what they've confirmed.
+import bytes { Bytes }
 import ./script { DraftNumber, Page, reads_the_same }
 
 pub type PacketNumber = Int where it >= 1
@@ -12,6 +13,8 @@ pub data Sent { packet: PacketNumber, sheet: Sheet }
 // The person may be working from the confirmed page, or from any that was sent after it. Those are
 // in `unconfirmed`, oldest first.
 pub type Holding { pub readonly confirmed: Page? = none, pub readonly unconfirmed: List<Sent> = [] }
+
+pub Holding is Bytes
 
 pub type Standing =
   | settled                    // They've confirmed the right page, and were sent nothing since.

@@ -12,7 +12,7 @@ import ./worker
 // Reads drafts, shooting times, people and confirmations as lines of JSON, and prints a line for
 // each packet that's ready to be passed on.
 data Options {
-  folder: cli.File,              // where to keep the packets and outdated.txt
+  folder: cli.File,              // where to keep the packets, the state and outdated.txt
   formatter: cli.Setting,        // a program that reads marked text and prints the packet
   extension: Extension = "txt",  // the kind of file that the formatter prints
   helpers: HelperCount = 3,      // how many formatters to run at once
@@ -47,7 +47,7 @@ fn serve(options: Options) -> u8 {
     extension: options.extension,
   }
 
-  refused_lines = worker.run(Folder.create(options.folder.path()), settings)
+  refused_lines = worker.run(Folder.open(options.folder.path()), settings)
   if refused_lines > 0 { 1 } else { 0 }
 }
 

@@ -2,7 +2,10 @@
 // 2027-03-01. Its formatter takes 20 seconds.
 import exec { Script }
 import json
-import server/scenarios { CommandResult, HostProcess, read_file, run_command, start_command, wait }
+import sim
+import server/scenarios {
+  CommandResult, HostProcess, read_file, run_command, start_command, wait, write_file,
+}
 
 with scenarios
 
@@ -109,5 +112,74 @@ test "bad options are refused" {
     for option in ["--helpers 0", "--resend 0s", "--extension ../x"] {
       expect run_command("--folder ep --formatter format {option}").exit_code == 2
     }
+  })
+}
+
+test "a restart remembers what was confirmed, and sends what was being gathered" {
+  on_set(() => {
+    _ = run_command(command, input: elif + draft(1, "DEFNE", "No."))
+    first = start_command(command)
+    first.type_text(confirm(1) + draft(2, "DEFNE", "Yes."))
+    wait(1s)
+    expect first.stdout() == `{"type":"saved","lines":2}` + "\n"
+    first.signal(each(:kill, :term))
+    wait(1s)
+
+    second = start_command(command)
+    wait(30s)
+    expect sent(second) == [2]
+    expect Exec.stdin_of(1).contains("-   DEFNE: No.\n+   DEFNE: Yes.\n")
+  })
+}
+
+test "whatever fails, an actor who was sent a scene hears that they're cut" {
+  on_set(() => {
+    // This formatter always fails, so that the packets can be read as plain text.
+    Exec.register("format", Script { steps: [:read_to_end], code: 1 })
+    first = simulate(() => run_command(command, input: elif + draft(1, "DEFNE", "No.")))
+    second = run_command(command, input: draft(2, "ÖMER", "Alone at last."))
+    expect second.exit_code == 0
+    if first.stdout.contains(`"packet":1`) {
+      expect second.stdout.contains(`"packet":2`)
+      expect read_file("ep/packets/1.txt") is some(pages) and pages.contains("DEFNE: No.")
+      expect read_file("ep/packets/2.txt") is some(notice) and notice.contains("YOU ARE CUT")
+    }
+  })
+}
+
+test "whatever fails, a confirmation that was reported as saved is kept" {
+  on_set(() => {
+    _ = run_command(command, input: elif + draft(1, "DEFNE", "No."))
+    result = simulate(() => run_command(command, input: confirm(1)))
+    expect run_command(command).exit_code == 0
+    if result.stdout.contains("saved") { expect outdated_list().starts_with("Everybody") }
+  })
+}
+
+test "a second worker, or a damaged board, stops the run and changes nothing" {
+  on_set(() => {
+    first = start_command(command)
+    wait(1s)
+    expect run_command(command, input: elif)
+      == CommandResult { exit_code: 3, stderr: "sides: another worker is using the folder\n" }
+    first.close_input()
+    expect first.wait_for_exit(1s) == 0
+
+    write_file("ep/board", "junk")
+    expect run_command(command, input: elif).exit_code == 3 and read_file("ep/board") == "junk"
+  })
+}
+
+test "a packet that nobody was listening for is resent by the next run" {
+  on_set(() => {
+    first = start_command(command)
+    first.type_text(elif + shoots_soon + draft(1, "DEFNE", "No."))
+    wait(1s)
+    first.close_output()
+    expect first.wait_for_exit(1m) == 3
+
+    second = start_command(command)
+    wait(11m)
+    expect sent(second) == [1]
   })
 }

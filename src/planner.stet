@@ -53,6 +53,7 @@ pub fn Planner.new(policy: Policy) -> Planner { Planner { policy } }
 // Stops gathering for all the changes that there have been so far.
 pub fn Planner.hurry(edit self, board: Board, now: Moment) {
   for slot in board.open_slots() {
+    if board.standing(slot) is not :owed { continue }
     @waits.get_or_insert(slot, Wait { gather_until: now }).gather_until = now
   }
 }

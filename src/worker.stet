@@ -16,7 +16,10 @@ import ./planner { Planner, Policy }
 pub data Settings { policy: Policy, formatter: Formatter, extension: Text }
 
 // A line of output.
-type Notice = packet(Delivery)
+type Notice = packet(Delivery) | saved(Progress)
+
+// How many lines of this run's input have been dealt with for good.
+data Progress { lines: Int }
 
 data Delivery {
   packet: PacketNumber,
@@ -41,17 +44,20 @@ type Worker {
 
 // Works until the input has ended and all that's owed has been sent, or until the task is canceled.
 // Returns how many lines were refused.
-pub fn run(folder: Folder, settings: Settings) -> Int {
+pub fn run(take folder: Folder, settings: Settings) -> Int {
+  saved = folder.load_board()
+  folder.save_outdated(outdated.report(saved))
   var worker = Worker {
     folder,
     extension: settings.extension,
-    board: Board.new(),
+    board: saved,
     planner: Planner.new(settings.policy),
     helpers: Helpers.new(settings.formatter),
     input: Input.new(),
   }
 
-  folder.save_outdated(outdated.report(worker.board))
+  // What an earlier run left unsent has waited for an unknown time, so it waits no longer.
+  worker.planner.hurry(worker.board, Clock.now())
   loop {
     // A signal doesn't cut a round short.
     wake_at = tasks.uncanceled(forever, () => worker.round())
@@ -81,6 +87,10 @@ fn Worker.round(edit self) -> Moment {
   for number in @planner.drop_overtaken(@board) { @helpers.stop(number) }
 
   var notices = List<Notice>()
+  if @input.line_count() > lines_before {
+    notices.push(:saved(Progress { lines: @input.line_count() }))
+  }
+
   for (number, outcome) in @helpers.take_finished() {
     packet = @planner.finish(@board, number) else continue
     @send(packet, outcome, now)
@@ -92,7 +102,7 @@ fn Worker.round(edit self) -> Moment {
   for packet in plan.started { @helpers.start(packet.number, marks.packet_text(packet)) }
   for number in plan.resent { notices.push(@delivery(number, now, resend: true)) }
 
-  if @input.line_count() > lines_before or not notices.is_empty() { @publish(notices) }
+  if not notices.is_empty() { @publish(notices) }
   plan.wake_at
 }
 
@@ -128,7 +138,10 @@ fn Worker.delivery(self, packet: PacketNumber, now: Moment, resend: Bool) -> Not
   :packet(Delivery { packet, person, file, scenes, rush, resend })
 }
 
+// The board is saved first. After a crash it may then show a packet that never left, which is
+// resent, but it can't miss one that did, whose holder would never hear of a cut.
 fn Worker.publish(self, notices: [Notice]) {
+  @folder.save_board(@board)
   for notice in notices { io.write_stdout("{json.encode(notice)}\n") }
   @folder.save_outdated(outdated.report(@board))
 }
