@@ -142,6 +142,6 @@ fn Worker.delivery(self, packet: PacketNumber, now: Moment, resend: Bool) -> Not
 // resent, but it can't miss one that did, whose holder would never hear of a cut.
 fn Worker.publish(self, notices: [Notice]) {
   @folder.save_board(@board)
-  for notice in notices { io.write_stdout("{json.encode(notice)}\n") }
   @folder.save_outdated(outdated.report(@board))
+  for notice in notices { io.write_stdout("{json.encode(notice)}\n") }
 }
