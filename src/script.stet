@@ -29,9 +29,14 @@ fn character_key(name: Str) -> Text { unicode.name_key(name.replace("İ", "i").r
 
 // A character who speaks is in the scene, even if the cast list forgets them.
 fn Content.has_character(self, character: Str) -> Bool {
+  // A key is slow to make, and most speeches repeat a name.
+  var names: List<Str> = @cast.map(name => name[..])
+  for speech in @speeches {
+    if speech.speaker is some(name) { names.push_unique(name) }
+  }
+
   key = character_key(character)
-  @cast.any(name => character_key(name) == key)
-    or @speeches.any(speech => speech.speaker is some(name) and character_key(name) == key)
+  names.any(name => character_key(name) == key)
 }
 
 // Returns none if the person has nothing to do with the scene.
