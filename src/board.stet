@@ -19,6 +19,12 @@ pub type Board {
   pub readonly dispatches: Map<PacketNumber, Dispatch> = Map(),
   next_packet: PacketNumber = 1,
 }
+  // Only a confirmation moves the version that changes are marked against.
+  claim every method except [confirm] {
+    every slot: Slot {
+      @holding(slot).confirmed == (old self).holding(slot).confirmed
+    }
+  }
 
 pub Board is Bytes { is_saved = true }
 
@@ -38,6 +44,15 @@ pub fn Board.new() -> Board { Board {} }
 
 // A repeat of the current draft is accepted, and changes nothing.
 pub fn Board.revise(edit self, name: Str, draft: Draft) {
+  // A scene never goes back to an older draft, and a newer one is never refused.
+  claim if (old @scenes).get(name)?.draft is some(had) {
+    succeeds == (draft.number > had.number or draft == had)
+  } else {
+    succeeds
+  }
+
+  claim if succeeds { @scenes.get(name)?.draft == draft } else { identical(self, old self) }
+
   if @scenes.get(name)?.draft is some(current) {
     if draft.number < current.number { fail Refusal.older_draft }
     if draft.number == current.number and draft != current { fail Refusal.conflicting_draft }
@@ -71,7 +86,17 @@ pub fn Board.wanted(self, slot: Slot) -> Page? {
   scene.page_for(try @people.get(slot.person))
 }
 
-pub fn Board.standing(self, slot: Slot) -> Standing { @holding(slot).standing(@wanted(slot)) }
+pub fn Board.standing(self, slot: Slot) -> Standing {
+  // Somebody who is cut is owed a packet if the last that they were sent had them in the scene.
+  claim if @wanted(slot) is none {
+    match @holding(slot).unconfirmed.last() {
+      some(sent) => (result is :owed) == (sent.sheet.page is not none)
+      none => (result is :owed) == (@holding(slot).confirmed is not none)
+    }
+  }
+
+  @holding(slot).standing(@wanted(slot))
+}
 
 // The sheet that would bring the person up to date, or none if they need none.
 pub fn Board.sheet(self, slot: Slot) -> Sheet? {
@@ -92,17 +117,30 @@ pub fn Board.new_packet(edit self, person: Str, scenes: [Text]) -> Packet {
   Packet { number: @next_packet - 1, person, sheets }
 }
 
+// The sheet has the latest draft, and is marked against what the person last confirmed.
+pub spec fn Board.is_fit_to_send(self, person: Text, sheet: Sheet) -> Bool {
+  slot = Slot { person, scene: sheet.scene }
+  @scenes.get(sheet.scene)?.draft?.number == sheet.draft
+    and sheet.page == @wanted(slot)
+    and sheet.against == @holding(slot).confirmed
+}
+
 // False once a newer draft, a new time, a change of duties or a confirmation has overtaken it.
 pub fn Board.is_sheet_current(self, person: Str, sheet: Sheet) -> Bool {
   @sheet(Slot { person, scene: sheet.scene }) == sheet
 }
 
 pub fn Board.is_current(self, packet: Packet) -> Bool {
+  claim result == every sheet in packet.sheets {
+    @is_fit_to_send(packet.person, sheet)
+      and @standing(Slot { person: packet.person, scene: sheet.scene }) is not :settled
+  }
+
   packet.sheets.all(sheet => @is_sheet_current(packet.person, sheet))
 }
 
 pub fn Board.record_sent(edit self, packet: Packet, file: Str, now: Moment) {
-  require @is_current(packet)
+  proved require @is_current(packet)
 
   for sheet in packet.sheets {
     slot = Slot { person: packet.person, scene: sheet.scene }
@@ -121,14 +159,47 @@ pub fn Board.needed_at(self, slot: Slot) -> Moment? {
   times.min()
 }
 
+fn Board.open_slots_of(self, person: Text) -> List<Slot> {
+  claim every slot: Slot {
+    result.has(slot)
+      == (slot.person == person and @scenes.has(slot.scene) and @standing(slot) is not :settled)
+  }
+
+  var slots = List<Slot>()
+  for scene, _ in @scenes {
+    invariant every slot: Slot {
+      slots.has(slot)
+        == (slot.person == person
+          and @scenes.has(slot.scene)
+          and not _rest.has(slot.scene)
+          and @standing(slot) is not :settled)
+    }
+
+    candidate = Slot { person, scene }
+    if @standing(candidate) is not :settled { slots.push(candidate) }
+  }
+
+  slots
+}
+
 // Every person and scene that isn't settled.
 pub fn Board.open_slots(self) -> List<Slot> {
+  claim every slot: Slot {
+    result.has(slot)
+      == (@people.has(slot.person) and @scenes.has(slot.scene) and @standing(slot) is not :settled)
+  }
+
   var slots = List<Slot>()
   for person, _ in @people {
-    for scene, _ in @scenes {
-      slot = Slot { person, scene }
-      if @standing(slot) is not :settled { slots.push(slot) }
+    invariant every slot: Slot {
+      slots.has(slot)
+        == (@people.has(slot.person)
+          and not _rest.has(slot.person)
+          and @scenes.has(slot.scene)
+          and @standing(slot) is not :settled)
     }
+
+    slots.append(@open_slots_of(person))
   }
 
   slots
@@ -136,6 +207,14 @@ pub fn Board.open_slots(self) -> List<Slot> {
 
 // A packet may go out again as it is only if each of its sheets is what a new one would say.
 pub fn Board.can_resend(self, number: PacketNumber) -> Bool {
+  claim if result {
+    @dispatches.get(number) is some(record) and every scene in record.scenes {
+      @holding(Slot { person: record.person, scene }).unconfirmed.last() is some(sent)
+        and sent.packet == number
+        and @is_fit_to_send(record.person, sent.sheet)
+    }
+  }
+
   dispatch = @dispatches.get(number) else return false
   dispatch.scenes.all(scene => {
     @holding(Slot { person: dispatch.person, scene }).unconfirmed.last() is some(sent)
@@ -145,7 +224,7 @@ pub fn Board.can_resend(self, number: PacketNumber) -> Bool {
 }
 
 pub fn Board.record_resent(edit self, number: PacketNumber, now: Moment) {
-  require @can_resend(number)
+  proved require @can_resend(number)
 
   @dispatches[number].last_sent = now
 }

@@ -60,10 +60,16 @@ pub fn Scene.page_for(self, duties: Duties) -> Page? {
 // Whether somebody who holds one page could work from it in place of the other. Only the draft's
 // number may differ.
 pub fn reads_the_same(first: Page?, second: Page?) -> Bool {
+  claim result == (without_number(first) == without_number(second))
+
   match (first, second) {
     (some(a), some(b)) =>
       a.shoots_at == b.shoots_at and a.roles == b.roles and a.content == b.content
     (none, none) => true
     else => false
   }
+}
+
+spec fn without_number(page: Page?) -> Page? {
+  if page is some(known) { Page { ..known, draft: 1 } } else { none }
 }

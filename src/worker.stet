@@ -120,6 +120,8 @@ fn Worker.read_input(edit self) {
 }
 
 fn Worker.send(edit self, packet: Packet, outcome: Outcome, now: Moment) {
+  proved require @board.is_current(packet)
+
   file = match outcome {
     :formatted(pages) => @folder.save_packet(packet.number, @extension, pages)
     :failed(reason) => {
@@ -141,6 +143,8 @@ fn Worker.delivery(self, packet: PacketNumber, now: Moment, resend: Bool) -> Not
 // The board is saved first. After a crash it may then show a packet that never left, which is
 // resent, but it can't miss one that did, whose holder would never hear of a cut.
 fn Worker.publish(self, notices: [Notice]) {
+  claim before io.write_stdout(_) { Folder.save_board(_, @board) returned _ }
+
   @folder.save_board(@board)
   @folder.save_outdated(outdated.report(@board))
   for notice in notices { io.write_stdout("{json.encode(notice)}\n") }
