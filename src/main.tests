@@ -183,3 +183,19 @@ test "a packet that nobody was listening for is resent by the next run" {
     expect sent(second) == [1]
   })
 }
+
+test "helpers that finish just as a new draft arrives send nothing" {
+  on_set(() => {
+    worker = start_command(command)
+    crew = [1, 2, 3, 4].map(n => `{"type":"person","follows":["props"],"name":"` + "{n}\"}\n")
+    worker.type_text(crew.join("") + elif + shoots_soon + draft(1, "DEFNE", "No."))
+    simulate(only: [], () => {
+      wait(20s)
+      expect Exec.calls.size == 3
+      worker.type_text(draft(2, "DEFNE", "Yes."))
+      wait(1m)
+    })
+
+    expect sent(worker).sorted() == [4, 5, 6, 7, 8]
+  })
+}

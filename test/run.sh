@@ -60,3 +60,23 @@ wait $worker || status=$?
 trap - EXIT
 test $status = 143
 if kill -0 "$(cat started)" 2> /dev/null; then echo "a helper was left running"; exit 1; fi
+
+# The last thing that this formatter does with packet 1 is to feed in a newer draft.
+draft 2 DEFNE "Evet." > newer
+cat > format <<'END'
+#!/bin/sh
+cat
+if [ -e newer ]; then cat newer > feed; rm newer; fi
+END
+exec 3>&-
+"$PROGRAM" --folder race --formatter ./format --gather 0s < feed > out &
+worker=$!
+trap 'kill $worker 2> /dev/null || true' EXIT
+exec 3> feed
+echo '{"type":"person","name":"Elif","plays":["Defne"]}' >&3
+draft 1 DEFNE "Hayır." >&3
+wait_for grep -q '"packet":2' out
+exec 3>&-
+wait $worker
+trap - EXIT
+test "$(ls race/packets)" = 2.txt
