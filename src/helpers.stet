@@ -7,7 +7,7 @@ import system
 import tasks
 import ./holding { PacketNumber }
 
-pub data Formatter { program: cli.Setting, helpers: Size, time_limit: Duration }
+pub data Formatter { program: cli.Setting, helpers: Int, time_limit: Duration }
 
 pub type Outcome = formatted(List<u8>) | failed(LogLine)
 

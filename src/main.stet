@@ -27,7 +27,7 @@ Options is cli.Cli {
   folder as "--folder FOLDER", formatter as "--formatter PROGRAM"
 }
 
-type HelperCount = Size where it >= 1
+type HelperCount = Int where it >= 1
 type Delay = Duration where it >= 0s
 type Interval = Duration where it > 0s
 

@@ -84,7 +84,7 @@ test "distant changes are gathered, until the input ends" {
     worker.type_text(draft(2, "ÖMER", "Alone at last.").trim())
     worker.close_input()
     expect worker.wait_for_exit(1m) == 0 and sent(worker) == [1, 2]
-    expect Exec.stdin_of(1).contains("YOU ARE CUT")
+    expect Exec.stdin_of(1).contains("CUT: ")
   })
 }
 
@@ -142,7 +142,7 @@ test "whatever fails, an actor who was sent a scene hears that they're cut" {
     if first.stdout.contains(`"packet":1`) {
       expect second.stdout.contains(`"packet":2`)
       expect read_file("ep/packets/1.txt") is some(pages) and pages.contains("DEFNE: No.")
-      expect read_file("ep/packets/2.txt") is some(notice) and notice.contains("YOU ARE CUT")
+      expect read_file("ep/packets/2.txt") is some(notice) and notice.contains("CUT: ")
     }
   })
 }

@@ -64,7 +64,7 @@ fn marked_page(against: Page?, page: Page) -> Text {
 
 fn explanation(sheet: Sheet) -> Text {
   if sheet.page is none {
-    return "YOU ARE CUT from this scene. Throw away your pages of it."
+    return "CUT: this scene no longer needs you. Throw away your pages of it."
   }
 
   against = sheet.against else return "All new: you have no confirmed pages of this scene."

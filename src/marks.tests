@@ -44,7 +44,7 @@ test "a packet marks each kind of change" {
     +   - Or no.
 
     SCENE 9, draft 2
-    YOU ARE CUT from this scene. Throw away your pages of it.
+    CUT: this scene no longer needs you. Throw away your pages of it.
 
     """
 }

@@ -4,8 +4,14 @@ import ./board { Board, Slot, never_needed }
 import ./marks { shooting_time }
 import ./script { Page }
 
-fn draft_text(page: Page?, otherwise: Str) -> Text {
-  if page is some(known) { "draft {known.draft}" } else { otherwise }
+fn confirmed_text(confirmed: Page?) -> Text {
+  if confirmed is some(page) { "draft {page.draft}" } else { "nothing" }
+}
+
+fn needs_text(confirmed: Page?, wanted: Page?) -> Text {
+  page = wanted else return "cut notice"
+  has_moved = confirmed is some(held) and held.shoots_at != page.shoots_at
+  if has_moved { "draft {page.draft}, new time" } else { "draft {page.draft}" }
 }
 
 fn row(board: Board, slot: Slot) -> List<Text> {
@@ -19,8 +25,8 @@ fn row(board: Board, slot: Slot) -> List<Text> {
     shooting_time(board.needed_at(slot)),
     slot.scene,
     slot.person,
-    draft_text(board.holding(slot).confirmed, "nothing"),
-    draft_text(board.wanted(slot), "cut notice"),
+    confirmed_text(board.holding(slot).confirmed),
+    needs_text(board.holding(slot).confirmed, board.wanted(slot)),
     status,
   ]
 }

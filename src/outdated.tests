@@ -23,4 +23,7 @@ test "the list has everybody who isn't settled, and the soonest scene first" {
     not scheduled         7      Barış   nothing    draft 1     not sent yet
 
     """
+
+  state.schedule("7", Moment.epoch())
+  expect report(state).contains("7      Elif    draft 1    draft 1, new time  not sent yet")
 }

@@ -57,7 +57,7 @@ assert len(packets) == len(people)
 
 packets = confirm_all([draft(0, 2)])
 assert sorted(name for name in packets if "actor" in name) == [f"actor {i}" for i in range(1, 6)]
-assert "YOU ARE CUT" in packets["actor 1"] and "All new" in packets["actor 5"]
+assert "CUT: " in packets["actor 1"] and "All new" in packets["actor 5"]
 assert "Marked against draft 1" in packets["actor 2"]
 
 packets = confirm_all([draft(scene, number) for number in range(3, 9) for scene in range(SCENES)])
