@@ -16,3 +16,31 @@ SPEC.md is a short brief, so these were decided without the owner.
 4. If my pages may be out of date, I'm on the assistants' list, and I'm sent pages until I confirm.
 5. A scene that's about to shoot doesn't wait for distant ones.
 6. A restart forgets nothing that I was sent, and no confirmation that the worker said it had saved.
+
+## Other rules
+- Gathering counts from a person's first unsent change, and takes all their distant changes along.
+  What an earlier run was gathering goes out as soon as the next one starts.
+- A scene with no time is distant. One that's put off stays rushed for those whose pages have the
+  old time.
+- A free helper takes rushed packets first, soonest first. It finishes a distant one that it has begun.
+- Any newer draft of one of its scenes overtakes a packet, even if that person's parts didn't change.
+  So does a new time, a change to their page from new duties, or a confirmation of an earlier page.
+  Its number is never used.
+- A scene that has overtaken three of a person's packets in a row travels alone, and after other
+  packets that are as urgent, so that it can't hold them up.
+- A packet is resent as it is only while all of it is current. Otherwise its unconfirmed scenes get a
+  new packet when the resend is due.
+- A change that's taken back is sent to those who were sent the change.
+- Confirming a packet settles earlier packets' pages of the same scenes. Confirming one of those
+  afterward, or confirming twice, does nothing.
+- An older draft is refused, and so is a different draft with the current number. A repeat of the
+  current draft is accepted. Times have no numbers, so the last to arrive counts.
+- An unknown field in a line is refused.
+- A character who speaks is in the scene, even if the cast list leaves them out. Characters match in
+  any case, with i, ı, İ and I as one letter. For people and scenes, case counts.
+- The order of a cast list or of props, spaces at the ends of a text, and how an accent is encoded
+  aren't changes.
+- Times are shown in Istanbul time (UTC+3).
+- The list also has those who haven't been sent a scene yet.
+- If the worker dies between saving a packet and announcing it, the packet goes out at its first resend.
+- Only one worker can use a folder at a time.
