@@ -22,7 +22,11 @@ pub fn Folder.load_board(self) -> Board {
   bytes.try_decode<Board>(saved) else fail error.other("the folder's file \"board\" is damaged")
 }
 
-pub fn Folder.save_board(self, state: Board) { io.save("{@top}/board", bytes.encode(state)) }
+pub fn Folder.save_board(self, state: Board) {
+  claim if succeeds { io.save returned _ }
+
+  io.save("{@top}/board", bytes.encode(state))
+}
 
 // Returns the file's name inside the folder.
 pub fn Folder.save_packet(self, number: PacketNumber, extension: Str, pages: [u8]) -> Text {

@@ -45,6 +45,8 @@ type Worker {
 // Works until the input has ended and all that's owed has been sent, or until the task is canceled.
 // Returns how many lines were refused.
 pub fn run(take folder: Folder, settings: Settings) -> Int {
+  claim never uses Stdout except [Worker.publish]
+
   saved = folder.load_board()
   folder.save_outdated(outdated.report(saved))
   var worker = Worker {
