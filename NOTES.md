@@ -43,4 +43,4 @@ SPEC.md is a short brief, so these were decided without the owner.
 - Times are shown in Istanbul time (UTC+3).
 - The list also has those who haven't been sent a scene yet.
 - If the worker dies between saving a packet and announcing it, the packet goes out at its first resend.
-- Only one worker can use a folder at a time.
+- Only one worker can use a folder at a time, and none starts if its saved state is damaged.

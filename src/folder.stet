@@ -1,5 +1,6 @@
 // The worker's folder. Nothing else touches files.
 import bytes
+import crc
 import error
 import io
 import ./board { Board }
@@ -17,15 +18,27 @@ pub fn Folder.open(top: Path) -> Folder {
   Folder { top, lock }
 }
 
+// The board's file begins with a checksum, since a damaged board may still decode.
+fn encode(state: Board) -> List<u8> {
+  body = bytes.encode(state)
+  concat([crc.crc32(0, body).be_bytes(), body])
+}
+
+fn decode(saved: [u8]) -> Board? {
+  checksum = try saved.be32(0)
+  if crc.crc32(0, saved[4..]) != checksum { return none }
+  bytes.try_decode<Board>(saved[4..])
+}
+
 pub fn Folder.load_board(self) -> Board {
   saved = io.read("{@top}/board") catch io.Error { reason: :missing, .. } { return Board.new() }
-  bytes.try_decode<Board>(saved) else fail error.other("the folder's file \"board\" is damaged")
+  decode(saved) else fail error.other("the folder's file \"board\" is damaged")
 }
 
 pub fn Folder.save_board(self, state: Board) {
   claim if succeeds { io.save returned _ }
 
-  io.save("{@top}/board", bytes.encode(state))
+  io.save("{@top}/board", encode(state))
 }
 
 // Returns the file's name inside the folder.
