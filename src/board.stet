@@ -1,13 +1,17 @@
 // All that the worker knows: the scenes, the people, and who holds what. It decides what goes in a
 // packet, but not when.
 import bytes { Bytes }
-import ./holding { Holding, PacketNumber, Sheet, Standing }
+import ./holding { Holding, PacketNumber, Sent, Sheet, Standing }
 import ./script { Draft, Duties, Page, Scene }
 
 // One person and one scene.
 pub data Slot { person: Text, scene: Text }
 
 pub data Packet { number: PacketNumber, person: Text, sheets: List<Sheet> }
+
+pub fn Packet.scenes(self) -> List<Text> { @sheets.map(sheet => copy sheet.scene) }
+
+pub spec fn Packet.slot(self, sheet: Sheet) -> Slot { Slot { person: @person, scene: sheet.scene } }
 
 // The record of a packet that has been sent. `file` has its formatted pages.
 pub data Dispatch { person: Text, scenes: List<Text>, file: Text, last_sent: Moment }
@@ -19,6 +23,20 @@ pub type Board {
   pub readonly dispatches: Map<PacketNumber, Dispatch> = Map(),
   next_packet: PacketNumber = 1,
 }
+  // A confirmation finds its pages through the packet's record, so that has to list all of them.
+  claim every slot, held in @holdings {
+    every sent in held.unconfirmed {
+      @dispatches.get(sent.packet) is some(record)
+        and record.person == slot.person
+        and record.scenes.has(slot.scene)
+    }
+  }
+
+  // No number is given out twice, and no packet has a scene twice.
+  claim every number, record in @dispatches {
+    number < @next_packet and has_no_repeats(record.scenes)
+  }
+
   // Only a confirmation moves the version that changes are marked against.
   claim every method except [confirm] {
     every slot: Slot {
@@ -39,6 +57,12 @@ const empty_holding = Holding.new()
 // Later than any shooting time, whose year has four digits, so that scenes which have none sort
 // last.
 pub const never_needed = Moment.from_seconds(500_000_000_000)
+
+fn has_no_repeats(scenes: [Text]) -> Bool {
+  every i in 0..scenes.size {
+    every j in 0..i { scenes[i] != scenes[j] }
+  }
+}
 
 pub fn Board.new() -> Board { Board {} }
 
@@ -69,16 +93,40 @@ pub fn Board.schedule(edit self, name: Str, shoots_at: Moment?) {
 pub fn Board.assign(edit self, person: Str, duties: Duties) { @people[person] = duties }
 
 pub fn Board.confirm(edit self, person: Str, packet: PacketNumber) {
+  claim succeeds == ((old @dispatches).get(packet)?.person == person)
+  claim identical(self, Board { ..old self, holdings: @holdings })
+
+  // It reaches every scene that the person holds, and nobody else's.
+  claim every slot: Slot {
+    if succeeds and slot.person == person {
+      @holding(slot).is_after_confirming(packet, (old self).holding(slot))
+    } else {
+      @holding(slot) == (old self).holding(slot)
+    }
+  }
+
   dispatch = @dispatches.get(packet) else fail Refusal.not_their_packet
   if dispatch.person != person { fail Refusal.not_their_packet }
 
-  for scene in dispatch.scenes {
+  for at, scene in dispatch.scenes {
+    invariant every slot: Slot {
+      if slot.person == person and dispatch.scenes[..at].has(slot.scene) {
+        holding_in(@holdings, slot).is_after_confirming(packet, holding_in(old @holdings, slot))
+      } else {
+        @holdings.get(slot) == (old @holdings).get(slot)
+      }
+    }
+
     edit held = @holdings.get(Slot { person, scene }) else panic("what was sent is held")
     held.confirm(packet)
   }
 }
 
 pub fn Board.holding(self, slot: Slot) -> read Holding { @holdings.get(slot) else empty_holding }
+
+spec fn holding_in(holdings: Map<Slot, Holding>, slot: Slot) -> Holding {
+  holdings.get(slot) else empty_holding
+}
 
 // The page that the person should have now.
 pub fn Board.wanted(self, slot: Slot) -> Page? {
@@ -141,13 +189,46 @@ pub fn Board.is_current(self, packet: Packet) -> Bool {
 
 pub fn Board.record_sent(edit self, packet: Packet, file: Str, now: Moment) {
   proved require @is_current(packet)
+  require packet.number < @next_packet and not @dispatches.has(packet.number)
+  require has_no_repeats(packet.scenes())
 
-  for sheet in packet.sheets {
+  // Each sheet is added to what its reader holds of its scene, and no other holding changes.
+  claim every sheet in packet.sheets {
+    @holding(packet.slot(sheet)).unconfirmed
+      == (old self).holding(packet.slot(sheet)).unconfirmed
+        + [Sent { packet: packet.number, sheet }]
+  }
+
+  claim every slot: Slot {
+    slot.person == packet.person and packet.scenes().has(slot.scene)
+      or @holding(slot) == (old self).holding(slot)
+  }
+
+  claim @dispatches.get(packet.number)
+    == Dispatch { person: packet.person, scenes: packet.scenes(), file, last_sent: now }
+  claim every other: PacketNumber {
+    other == packet.number or @dispatches.get(other) == (old @dispatches).get(other)
+  }
+
+  claim identical(self, Board { ..old self, holdings: @holdings, dispatches: @dispatches })
+
+  for at, sheet in packet.sheets {
+    invariant every done in packet.sheets[..at] {
+      holding_in(@holdings, packet.slot(done)).unconfirmed
+        == holding_in(old @holdings, packet.slot(done)).unconfirmed
+          + [Sent { packet: packet.number, sheet: done }]
+    }
+
+    invariant every slot: Slot {
+      slot.person == packet.person and packet.scenes()[..at].has(slot.scene)
+        or @holdings.get(slot) == (old @holdings).get(slot)
+    }
+
     slot = Slot { person: packet.person, scene: sheet.scene }
     @holdings.get_or_insert(slot, Holding.new()).record_sent(packet.number, sheet)
   }
 
-  scenes = packet.sheets.map(sheet => copy sheet.scene)
+  scenes = packet.scenes()
   @dispatches[packet.number] = Dispatch { person: packet.person, scenes, file, last_sent: now }
 }
 

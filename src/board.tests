@@ -100,3 +100,24 @@ test "news of a scene that's put off is needed by its old time, until it's confi
   board.confirm("Elif", board.send().number)
   expect board.needed_at(elif) == next_week
 }
+
+test "a packet and its confirmation reach each of its scenes, and nobody else's" {
+  var board = Board.new()
+  scenes = List.filled_by(30, n => "{n}")
+  for scene in scenes {
+    board.revise(scene, Draft { number: 1, content: defne_says(scene) })
+  }
+
+  for person in ["Elif", "Understudy"] {
+    board.assign(person, actor)
+    board.record_sent(board.new_packet(person, scenes[1..]), "file", Moment.epoch())
+  }
+
+  board.confirm("Elif", 1)
+  expect board.standing(Slot { person: "Elif", scene: "0" }) == :owed
+  for scene in scenes[1..] {
+    expect board.holding(Slot { person: "Elif", scene }).confirmed?.content == as_elif_sees(scene)
+    expect board.standing(Slot { person: "Elif", scene }) == :settled
+    expect board.standing(Slot { person: "Understudy", scene }) == :unconfirmed(2)
+  }
+}

@@ -14,3 +14,16 @@ test "a board reads back, unless any byte of it is changed or it's cut short" {
     expect decode(damaged) is none and decode(saved[..at]) is none
   }
 }
+
+// The first build saved this, after both halves of the demo.
+const first_board: [u8] = embed "golden/first.board"
+
+test "a board that an earlier build saved is still read, with all that was sent and confirmed" {
+  var state = decode(first_board) else panic("it was refused")
+  elif = board.Slot { person: "Elif", scene: "7" }
+  expect state.holding(elif).confirmed?.draft == 1 and state.standing(elif) == :unconfirmed(4)
+  expect state.standing(board.Slot { ..elif, person: "Barış" }) == :unconfirmed(5)
+  expect state.new_packet("Elif", ["7"]).number == 6
+  state.confirm("Elif", 4)
+  expect state.holding(elif).confirmed?.draft == 3
+}

@@ -52,14 +52,18 @@ pub fn Holding.record_sent(edit self, packet: PacketNumber, sheet: Sheet) {
   @unconfirmed.push(Sent { packet, sheet })
 }
 
+pub spec fn Holding.is_after_confirming(self, packet: PacketNumber, before: Holding) -> Bool {
+  if before.unconfirmed.find_where(sent => sent.packet == packet) is some(at) {
+    @confirmed == before.unconfirmed[at].sheet.page and @unconfirmed == before.unconfirmed[at + 1..]
+  } else {
+    self == before
+  }
+}
+
 // Confirming a packet also settles those that were sent before it, so a confirmation of one of
 // those that arrives later does nothing. Those that were sent after it stay unconfirmed.
 pub fn Holding.confirm(edit self, packet: PacketNumber) {
-  claim if (old @unconfirmed).find_where(sent => sent.packet == packet) is some(at) {
-    @confirmed == (old @unconfirmed)[at].sheet.page and @unconfirmed == (old @unconfirmed)[at + 1..]
-  } else {
-    self == old self
-  }
+  claim @is_after_confirming(packet, old self)
 
   position = @unconfirmed.find_where(sent => sent.packet == packet) else return
   @confirmed = @unconfirmed[position].sheet.page
