@@ -66,6 +66,12 @@ fn has_no_repeats(scenes: [Text]) -> Bool {
 
 pub fn Board.new() -> Board { Board {} }
 
+spec fn Board.only_scene_differs(self, name: Str, before: Board) -> Bool {
+  identical(self, Board { ..before, scenes: @scenes }) and every other: Text {
+    other == name or @scenes.get(other) == before.scenes.get(other)
+  }
+}
+
 // A repeat of the current draft is accepted, and changes nothing.
 pub fn Board.revise(edit self, name: Str, draft: Draft) {
   // A scene never goes back to an older draft, and a newer one is never refused.
@@ -76,6 +82,8 @@ pub fn Board.revise(edit self, name: Str, draft: Draft) {
   }
 
   claim if succeeds { @scenes.get(name)?.draft == draft } else { identical(self, old self) }
+  claim @scenes.get(name)?.shoots_at == (old @scenes).get(name)?.shoots_at
+  claim @only_scene_differs(name, old self)
 
   if @scenes.get(name)?.draft is some(current) {
     if draft.number < current.number { fail Refusal.older_draft }
@@ -86,11 +94,23 @@ pub fn Board.revise(edit self, name: Str, draft: Draft) {
 }
 
 pub fn Board.schedule(edit self, name: Str, shoots_at: Moment?) {
+  claim @scenes.get(name) == Scene { draft: (old @scenes).get(name)?.draft, shoots_at }
+  claim @only_scene_differs(name, old self)
+
   @scenes.get_or_insert(name, Scene {}).shoots_at = shoots_at
 }
 
 // People are never removed. One who leaves is given no duties, and so is told that they're cut.
-pub fn Board.assign(edit self, person: Str, duties: Duties) { @people[person] = duties }
+pub fn Board.assign(edit self, person: Str, duties: Duties) {
+  claim @people.get(person) == duties
+  claim every other: Text {
+    other == person or @people.get(other) == (old @people).get(other)
+  }
+
+  claim identical(self, Board { ..old self, people: @people })
+
+  @people[person] = duties
+}
 
 pub fn Board.confirm(edit self, person: Str, packet: PacketNumber) {
   claim succeeds == ((old @dispatches).get(packet)?.person == person)
@@ -130,6 +150,12 @@ spec fn holding_in(holdings: Map<Slot, Holding>, slot: Slot) -> Holding {
 
 // The page that the person should have now.
 pub fn Board.wanted(self, slot: Slot) -> Page? {
+  claim if @scenes.get(slot.scene) is some(scene) and @people.get(slot.person) is some(duties) {
+    result == scene.page_for(duties)
+  } else {
+    result is none
+  }
+
   scene = try @scenes.get(slot.scene)
   scene.page_for(try @people.get(slot.person))
 }
@@ -160,6 +186,18 @@ pub fn Board.sheet(self, slot: Slot) -> Sheet? {
 
 // Numbers a packet of those of the scenes that the person needs. It isn't sent yet.
 pub fn Board.new_packet(edit self, person: Str, scenes: [Text]) -> Packet {
+  claim result.person == person and result.number == old @next_packet
+  claim identical(self, Board { ..old self, next_packet: result.number + 1 })
+  claim @is_current(result)
+
+  // It leaves out no scene that's been written, unless they've confirmed it as it is.
+  claim every scene: Text {
+    result.scenes().has(scene)
+      == (scenes.has(scene)
+        and @scenes.get(scene)?.draft is not none
+        and @standing(Slot { person, scene }) is not :settled)
+  }
+
   sheets = scenes.filter_map(scene => @sheet(Slot { person, scene }))
   @next_packet += 1
   Packet { number: @next_packet - 1, person, sheets }
@@ -232,9 +270,21 @@ pub fn Board.record_sent(edit self, packet: Packet, file: Str, now: Moment) {
   @dispatches[packet.number] = Dispatch { person: packet.person, scenes, file, last_sent: now }
 }
 
+// The scene shoots at this time, or one of the person's pages says that it does.
+spec fn Board.is_time_for(self, slot: Slot, at: Moment) -> Bool {
+  @scenes.get(slot.scene)?.shoots_at == at
+    or @holding(slot).confirmed?.shoots_at == at
+    or any sent in @holding(slot).unconfirmed { sent.sheet.page?.shoots_at == at }
+}
+
 // When the person needs to know by. If a scene is put off, that's still the time on their pages, or
 // they'd turn up for it.
 pub fn Board.needed_at(self, slot: Slot) -> Moment? {
+  claim if result is some(at) { @is_time_for(slot, at) }
+  claim every at: Moment {
+    if @is_time_for(slot, at) { result is some(first) and first <= at }
+  }
+
   var times = @holding(slot).times()
   if @scenes.get(slot.scene)?.shoots_at is some(at) { times.push(at) }
   times.min()
@@ -306,6 +356,12 @@ pub fn Board.can_resend(self, number: PacketNumber) -> Bool {
 
 pub fn Board.record_resent(edit self, number: PacketNumber, now: Moment) {
   proved require @can_resend(number)
+  claim @dispatches[number] == Dispatch { ..(old @dispatches)[number], last_sent: now }
+  claim every other: PacketNumber {
+    other == number or @dispatches.get(other) == (old @dispatches).get(other)
+  }
+
+  claim identical(self, Board { ..old self, dispatches: @dispatches })
 
   @dispatches[number].last_sent = now
 }

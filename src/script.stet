@@ -27,11 +27,29 @@ pub data Page { draft: DraftNumber, shoots_at: Moment?, roles: List<Text>, conte
 // all four for one letter may send an actor a spare scene, but never loses one.
 fn character_key(name: Str) -> Text { unicode.name_key(name.replace("İ", "i").replace("ı", "i")) }
 
+spec fn Content.lists_or_speaks(self, character: Str) -> Bool {
+  (any name in @cast { character_key(name) == character_key(character) })
+    or any speech in @speeches {
+      speech.speaker is some(name) and character_key(name) == character_key(character)
+    }
+}
+
 // A character who speaks is in the scene, even if the cast list forgets them.
 fn Content.has_character(self, character: Str) -> Bool {
+  claim result == @lists_or_speaks(character)
+
   // A key is slow to make, and most speeches repeat a name.
   var names: List<Str> = @cast.map(name => name[..])
-  for speech in @speeches {
+  for at, speech in @speeches {
+    invariant every name in @cast { names.has(name) }
+    invariant every done in @speeches[..at] {
+      if done.speaker is some(name) { names.has(name) }
+    }
+
+    invariant every name in names {
+      @cast.has(name) or any done in @speeches { done.speaker is some(speaker) and speaker == name }
+    }
+
     if speech.speaker is some(name) { names.push_unique(name) }
   }
 
@@ -41,6 +59,26 @@ fn Content.has_character(self, character: Str) -> Bool {
 
 // Returns none if the person has nothing to do with the scene.
 pub fn Scene.page_for(self, duties: Duties) -> Page? {
+  // Crew have a page of every scene, and an actor of those that one of their characters is in.
+  claim (result is not none)
+    == (@draft?.content is some(whole)
+      and (duties.follows.size > 0 or any role in duties.plays { whole.has_character(role) }))
+
+  // A page has the scene's own number, time and heading, and the whole of each part that it shows.
+  claim if result is some(page) {
+    @draft is some(latest)
+      and latest.content is some(whole)
+      and page.draft == latest.number
+      and page.shoots_at == @shoots_at
+      and page.roles == duties.plays.filter(role => whole.has_character(role))
+      and page.content.heading == whole.heading
+      and page.content.cast
+        == (if page.roles.size > 0 or duties.follows.has(:cast) { whole.cast } else { [] })
+      and page.content.speeches
+        == (if page.roles.size > 0 or duties.follows.has(:speeches) { whole.speeches } else { [] })
+      and page.content.props == (if duties.follows.has(:props) { whole.props } else { [] })
+  }
+
   draft = try @draft
   content = try draft.content
   roles = duties.plays.filter(character => content.has_character(character))

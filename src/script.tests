@@ -53,3 +53,9 @@ test "Turkish names match whatever their case" {
   expect character_key("ÖMER") == character_key("O\u{308}mer")
   expect character_key("ÖMER") != character_key("Omer")
 }
+
+test "somebody with several duties gets the parts for all of them" {
+  whole = defne_says("No.")
+  page = scene_of(whole).page_for(Duties { plays: ["Neriman", "Ömer", "Defne"], follows: [:props] })
+  expect page == Page { draft: 1, shoots_at: none, roles: ["Ömer", "Defne"], content: whole }
+}
