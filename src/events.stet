@@ -54,6 +54,26 @@ fn NewDraft.content(self) -> Content {
 }
 
 pub fn Event.apply_to(self, edit board: Board) {
+  // Every kind of line reaches the scene or the person that its tidied name stands for.
+  claim match self {
+    :draft(new) => if succeeds {
+      board.scenes.get(tidy(new.scene))?.draft
+        == Draft { number: new.draft, content: new.content() }
+    }
+    :omit(omitted) => if succeeds {
+      board.scenes.get(tidy(omitted.scene))?.draft == Draft { number: omitted.draft, content: none }
+    }
+    :schedule(new) =>
+      succeeds and board.scenes.get(tidy(new.scene)) is some(scene) and scene.shoots_at == new.at
+    :person(new) => succeeds
+      and board.people.get(tidy(new.name))
+        == Duties { plays: tidy_names(new.plays), follows: new.follows }
+    :confirm(confirmed) =>
+      succeeds == ((old board).dispatches.get(confirmed.packet)?.person == tidy(confirmed.person))
+  }
+
+  claim if fails { identical(board, old board) }
+
   match self {
     :draft(new) =>
       board.revise(tidy(new.scene), Draft { number: new.draft, content: new.content() })

@@ -48,6 +48,58 @@ test "order, spaces at the ends and the encoding of accents aren't changes" {
   expect first.wanted(slot) == second.wanted(slot)
 }
 
+// Every text in these lines is `name`, and each kind of line names the same scene or person.
+fn lines_naming(name: Str) -> List<Text> {
+  [
+    `{"type":"person","name":"@","plays":["@"],"follows":["props"]}`,
+    `{"type":"draft","scene":"@","draft":1,"heading":"@","cast":["@"],"props":["@"],`
+      + `"speeches":[{"speaker":"@","text":"@"}]}`,
+    `{"type":"schedule","scene":"@","at":"1970-01-01T00:00:00Z"}`,
+    `{"type":"confirm","person":"@","packet":1}`,
+    `{"type":"omit","scene":"@","draft":2}`,
+  ].map(line => line.replace("@", name))
+}
+
+test "in every kind of line, a name means the same however it's padded or encoded" {
+  name: Text = "Barış"
+  var lines = lines_naming(name)
+  odd_one = each(0..5)
+  lines[odd_one] = lines_naming(each("Barış ", `\tBarış`, `Barış\u00a0`, `Barıs\u0327`))[odd_one]
+
+  var state = board_from([lines[0], lines[1], lines[2]])
+  state.record_sent(state.new_packet(name, [name]), "file", Moment.epoch())
+  for line in lines[3..] { parse(line).apply_to(edit state) }
+  expect state.people.keys() == [name] and state.scenes.keys() == [name]
+  expect state.scenes[name].draft == Draft { number: 2, content: none }
+  expect state.holding(Slot { person: name, scene: name }).confirmed == script.Page {
+    draft: 1,
+    shoots_at: Moment.epoch(),
+    roles: [name],
+    content: Content {
+      heading: name,
+      cast: [name],
+      speeches: [script.Speech { speaker: name, text: name }],
+      props: [name],
+    },
+  }
+}
+
+test "case counts in the names of people and scenes" {
+  state =
+    board_from(["a", "A"].flat_map(name => copy lines_naming(name)[..2]).map(line => line[..]))
+  expect state.people.keys() == ["a", "A"] and state.scenes.keys() == ["a", "A"]
+}
+
+test "a draft keeps all of a long scene, with its speeches in order" {
+  names = List.filled_by(200, n => "{1000 + n}")
+  speeches = names.reversed().map(name => NewSpeech { speaker: name, text: "I'm {name}." })
+  listed: List<Name> = names.reversed().map(name => Name(name))
+  long = NewDraft { scene: "7", draft: 1, heading: "BALL", cast: listed, speeches, props: listed }
+  expect long.content().cast == names and long.content().props == names
+  expect long.content().speeches.map(speech => copy speech.text)
+    == names.reversed().map(name => "I'm {name}.")
+}
+
 test "a line that's incomplete or misspelled is refused" {
   line = each(
     `{"type":"draft","scene":"7","draft":1,"heading":"PIER","speeches":[],"props":[]}`,
