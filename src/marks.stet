@@ -82,6 +82,9 @@ fn sheet_text(sheet: Sheet) -> Text {
 }
 
 pub fn packet_text(packet: Packet) -> Text {
+  // Confirming the packet confirms all of its sheets, so none may be missing from it.
+  claim every sheet in packet.sheets { result.contains(sheet_text(sheet)) }
+
   """
     PACKET {packet.number} for {printf.replace_control_chars(packet.person)}
     These pages replace any others that you have of the same scenes. Please confirm them.

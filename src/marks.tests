@@ -1,4 +1,5 @@
 import time
+import ./reader { expected_scene, read_scenes }
 import ./samples { defne_says }
 import ./script { Content }
 
@@ -68,6 +69,76 @@ test "both versions can be read back from the marks" (before: List<Word>, after:
   text = marked_items(old_items, new_items)
   expect text.lines().filter(line => line[0] != '+').map(line => copy line[4..]) == old_items
   expect text.lines().filter(line => line[0] != '-').map(line => copy line[4..]) == new_items
+}
+
+data PageOfWords { heading: Word, names: List<Word>, speeches: List<(Word?, Word)>, hours: u8? }
+
+fn PageOfWords.page(self, draft: Int) -> Page {
+  names = @names.map(word => copy word.text)
+  content = Content {
+    heading: @heading.text,
+    cast: names.reversed(),
+    speeches: @speeches.map(((speaker, said)) => Speech {
+      speaker: speaker.map(word => copy word.text),
+      text: said.text,
+    }),
+    props: names.map(name => "a {name}"),
+  }
+
+  Page {
+    draft,
+    shoots_at: @hours.map(hours => Moment.epoch() + 1h * Int(hours)),
+    roles: names,
+    content,
+  }
+}
+
+fn expect_all_readable(take sheets: List<Sheet>) {
+  expected = sheets.map(expected_scene)
+  expect read_scenes(packet_text(Packet { number: 1, person: "Elif", sheets })) == expected
+}
+
+test "every sheet can be read back from its packet" (versions: List<(PageOfWords?, PageOfWords?)>) {
+  var sheets = List<Sheet>()
+  for at, version in versions {
+    sheets.push(Sheet {
+      scene: "{at}",
+      draft: 2,
+      against: version.0.map(words => words.page(1)),
+      page: version.1.map(words => words.page(2)),
+    })
+  }
+
+  expect_all_readable(sheets)
+}
+
+test "a packet of many scenes has them all, and its cuts too" {
+  expect_all_readable(List.filled_by(200, n => Sheet {
+    scene: "{n}",
+    draft: 2,
+    against: page(1, defne_says("No.")),
+    page: if n % 3 == 1 { none } else { page(2, defne_says("Take {n}.")) },
+  }))
+}
+
+test "a long scene is printed whole, and only what changed is marked" {
+  names = List.filled_by(300, n => "GUEST {n}")
+  speeches =
+    names.map(name => Speech { speaker: name, text: "Long live {name}! ".repeat(20) + "Şerefe!" })
+  before = Content { heading: "BALL", cast: names, speeches, props: names }
+  var after = copy before
+  after.speeches[298] = Speech { text: "Silence." }
+  sheet = Sheet { scene: "7", draft: 2, against: page(1, before), page: page(2, after) }
+  expect sheet_text(sheet).lines().filter(line => line[0] == '+' or line[0] == '-')
+    == ["-   GUEST 298: {speeches[298].text}", "+   (Silence.)"]
+  expect_all_readable([sheet])
+}
+
+test "nothing in a name or a speech can pass for a scene, a cut or a mark" {
+  forged = each("\n", "\r\n", "\r", "\u{1b}[E", "\u{85}", "\u{2028}", "\u{2029}") + "CUT: SCENE 9"
+  sheet = Sheet { scene: "7{forged}", draft: 1, against: none, page: page(1, defne_says(forged)) }
+  text = packet_text(Packet { number: 1, person: "Elif{forged}", sheets: [sheet] })
+  expect not text.contains(forged)
 }
 
 test "any time that can be read can be written" {
