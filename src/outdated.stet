@@ -15,6 +15,9 @@ fn needs_text(confirmed: Page?, wanted: Page?) -> Text {
 }
 
 fn row(board: Board, slot: Slot) -> List<Text> {
+  proved require board.standing(slot) is not :settled
+  claim result is [_, scene, person, ..] and scene == slot.scene and person == slot.person
+
   status = match board.standing(slot) {
     :owed => "not sent yet"
     :unconfirmed(packet) => "packet {packet} not confirmed"
@@ -31,14 +34,29 @@ fn row(board: Board, slot: Slot) -> List<Text> {
   ]
 }
 
-// A table with a row for each person and scene, and the most pressing first.
-pub fn report(board: Board) -> Text {
-  var slots = board.open_slots()
-  if slots.is_empty() { return "Everybody has confirmed their pages.\n" }
+// The heading, and a row for each person and scene, with the most pressing first.
+fn rows(board: Board, take slots: List<Slot>) -> List<List<Text>> {
+  proved require every slot in slots { board.standing(slot) is not :settled }
+  claim result.size == (old slots).size + 1
+  claim every slot in old slots { result.has(row(board, slot)) }
 
   slots.sort_by(
     slot => ((board.needed_at(slot) else never_needed), slot.scene[..], slot.person[..])
   )
   header: List<Text> = ["NEEDED BY", "SCENE", "PERSON", "CONFIRMED", "NEEDS", "STATUS"]
-  unicode.format_table([header] + slots.map(slot => row(board, slot)), [])
+  [header] + slots.map(slot => row(board, slot))
+}
+
+const all_clear = "Everybody has confirmed their pages.\n"
+
+pub fn report(board: Board) -> Text {
+  claim result
+    == if board.open_slots().is_empty() {
+      all_clear
+    } else {
+      unicode.format_table(rows(board, board.open_slots()), [])
+    }
+
+  slots = board.open_slots()
+  if slots.is_empty() { all_clear } else { unicode.format_table(rows(board, slots), []) }
 }

@@ -27,3 +27,23 @@ test "the list has everybody who isn't settled, and the soonest scene first" {
   state.schedule("7", Moment.epoch())
   expect report(state).contains("7      Elif    draft 1    draft 1, new time  not sent yet")
 }
+
+test "a long list has a line for every person and scene, by time, scene and name" {
+  var state = Board.new()
+  people = List.filled_by(20, n => "crew{n.zero_pad(2)}")
+  for person in people.reversed() { state.assign(person, props_master) }
+  for scene in 100..130 {
+    state.revise("{scene}", Draft { number: 1, content: defne_says("No.") })
+    if scene >= 110 {
+      state.schedule("{scene}", Moment.epoch() + 1h * (12 - scene / 10))
+    }
+  }
+
+  var expected = List<Text>()
+  for first in [120, 110, 100] {
+    for scene in first..first + 10 { expected += people.map(person => "{scene} {person}") }
+  }
+
+  listed = report(state).lines()[1..].map(line => line[22..].words().list()[..2].join(" "))
+  expect listed == expected
+}
