@@ -36,6 +36,19 @@ type Extension = Text
     "must be letters and digits"
 
 fn serve(options: Options) -> u8 {
+  // The worker gets each option just as it was given.
+  claim before worker.run(_, given) {
+    given.policy == Policy {
+      gather: options.gather,
+      rush: options.rush,
+      resend: options.resend,
+      rush_resend: options.rush_resend,
+    }
+      and given.formatter.helpers == options.helpers
+      and given.formatter.time_limit == options.timeout
+      and given.extension == options.extension
+  }
+
   Options { gather, rush, resend, rush_resend, .. } = options
   settings = worker.Settings {
     policy: Policy { gather, rush, resend, rush_resend },

@@ -35,6 +35,16 @@ fn confirm(packet: Int) -> Text {
   `{"type":"confirm","person":"Elif","packet":` + "{packet}}\n"
 }
 
+fn schedule(scene: Str, at: Moment) -> Text {
+  `{"type":"schedule","scene":"` + scene + `","at":"` + "{at}\"}\n"
+}
+
+fn crew(count: Size) -> Text {
+  List
+    .filled_by(count, n => `{"type":"person","follows":["props"],"name":"` + "{n + 1}\"}\n")
+    .join("")
+}
+
 // The numbers of the packets that have gone out.
 fn sent(worker: HostProcess) -> List<Int> {
   worker.stdout().lines().filter_map(line => {
@@ -187,8 +197,7 @@ test "a packet that nobody was listening for is resent by the next run" {
 test "helpers that finish just as a new draft arrives send nothing" {
   on_set(() => {
     worker = start_command(command)
-    crew = [1, 2, 3, 4].map(n => `{"type":"person","follows":["props"],"name":"` + "{n}\"}\n")
-    worker.type_text(crew.join("") + elif + shoots_soon + draft(1, "DEFNE", "No."))
+    worker.type_text(crew(4) + elif + shoots_soon + draft(1, "DEFNE", "No."))
     simulate(only: [], () => {
       wait(20s)
       expect Exec.calls.size == 3
@@ -197,5 +206,54 @@ test "helpers that finish just as a new draft arrives send nothing" {
     })
 
     expect sent(worker).sorted() == [4, 5, 6, 7, 8]
+  })
+}
+
+// Expects the packets that have gone out to change from `before` to `after`, `time` from now.
+fn expect_sent_in(time: Duration, worker: HostProcess, before: [Int], after: [Int]) {
+  wait(time - 1s)
+  expect sent(worker) == before
+  wait(2s)
+  expect sent(worker) == after
+}
+
+test "each timing is kept to the second, whether it's given or left at its default" {
+  (options, gather, resend, rush, rush_resend) = each(
+    ("", 30m, 2h, 3h, 10m),
+    ("--gather 7m --resend 50m --rush 5h --rush-resend 3m", 7m, 50m, 5h, 3m),
+  )
+
+  on_set(() => {
+    worker = start_command("{command} {options}")
+
+    // It's rushed from half an hour after its first resend.
+    shoots_at = Clock.now() + gather + 20s + resend + 30m + rush
+    worker.type_text(elif + schedule("7", shoots_at) + draft(1, "DEFNE", "No."))
+    expect_sent_in(gather + 20s, worker, [], [1])
+    expect_sent_in(resend - 1s, worker, [1], [1, 1])
+    expect_sent_in(30m - 1s, worker, [1, 1], [1, 1, 1])
+    expect_sent_in(rush_resend - 1s, worker, [1, 1, 1], [1, 1, 1, 1])
+  })
+}
+
+test "a formatter is stopped when its time is up, and the packet goes as plain text" {
+  (options, timeout) = each(("", 2m), ("--timeout 15s", 15s), ("--timeout 9m", 9m))
+  on_set(() => {
+    Exec.register("format", Script { steps: [:read_to_end, :sleep(1h), :stdout("PDF")] })
+    worker = start_command("{command} {options}")
+    worker.type_text(elif + shoots_soon + draft(1, "DEFNE", "No."))
+    expect_sent_in(timeout, worker, [], [1])
+    expect worker.stderr() == "packet 1 goes as plain text, because the formatter took too long\n"
+    expect read_file("ep/packets/1.txt") == Exec.stdin_of(0)
+  })
+}
+
+test "as many formatters run at once as --helpers says" {
+  (options, helpers) = each(("", 3), ("--helpers 1", 1), ("--helpers 5", 5))
+  on_set(() => {
+    worker = start_command("{command} {options}")
+    worker.type_text(crew(10) + shoots_soon + draft(1, "DEFNE", "No."))
+    wait(30s)
+    expect sent(worker).size == helpers and Exec.calls.size == 2 * helpers
   })
 }
