@@ -30,13 +30,17 @@ fn decode(saved: [u8]) -> Board? {
   bytes.try_decode<Board>(saved[4..])
 }
 
+pub proof fn board_reads_back(state: Board) { claim decode(encode(state)) == state }
+
 pub fn Folder.load_board(self) -> Board {
   saved = io.read("{@top}/board") catch io.Error { reason: :missing, .. } { return Board.new() }
   decode(saved) else fail error.other("the folder's file \"board\" is damaged")
 }
 
 pub fn Folder.save_board(self, state: Board) {
-  claim if succeeds { io.save returned _ }
+  claim if succeeds {
+    any io.save(_, saved, _) returned _ { saved == encode(state) }
+  }
 
   io.save("{@top}/board", encode(state))
 }

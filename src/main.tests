@@ -257,3 +257,16 @@ test "as many formatters run at once as --helpers says" {
     expect sent(worker).size == helpers and Exec.calls.size == 2 * helpers
   })
 }
+
+test "a packet is a rush as soon as any one of its scenes is" {
+  on_set(() => {
+    worker = start_command("{command} --gather 0s")
+    scenes = ["7", "8", "9"].map(name => draft(1, "DEFNE", "No.").replace(`"7"`, "\"{name}\""))
+    worker.type_text(elif + scenes.join("") + schedule(each("7", "8", "9"), Clock.now() + 4h))
+    wait(61m)
+    line =
+      `{"type":"packet","packet":1,"person":"Elif","file":"packets/1.pdf","scenes":["7","8","9"],`
+    expect worker.stdout().lines()[1..].map(copied => copy copied)
+      == [line + `"rush":false,"resend":false}`, line + `"rush":true,"resend":true}`]
+  })
+}

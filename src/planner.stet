@@ -16,6 +16,12 @@ fn Policy.rush_from(self, needed_at: Moment?) -> Moment {
 }
 
 pub fn Policy.is_rush(self, needed_at: Moment?, now: Moment) -> Bool {
+  claim if needed_at is some(at) {
+    result == (at - @rush <= now)
+  } else {
+    result == (now >= never_needed)
+  }
+
   @rush_from(needed_at) <= now
 }
 

@@ -124,6 +124,20 @@ fn Worker.read_input(edit self) {
 fn Worker.send(edit self, packet: Packet, outcome: Outcome, now: Moment) {
   proved require @board.is_current(packet)
 
+  // It counts as sent only once its pages are in the file that the record names.
+  claim before Board.record_sent(_, recorded, name, _) {
+    recorded == packet
+      and last Folder.save_packet(_, number, _, saved) returned file
+      and file == name
+      and number == packet.number
+      and match outcome {
+        :formatted(pages) => saved == pages
+        :failed(_) => saved == marks.packet_text(packet).bytes
+      }
+  }
+
+  claim if succeeds { Board.record_sent called }
+
   file = match outcome {
     :formatted(pages) => @folder.save_packet(packet.number, @extension, pages)
     :failed(reason) => {
@@ -137,6 +151,18 @@ fn Worker.send(edit self, packet: Packet, outcome: Outcome, now: Moment) {
 }
 
 fn Worker.delivery(self, packet: PacketNumber, now: Moment, resend: Bool) -> Notice {
+  // The line says what the board records, and it's a rush if any one of the scenes is.
+  claim result is :packet(line)
+    and @board.dispatches.get(packet) is some(record)
+    and line.packet == packet
+    and line.resend == resend
+    and line.person == record.person
+    and line.file == record.file
+    and line.scenes == record.scenes
+    and line.rush == record.scenes.any(
+      scene => @planner.policy.is_rush(@board.needed_at(Slot { person: record.person, scene }), now)
+    )
+
   board.Dispatch { person, scenes, file, .. } = @board.dispatches[packet]
   rush = scenes.any(scene => @planner.policy.is_rush(@board.needed_at(Slot { person, scene }), now))
   :packet(Delivery { packet, person, file, scenes, rush, resend })
@@ -146,6 +172,11 @@ fn Worker.delivery(self, packet: PacketNumber, now: Moment, resend: Bool) -> Not
 // resent, but it can't miss one that did, whose holder would never hear of a cut.
 fn Worker.publish(self, notices: [Notice]) {
   claim before io.write_stdout(_) { Folder.save_board(_, @board) returned _ }
+  claim before io.write_stdout(_) {
+    last Folder.save_outdated(_, list) returned _ and list == outdated.report(@board)
+  }
+
+  claim if succeeds { io.write_stdout.calls.size == notices.size }
 
   @folder.save_board(@board)
   @folder.save_outdated(outdated.report(@board))
