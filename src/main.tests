@@ -6,6 +6,7 @@ import sim
 import server/scenarios {
   CommandResult, HostProcess, read_file, run_command, start_command, wait, write_file,
 }
+import ./production { Production, Step }
 
 with scenarios
 
@@ -268,5 +269,18 @@ test "a packet is a rush as soon as any one of its scenes is" {
       `{"type":"packet","packet":1,"person":"Elif","file":"packets/1.pdf","scenes":["7","8","9"],`
     expect worker.stdout().lines()[1..].map(copied => copy copied)
       == [line + `"rush":false,"resend":false}`, line + `"rush":true,"resend":true}`]
+  })
+}
+
+type Steps = List<Step> where it.size <= 30
+
+test "on generated days, every file and the list are right, and nothing is late" (steps: Steps) {
+  set_time_limit(120s)
+  on_set(() => {
+    // This formatter always fails, so that the packets can be read as plain text.
+    Exec.register("format", Script { steps: [:read_to_end, :sleep(20s)], code: 1 })
+    var day = Production.start(command)
+    for step in steps { day.take_step(step) }
+    day.wrap()
   })
 }
