@@ -284,3 +284,31 @@ test "on generated days, every file and the list are right, and nothing is late"
     day.wrap()
   })
 }
+
+test "a draft that's queued behind a lot of other input still overtakes its packet" {
+  on_set(() => {
+    worker = start_command(command)
+    worker.type_text(elif + shoots_soon + draft(1, "DEFNE", "No."))
+    simulate(only: [], () => {
+      wait(20s)
+      worker.type_text((" ".repeat(50_000) + "\n").repeat(4) + draft(2, "DEFNE", "Yes."))
+      wait(1m)
+    })
+
+    expect sent(worker) == [2]
+  })
+}
+
+test "input that never falls silent doesn't hold up a packet" {
+  on_set(() => {
+    Exec.register("format", Script { steps: [:read_to_end, :stdout("PDF")] })
+    worker = start_command(command)
+    worker.type_text(elif + shoots_soon + draft(1, "DEFNE", "No."))
+    for _ in 0..1000 {
+      worker.type_text(shoots_soon)
+      wait(5ms)
+    }
+
+    expect sent(worker) == [1]
+  })
+}

@@ -95,6 +95,13 @@ fn Planner.resend(self, edit board: Board, open: [Slot], now: Moment) -> List<Pa
 
 // Brings `waits` into line with the board, and returns when the next resend is due.
 fn Planner.note_waits(edit self, board: Board, open: [Slot], now: Moment) -> Moment {
+  // No open slot is forgotten: it waits for a packet, or its resend has a time to wake for.
+  claim every slot in open {
+    @waits.has(slot)
+      or (board.standing(slot) is :unconfirmed(packet)
+        and result <= @resend_at(board, slot, packet))
+  }
+
   var waits = Map<Slot, Wait>(), next_resend = never_needed
   for slot in open {
     if board.standing(slot) is :unconfirmed(packet) {
@@ -116,9 +123,45 @@ fn Planner.note_waits(edit self, board: Board, open: [Slot], now: Moment) -> Mom
 
 // The packets that could be made, with the most pressing first.
 fn Planner.batches(self, board: Board, now: Moment) -> List<(Group, Batch)> {
+  // Rushed scenes travel apart from distant ones, are due at once, and go first.
+  claim every (group, batch) in result {
+    every scene in batch.scenes {
+      group.is_rush == @policy.is_rush(board.needed_at(Slot { person: group.person, scene }), now)
+    }
+  }
+
+  claim every (group, batch) in result {
+    if group.is_rush { batch.due <= now }
+  }
+
+  claim every i in 0..result.size {
+    every j in 0..i {
+      if result[i].0.is_rush { result[j].0.is_rush }
+    }
+  }
+
+  // Every waiting slot is in one, unless a helper has it.
+  claim every slot, _ in @waits {
+    @slots_in_formatting().has(slot) or any (group, batch) in result {
+      group.person == slot.person and batch.scenes.has(slot.scene)
+    }
+  }
+
   busy = @slots_in_formatting()
   var batches = Map<Group, Batch>()
   for slot, wait in @waits {
+    invariant every group, batch in batches {
+      (if group.is_rush { batch.due <= now }) and every scene in batch.scenes {
+        group.is_rush == @policy.is_rush(board.needed_at(Slot { person: group.person, scene }), now)
+      }
+    }
+
+    invariant every done, _ in @waits {
+      _rest.has(done) or busy.has(done) or any group, batch in batches {
+        group.person == done.person and batch.scenes.has(done.scene)
+      }
+    }
+
     if busy.has(slot) { continue }
     needed_at = board.needed_at(slot)
     group = Group {

@@ -2,6 +2,7 @@
 """Runs a whole episode through the built program, $PROGRAM, with everybody confirming at once."""
 import json
 import os
+import re
 import subprocess
 import threading
 import time
@@ -19,34 +20,89 @@ def draft(scene, number):
             "cast": cast, "speeches": speeches, "props": [f"letter {number}"]}
 
 
-worker = subprocess.Popen(
-    [os.environ["PROGRAM"], "--folder", "ep", "--formatter", "cat", "--gather", "0s"],
-    stdin=subprocess.PIPE, stdout=subprocess.PIPE, encoding="utf-8")
+command = [os.environ["PROGRAM"], "--folder", "ep", "--formatter", "cat", "--gather", "0s"]
+worker = subprocess.Popen(command, stdin=subprocess.PIPE, stdout=subprocess.PIPE, encoding="utf-8")
 watchdog = threading.Timer(300, worker.kill)
 watchdog.daemon = True
 watchdog.start()
 lines_fed = 0
+unsaved = []  # The events that the worker has yet to say that it has dealt with.
+duties, latest, confirmed, sent = {}, {}, {}, {}  # By person, by scene, by both, and by packet.
+
+
+def take_in(event):
+    if event["type"] == "person":
+        duties[event["name"]] = event
+    elif event["type"] == "draft":
+        latest[event["scene"]] = event
+    else:
+        confirmed.update(sent[event["packet"]])
+
+
+def page(person, scene):
+    """The lines that the person should have of the scene's latest draft."""
+    whole, follows = latest[scene], duties[person].get("follows", [])
+    roles = [role for role in duties[person].get("plays", []) if role.upper() in whole["cast"]]
+    if not roles and not follows:
+        return []
+    lines = [whole["heading"], "not scheduled"] + roles
+    if roles or "cast" in follows:
+        lines += sorted(whole["cast"])
+    if "props" in follows:
+        lines += whole["props"]
+    if roles or "speeches" in follows:
+        lines += [f"{speech['speaker']}: {speech['text'].strip()}" for speech in whole["speeches"]]
+    return lines
+
+
+def check_packet(notice, text):
+    """The file has each scene that the line lists, whole, and marked against what was confirmed."""
+    sheets = text.split("\nSCENE ")[1:]
+    assert len(sheets) == len(notice["scenes"]), notice
+    for scene, sheet in zip(notice["scenes"], sheets):
+        slot, lines = (notice["person"], scene), sheet.splitlines()
+        right = sent.setdefault(notice["packet"], {})[slot] = page(*slot)
+        assert lines[0] == f"{scene}, draft {latest[scene]['draft']}", slot
+        assert lines[1].startswith("CUT: ") == (not right), slot
+        assert [line[4:] for line in lines if line[:4] in ("    ", "+   ")] == right, slot
+        if right:
+            before = [line[4:] for line in lines if line[:4] in ("    ", "-   ")]
+            assert before == confirmed.get(slot, []), slot
+
+
+def outdated():
+    return sorted((person, scene) for person in duties for scene in latest
+                  if confirmed.get((person, scene), []) != page(person, scene))
+
+
+def listed():
+    rows = open("ep/outdated.txt", encoding="utf-8").read().splitlines()[1:]
+    return sorted((cells[2], cells[1]) for cells in (re.split("  +", row) for row in rows))
 
 
 def feed(events):
     global lines_fed
     lines_fed += len(events)
+    unsaved.extend(events)
     worker.stdin.write("".join(json.dumps(event) + "\n" for event in events))
     worker.stdin.flush()
 
 
 def confirm_all(events):
     """Feeds the events, confirms each packet as it comes, and returns the last one of each person."""
-    began, packets, lines_saved = time.time(), {}, 0
+    began, packets = time.time(), {}
     feed(events)
-    while lines_saved < lines_fed or not open("ep/outdated.txt").read().startswith("Everybody"):
+    while unsaved or not open("ep/outdated.txt").read().startswith("Everybody"):
         notice = json.loads(worker.stdout.readline())
         if notice["type"] == "saved":
-            lines_saved = notice["lines"]
+            while len(unsaved) > lines_fed - notice["lines"]:
+                take_in(unsaved.pop(0))
         else:
             packets[notice["person"]] = open("ep/" + notice["file"], encoding="utf-8").read()
+            check_packet(notice, packets[notice["person"]])
             feed([{"type": "confirm", "person": notice["person"], "packet": notice["packet"]}])
     print(f"{len(events)} lines made packets for {len(packets)} people in {time.time() - began:.1f} s")
+    assert outdated() == []
     return packets
 
 
@@ -65,3 +121,18 @@ assert len(packets) == len(people)
 
 worker.stdin.close()
 assert worker.wait() == 0
+
+# A second run gets a rewrite of every scene. Nobody confirms, so the list has to have them all.
+with open("rewrites", "w+") as rewrites:
+    for scene in range(SCENES):
+        take_in(draft(scene, 9))
+        rewrites.write(json.dumps(draft(scene, 9)) + "\n")
+    rewrites.seek(0)
+    second = subprocess.run(command + ["--helpers", "20"], stdin=rewrites, stdout=subprocess.PIPE,
+                            check=True, timeout=300)
+told = []
+for notice in map(json.loads, second.stdout.splitlines()):
+    if notice["type"] == "packet":
+        check_packet(notice, open("ep/" + notice["file"], encoding="utf-8").read())
+        told += sent[notice["packet"]]
+assert len(told) > 5000 and sorted(told) == outdated() == listed()
