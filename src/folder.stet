@@ -33,6 +33,12 @@ fn decode(saved: [u8]) -> Board? {
 pub proof fn board_reads_back(state: Board) { claim decode(encode(state)) == state }
 
 pub fn Folder.load_board(self) -> Board {
+  // A board that can't be read is never taken for an empty one.
+  claim if succeeds {
+    io.read failed io.Error { reason: :missing, .. }
+      or any io.read(_, _) returned contents { decode(contents) == result }
+  }
+
   saved = io.read("{@top}/board") catch io.Error { reason: :missing, .. } { return Board.new() }
   decode(saved) else fail error.other("the folder's file \"board\" is damaged")
 }

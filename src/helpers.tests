@@ -44,3 +44,8 @@ test "a helper that fails says why" {
   expect outcome_of(Script { steps: [:sleep(1h)] }) == :failed("took too long")
   expect outcome_of(Script { runnable: false }) == :failed("isn't a program")
 }
+
+test "output that may be cut short isn't taken for a packet" {
+  result = exec.RunResult { status: :exited(0), complete: false }
+  expect outcome(result, copy "half".bytes) == :failed("left its output unfinished")
+}

@@ -312,3 +312,25 @@ test "input that never falls silent doesn't hold up a packet" {
     expect sent(worker) == [1]
   })
 }
+
+test "whatever fails as it starts, the worker doesn't forget what was confirmed" {
+  on_set(() => {
+    Exec.register("format", Script { steps: [:read_to_end], code: 1 })
+    _ = run_command(command, input: elif + draft(1, "DEFNE", "No."))
+    _ = run_command(command, input: confirm(1))
+    _ = simulate(() => run_command(command, input: elif))
+    expect run_command(command, input: draft(2, "DEFNE", "Yes.")).exit_code == 0
+    expect read_file("ep/packets/2.txt") is some(pages)
+      and pages.contains("-   DEFNE: No.\n+   DEFNE: Yes.\n")
+  })
+}
+
+test "a run with no news still brings the list up to date" {
+  on_set(() => {
+    _ = run_command(command, input: elif + draft(1, "DEFNE", "No."))
+    list = outdated_list()
+    write_file("ep/outdated.txt", "Everybody has confirmed their pages.\n")
+    expect run_command(command) == CommandResult {}
+    expect outdated_list() == list and list.contains("packet 1 not confirmed")
+  })
+}

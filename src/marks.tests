@@ -57,6 +57,14 @@ test "a sheet says when it's all new, and when a change was taken back" {
   expect taken_back.contains("Back to draft 1") and not taken_back.contains("\n+")
 }
 
+test "a new time alone is marked as a change" {
+  confirmed = page(1, defne_says("No."))
+  moved = Page { ..confirmed, shoots_at: none }
+  text = sheet_text(Sheet { scene: "7", draft: 1, against: confirmed, page: moved })
+  expect text.contains("Marked against draft 1")
+  expect text.contains("-   Tue 2027-03-02 09:00\n+   not scheduled\n")
+}
+
 table Word | text: Str {
   yes      | "evet"
   no       | "hayır"

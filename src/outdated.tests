@@ -47,3 +47,17 @@ test "a long list has a line for every person and scene, by time, scene and name
   listed = report(state).lines()[1..].map(line => line[22..].words().list()[..2].join(" "))
   expect listed == expected
 }
+
+test "a scene that's put off is listed by the time on the person's pages" {
+  var state = Board.new()
+  state.assign("Elif", actor)
+  for scene in ["7", "9"] {
+    state.revise(scene, Draft { number: 1, content: defne_says("No.") })
+  }
+
+  state.schedule("7", Moment.epoch() + 1h)
+  state.schedule("9", Moment.epoch())
+  state.record_sent(state.new_packet("Elif", ["9"]), "file", Moment.epoch())
+  state.schedule("9", Moment.epoch() + 24h)
+  expect report(state).lines()[1].starts_with("Thu 1970-01-01 03:00  9 ")
+}

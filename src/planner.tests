@@ -79,6 +79,19 @@ test "a free helper takes the packet that's needed soonest" {
   expect office.plan(32m) == "3 Elif 7"
 }
 
+test "rushed packets go by their soonest scene, whoever came first" {
+  var office = Office.new()
+  office.board.assign("Barış", script.Duties { plays: ["Neriman"] })
+  for scene in ["7", "8"] { office.rewrite(scene) }
+  only_neriman = script.Content { ..defne_says(""), cast: ["NERİMAN"], speeches: [] }
+  office.board.revise("9", Draft { number: 1, content: only_neriman })
+  office.board.schedule("7", start + 1h)
+  office.board.schedule("8", start + 3h)
+  (time, expected) = each((2h, "1 Elif 7+8, 2 Barış 9"), (30m, "1 Barış 9, 2 Elif 7+8"))
+  office.board.schedule("9", start + time)
+  expect office.plan(0m) == expected
+}
+
 test "hurrying ends the gathering" {
   var office = Office.new()
   office.rewrite("7")

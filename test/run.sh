@@ -18,11 +18,11 @@ draft() {
   printf '"speeches":[{"speaker":"%s","text":"%s"}]}\n' "$2" "$3"
 }
 
-# The formatter is stuck for as long as the file "hold" exists.
+# The formatter is stuck, in a process of its own making, for as long as the file "hold" exists.
 cat > format <<'END'
 #!/bin/sh
 echo $$ >> started
-while [ -e hold ]; do sleep 0.05; done
+sh -c 'echo $$ >> inner; while [ -e hold ]; do sleep 0.05; done'
 cat
 END
 chmod +x format
@@ -38,9 +38,10 @@ touch hold
 echo '{"type":"person","name":"Elif","plays":["Defne"]}' >&3
 echo '{"type":"schedule","scene":"7","at":"2020-01-01T09:00:00+03:00"}' >&3
 draft 1 DEFNE "Hayır." >&3
-wait_for test -s started
+wait_for test -s inner
 draft 2 DEFNE "Evet." >&3
 wait_for sh -c "! kill -0 $(head -n 1 started) 2> /dev/null"
+wait_for sh -c "! kill -0 $(head -n 1 inner) 2> /dev/null"
 rm hold
 wait_for grep -q '"packet":2,.*"resend":true' out
 test "$(ls ep/packets)" = 2.txt
