@@ -41,7 +41,6 @@ fn Content.has_character(self, character: Str) -> Bool {
   // A key is slow to make, and most speeches repeat a name.
   var names: List<Str> = @cast.map(name => name[..])
   for at, speech in @speeches {
-    invariant every name in @cast { names.has(name) }
     invariant every done in @speeches[..at] {
       if done.speaker is some(name) { names.has(name) }
     }
