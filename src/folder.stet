@@ -53,9 +53,19 @@ pub fn Folder.save_board(self, state: Board) {
 
 // Returns the file's name inside the folder.
 pub fn Folder.save_packet(self, number: PacketNumber, extension: Str, pages: [u8]) -> Text {
+  claim if succeeds {
+    any io.save(_, saved, _) returned _ { saved == pages }
+  }
+
   name = "{number}.{extension}"
   io.save("{@top}/packets/{name}", pages)
   "packets/{name}"
 }
 
-pub fn Folder.save_outdated(self, report: Str) { io.save("{@top}/outdated.txt", report) }
+pub fn Folder.save_outdated(self, report: Str) {
+  claim if succeeds {
+    any io.save(_, saved, _) returned _ { saved == report.bytes }
+  }
+
+  io.save("{@top}/outdated.txt", report)
+}

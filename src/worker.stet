@@ -46,6 +46,7 @@ type Worker {
 // Returns how many lines were refused.
 pub fn run(take folder: Folder, settings: Settings) -> Int {
   claim never uses Stdout except [Worker.publish]
+  claim never uses Board.record_sent except [Worker.send]
 
   saved = folder.load_board()
   folder.save_outdated(outdated.report(saved))
