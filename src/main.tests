@@ -334,3 +334,17 @@ test "a run with no news still brings the list up to date" {
     expect outdated_list() == list and list.contains("packet 1 not confirmed")
   })
 }
+
+test "a cut notice that nobody was listening for goes out before the next run exits" {
+  on_set(() => {
+    _ = run_command(command, input: elif + shoots_soon + draft(1, "DEFNE", "No."))
+    first = start_command(command)
+    first.type_text(confirm(1) + draft(2, "ÖMER", "Alone at last."))
+    wait(1s)
+    first.close_output()
+    expect first.wait_for_exit(1m) == 3
+
+    expect run_command(command).stdout.contains(`"packet":2`)
+    expect run_command(command) == CommandResult {}
+  })
+}
