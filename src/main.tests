@@ -348,3 +348,19 @@ test "a cut notice that nobody was listening for goes out before the next run ex
     expect run_command(command) == CommandResult {}
   })
 }
+
+test "whatever fails, the next run announces every packet that the list says was sent" {
+  is_rewritten = each(false, true)
+  on_set(() => {
+    _ = run_command(command, input: crew(2) + elif)
+    first = simulate(() => run_command(command, input: draft(1, "DEFNE", "No.")))
+
+    // The crew's pages don't change, but their packets can't be resent as they are.
+    second = run_command(command, input: if is_rewritten { draft(2, "DEFNE", "Yes.") } else { "" })
+    expect second.exit_code == 0
+    for row in outdated_list().lines()[1..] {
+      number = row.cut_text("packet ").1?.cut(' ').0 else panic("something owed wasn't sent")
+      expect (first.stdout + second.stdout).contains(`"packet":` + "{number},")
+    }
+  })
+}
