@@ -42,5 +42,6 @@ SPEC.md is a short brief, so these were decided without the owner.
   aren't changes.
 - Times are shown in Istanbul time (UTC+3).
 - The list also has those who haven't been sent a scene yet.
-- If the worker dies between saving a packet and announcing it, the packet goes out at its first resend.
+- After a crash or a failure, the next run at once resends the last packets, in case they were never
+  announced. So a packet may first be heard of as a resend.
 - Only one worker can use a folder at a time, and none starts if its saved state is damaged.

@@ -21,6 +21,8 @@ pub type Board {
   pub readonly people: Map<Text, Duties> = Map(),
   pub readonly holdings: Map<Slot, Holding> = Map(),
   pub readonly dispatches: Map<PacketNumber, Dispatch> = Map(),
+  // Packets that are recorded as sent or resent, but whose lines may not have been printed.
+  pub readonly unannounced: Set<PacketNumber> = Set(),
   next_packet: PacketNumber = 1,
 }
   // A confirmation finds its pages through the packet's record, so that has to list all of them.
@@ -57,6 +59,9 @@ const empty_holding = Holding.new()
 // Later than any shooting time, whose year has four digits, so that scenes which have none sort
 // last.
 pub const never_needed = Moment.from_seconds(500_000_000_000)
+
+// A packet that was last sent at this time is due for a resend, whatever the interval.
+const long_ago = Moment.from_seconds(-500_000_000_000)
 
 fn has_no_repeats(scenes: [Text]) -> Bool {
   every i in 0..scenes.size {
@@ -248,7 +253,13 @@ pub fn Board.record_sent(edit self, packet: Packet, file: Str, now: Moment) {
     other == packet.number or @dispatches.get(other) == (old @dispatches).get(other)
   }
 
-  claim identical(self, Board { ..old self, holdings: @holdings, dispatches: @dispatches })
+  claim @unannounced.has(packet.number) and @unannounced.has_all(old @unannounced)
+  claim identical(self, Board {
+    ..old self,
+    holdings: @holdings,
+    dispatches: @dispatches,
+    unannounced: @unannounced,
+  })
 
   for at, sheet in packet.sheets {
     invariant every done in packet.sheets[..at] {
@@ -268,6 +279,7 @@ pub fn Board.record_sent(edit self, packet: Packet, file: Str, now: Moment) {
 
   scenes = packet.scenes()
   @dispatches[packet.number] = Dispatch { person: packet.person, scenes, file, last_sent: now }
+  @unannounced.add(packet.number)
 }
 
 // The scene shoots at this time, or one of the person's pages says that it does.
@@ -361,7 +373,22 @@ pub fn Board.record_resent(edit self, number: PacketNumber, now: Moment) {
     other == number or @dispatches.get(other) == (old @dispatches).get(other)
   }
 
-  claim identical(self, Board { ..old self, dispatches: @dispatches })
+  claim @unannounced.has(number) and @unannounced.has_all(old @unannounced)
+  claim identical(self, Board { ..old self, dispatches: @dispatches, unannounced: @unannounced })
 
   @dispatches[number].last_sent = now
+  @unannounced.add(number)
+}
+
+pub fn Board.record_announced(edit self) {
+  claim identical(self, Board { ..old self, unannounced: Set() })
+
+  @unannounced = Set()
+}
+
+// Makes the packets that an earlier run may not have announced due for a resend.
+pub fn Board.make_unannounced_due(edit self) {
+  claim identical(self, Board { ..old self, dispatches: @dispatches })
+
+  for number in @unannounced { @dispatches[number].last_sent = long_ago }
 }

@@ -190,8 +190,9 @@ test "a packet that nobody was listening for is resent by the next run" {
     expect first.wait_for_exit(1m) == 3
 
     second = start_command(command)
-    wait(11m)
+    wait(1s)
     expect sent(second) == [1]
+    expect_sent_in(10m - 1s, second, [1], [1, 1])
   })
 }
 
@@ -362,5 +363,26 @@ test "whatever fails, the next run announces every packet that the list says was
       number = row.cut_text("packet ").1?.cut(' ').0 else panic("something owed wasn't sent")
       expect (first.stdout + second.stdout).contains(`"packet":` + "{number},")
     }
+  })
+}
+
+test "a run that's stopped by a signal leaves nothing to announce again" {
+  on_set(() => {
+    first = start_command(command)
+    first.type_text(elif + shoots_soon + draft(1, "DEFNE", "No."))
+    wait(1m)
+    first.signal(:term)
+    wait(1s)
+    expect sent(first) == [1] and run_command(command) == CommandResult {}
+  })
+}
+
+test "a resend that nobody was listening for is made by the next run" {
+  on_set(() => {
+    first = start_command(command)
+    first.type_text(elif + shoots_soon + draft(1, "DEFNE", "No."))
+    wait(1m)
+    first.close_output()
+    expect first.wait_for_exit(10m) == 3 and run_command(command).stdout.contains(`"packet":1`)
   })
 }

@@ -60,6 +60,7 @@ pub fn run(take folder: Folder, settings: Settings) -> Int {
   }
 
   // What an earlier run left unsent has waited for an unknown time, so it waits no longer.
+  worker.board.make_unannounced_due()
   worker.planner.hurry(worker.board, Clock.now())
   loop {
     // A signal doesn't cut a round short.
@@ -69,6 +70,9 @@ pub fn run(take folder: Folder, settings: Settings) -> Int {
   }
 
   worker.helpers.stop_all()
+
+  // Without this, the next run would announce the last packets again.
+  tasks.uncanceled(forever, () => worker.folder.save_board(worker.board))
   worker.refused_lines
 }
 
@@ -82,6 +86,8 @@ fn Worker.wait(edit self, wake_at: Moment) {
 
 // Deals with all that has happened, and returns when the next round is due.
 fn Worker.round(edit self) -> Moment {
+  claim before Board.record_announced(_) { Worker.publish returned _ }
+
   // The input comes first. Any draft that arrived before a helper finished is then on the board by
   // the time that the helper's packet is looked at.
   lines_before = @input.line_count()
@@ -105,7 +111,11 @@ fn Worker.round(edit self) -> Moment {
   for packet in plan.started { @helpers.start(packet.number, marks.packet_text(packet)) }
   for number in plan.resent { notices.push(@delivery(number, now, resend: true)) }
 
-  if not notices.is_empty() { @publish(notices) }
+  if not notices.is_empty() {
+    @publish(notices)
+    @board.record_announced()
+  }
+
   plan.wake_at
 }
 
@@ -169,8 +179,8 @@ fn Worker.delivery(self, packet: PacketNumber, now: Moment, resend: Bool) -> Not
   :packet(Delivery { packet, person, file, scenes, rush, resend })
 }
 
-// The board is saved first. After a crash it may then show a packet that never left, which is
-// resent, but it can't miss one that did, whose holder would never hear of a cut.
+// The board is saved first. After a crash it may then show a packet that never left, which the
+// next run resends at once, but it can't miss one that did, whose holder would never hear of a cut.
 fn Worker.publish(self, notices: [Notice]) {
   claim before io.write_stdout(_) { Folder.save_board(_, @board) returned _ }
   claim before io.write_stdout(_) {
