@@ -386,3 +386,12 @@ test "a resend that nobody was listening for is made by the next run" {
     expect first.wait_for_exit(10m) == 3 and run_command(command).stdout.contains(`"packet":1`)
   })
 }
+
+test "an actor who also follows the props is told when their character is cut" {
+  on_set(() => {
+    with_props = `{"type":"person","name":"Elif","plays":["Defne"],"follows":["props"]}` + "\n"
+    _ = run_command(command, input: with_props + draft(1, "DEFNE", "No."))
+    _ = run_command(command, input: draft(2, "ÖMER", "Alone at last."))
+    expect Exec.stdin_of(1).contains("ROLE CUT: you no longer play Defne in this scene.\n")
+  })
+}
