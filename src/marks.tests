@@ -1,7 +1,8 @@
 import time
+import ./board { Board }
 import ./reader { expected_scene, read_scenes }
 import ./samples { defne_says }
-import ./script { Content }
+import ./script { Content, Draft, Duties }
 
 fn page(draft: Int, content: Content) -> Page {
   Page { draft, shoots_at: time.parse("2027-03-02T06:00:00Z"), roles: ["Defne"], content }
@@ -152,5 +153,46 @@ test "nothing in a name or a speech can pass for a scene, a cut or a mark" {
 test "any time that can be read can be written" {
   for text in ["0000-01-01T00:00:00Z", "9999-12-31T23:59:59Z"] {
     expect shooting_time(time.parse(text)) != "not scheduled"
+  }
+}
+
+type Role = defne | leyla
+data Rewrite { cast: List<Role>, plays: List<Role>, follows_props: Bool, confirms: u8? }
+
+test "a packet tells of each role that its reader may still think is theirs" (
+  rewrites: List<Rewrite>,
+) {
+  var state = Board.new()
+
+  // The roles on the page that Elif last confirmed, and then on each that she was sent since.
+  var held: List<(Int, List<Role>)> = [(0, [])]
+  for at, rewrite in rewrites {
+    plays = rewrite.plays.map(role => copy role.name)
+    state.assign("Elif", Duties {
+      plays,
+      follows: if rewrite.follows_props { [:props] } else { [] },
+    })
+
+    cast = rewrite.cast.map(role => copy role.name)
+    content = Content { heading: "TAKE {at}", cast, speeches: [], props: [] }
+    state.revise("7", Draft { number: at + 1, content })
+    packet = state.new_packet("Elif", ["7"])
+    state.record_sent(packet, "file", Moment.epoch())
+
+    text = packet_text(packet)
+    roles = rewrite.plays.filter(role => rewrite.cast.has(role))
+    has_page = rewrite.follows_props or not roles.is_empty()
+    for role in Role.all {
+      is_cut = not roles.has(role) and held.any(((_, had)) => had.has(role))
+      if is_cut and not has_page { expect text.contains("\nCUT: ") }
+      expect text.count("\nROLE CUT: you no longer play {role.name} ")
+        == (if is_cut and has_page { 1 } else { 0 })
+    }
+
+    held.push((packet.number, roles))
+    if rewrite.confirms is some(choice) {
+      held.remove_range(0, 1 + Int(choice) % (held.size - 1))
+      state.confirm("Elif", held[0].0)
+    }
   }
 }
