@@ -30,6 +30,8 @@ SPEC.md is a short brief, so these were decided without the owner.
   packets that are as urgent, so that it can't hold them up.
 - A packet is resent as it is only while all of it is current. Otherwise its unconfirmed scenes get a
   new packet when the resend is due.
+- Somebody whose character is cut, but who has another role or follows some part of the scene, gets
+  their new page with a `ROLE CUT` line. It's in each packet until they confirm one that has it.
 - A change that's taken back is sent to those who were sent the change.
 - Confirming a packet settles earlier packets' pages of the same scenes. Confirming one of those
   afterward, or confirming twice, does nothing.

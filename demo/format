@@ -6,4 +6,4 @@ echo '<!doctype html><meta charset="utf-8"><meta name="viewport" content="width=
 echo '<body style="font-family: monospace; white-space: pre-wrap">'
 sed -e 's/&/\&amp;/g; s/</\&lt;/g' \
   -e 's|^+.*|<mark>&</mark>|; s|^-.*|<del>&</del>|' \
-  -e 's|^SCENE .*|<hr><b>&</b>|; s|^CUT:.*|<mark><b>&</b></mark>|'
+  -e 's|^SCENE .*|<hr><b>&</b>|; s|^\(ROLE \)*CUT:.*|<mark><b>&</b></mark>|'

@@ -181,11 +181,13 @@ pub fn Board.standing(self, slot: Slot) -> Standing {
 pub fn Board.sheet(self, slot: Slot) -> Sheet? {
   draft = try @scenes.get(slot.scene)?.draft
   if @standing(slot) is :settled { return none }
+  page = @wanted(slot)
   Sheet {
     scene: slot.scene,
     draft: draft.number,
     against: @holding(slot).confirmed,
-    page: @wanted(slot),
+    page,
+    cut_roles: @holding(slot).cut_roles(page),
   }
 }
 
@@ -208,12 +210,14 @@ pub fn Board.new_packet(edit self, person: Str, scenes: [Text]) -> Packet {
   Packet { number: @next_packet - 1, person, sheets }
 }
 
-// The sheet has the latest draft, and is marked against what the person last confirmed.
+// The sheet has the latest draft, is marked against what the person last confirmed, and has the
+// roles that they've lost.
 pub spec fn Board.is_fit_to_send(self, person: Text, sheet: Sheet) -> Bool {
   slot = Slot { person, scene: sheet.scene }
   @scenes.get(sheet.scene)?.draft?.number == sheet.draft
     and sheet.page == @wanted(slot)
     and sheet.against == @holding(slot).confirmed
+    and sheet.cut_roles == @holding(slot).cut_roles(sheet.page)
 }
 
 // False once a newer draft, a new time, a change of duties or a confirmation has overtaken it.

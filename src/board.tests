@@ -121,3 +121,11 @@ test "a packet and its confirmation reach each of its scenes, and nobody else's"
     expect board.standing(Slot { person: "Understudy", scene }) == :unconfirmed(2)
   }
 }
+
+test "a notice of a lost role can be resent, and a respelled role isn't lost" {
+  var board = board_after_first_packet()
+  board.assign("Elif", Duties { plays: ["DEFNE", "Ömer"] })
+  expect board.send().sheets[0].cut_roles.is_empty()
+  board.assign("Elif", actor)
+  expect board.send().sheets[0].cut_roles == ["Ömer"] and board.can_resend(3)
+}

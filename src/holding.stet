@@ -5,8 +5,15 @@ import ./script { DraftNumber, Page, reads_the_same }
 pub type PacketNumber = Int where it >= 1
 
 // One scene of a packet: `page`, marked against `against`. A sheet with no page tells the person
-// that they're cut, and one with nothing to mark against is all new.
-pub data Sheet { scene: Text, draft: DraftNumber, against: Page?, page: Page? }
+// that they're cut, and one with nothing to mark against is all new. Somebody with other work
+// in the scene keeps a page when their character is cut, and is told by `cut_roles`.
+pub data Sheet {
+  scene: Text,
+  draft: DraftNumber,
+  against: Page?,
+  page: Page?,
+  cut_roles: List<Text> = [],
+}
 
 pub data Sent { packet: PacketNumber, sheet: Sheet }
 
@@ -75,4 +82,29 @@ pub fn Holding.times(self) -> List<Moment> {
   var times = @unconfirmed.filter_map(sent => sent.sheet.page?.shoots_at)
   if @confirmed?.shoots_at is some(at) { times.push(at) }
   times
+}
+
+// The roles that are on a page that the person may be working from, and aren't on `wanted`.
+pub fn Holding.cut_roles(self, wanted: Page?) -> List<Text> {
+  claim every role: Text {
+    result.has(role)
+      == (@has_page_with(role) and not (wanted is some(page) and page.has_role(role)))
+  }
+
+  var roles = Set<Text>()
+  if @confirmed is some(page) { roles.extend(page.roles) }
+  for at, sent in @unconfirmed {
+    invariant every role: Text {
+      roles.has(role) == Holding { ..self, unconfirmed: @unconfirmed[..at] }.has_page_with(role)
+    }
+
+    if sent.sheet.page is some(page) { roles.extend(page.roles) }
+  }
+
+  roles.keys().filter(role => not (wanted is some(page) and page.has_role(role)))
+}
+
+spec fn Holding.has_page_with(self, role: Text) -> Bool {
+  (@confirmed is some(page) and page.roles.has(role))
+    or any sent in @unconfirmed { sent.sheet.page is some(page) and page.roles.has(role) }
 }

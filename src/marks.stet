@@ -75,8 +75,13 @@ fn explanation(sheet: Sheet) -> Text {
   }
 }
 
+fn role_cut_notice(role: Str) -> Text {
+  "ROLE CUT: you no longer play {printf.replace_control_chars(role)} in this scene.\n"
+}
+
 fn sheet_text(sheet: Sheet) -> Text {
-  pages = sheet.page.map(page => marked_page(sheet.against, page)) else ""
+  notices = sheet.cut_roles.map(role => role_cut_notice(role)).join("")
+  pages = sheet.page.map(page => notices + marked_page(sheet.against, page)) else ""
   name = printf.replace_control_chars(sheet.scene)
   "SCENE {name}, draft {sheet.draft}\n{explanation(sheet)}\n{pages}"
 }

@@ -27,6 +27,11 @@ pub data Page { draft: DraftNumber, shoots_at: Moment?, roles: List<Text>, conte
 // all four for one letter may send an actor a spare scene, but never loses one.
 fn character_key(name: Str) -> Text { unicode.name_key(name.replace("İ", "i").replace("ı", "i")) }
 
+pub fn Page.has_role(self, character: Str) -> Bool {
+  // A key is slow to make, and the spelling is nearly always the same.
+  @roles.has(character) or @roles.any(role => character_key(role) == character_key(character))
+}
+
 spec fn Content.lists_or_speaks(self, character: Str) -> Bool {
   (any name in @cast { character_key(name) == character_key(character) })
     or any speech in @speeches {
