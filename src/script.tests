@@ -59,3 +59,15 @@ test "somebody with several duties gets the parts for all of them" {
   page = scene_of(whole).page_for(Duties { plays: ["Neriman", "Ömer", "Defne"], follows: [:props] })
   expect page == Page { draft: 1, shoots_at: none, roles: ["Ömer", "Defne"], content: whole }
 }
+
+test "an actor has their page however their character's name was typed" {
+  (written, typed) = each(
+    ("NERİMAN", "Neri\u{307}man"),  // Python and JavaScript lower the case of İ like this.
+    ("DEFNE'NİN ANNESİ", "Defne’nin Annesi"),
+    ("AYŞE HANIM", "Ayşe  Hanım"),
+    ("AYŞE HANIM", "Ayşe\u{a0}Hanım"),
+  )
+
+  scene = scene_of(Content { ..without_defne(), cast: [written] })
+  expect scene.page_for(Duties { plays: [typed] }) is not none
+}
