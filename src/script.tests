@@ -71,3 +71,34 @@ test "an actor has their page however their character's name was typed" {
   scene = scene_of(Content { ..without_defne(), cast: [written] })
   expect scene.page_for(Duties { plays: [typed] }) is not none
 }
+
+// Each is one sign of a name, with ways in which it gets typed.
+table Sign   | spellings: Str {
+  i          | "i|ı|I|İ|i\u{307}|I\u{307}"
+  s          | "s|S"
+  s_cedilla  | "ş|Ş|s\u{327}|S\u{327}"
+  o          | "o|O"
+  o_umlaut   | "ö|Ö|o\u{308}|O\u{308}"
+  apostrophe | "'|’|‘|ʼ"
+  gap        | "A A|A  A|A\u{a0}A|A\tA|A \u{202f}A"
+}
+
+fn spell(signs: [(Sign, u8)]) -> Text {
+  signs
+    .map(((sign, choice)) => {
+      ways = sign.spellings.split('|').list()
+      copy ways[Int(choice) % ways.size]
+    })
+    .join("")
+}
+
+test "names match just if they have the same signs, however each is typed" (
+  signs: List<(Sign, u8, u8)>,
+  last: (Sign, u8),
+  other_last: (Sign, u8),
+) {
+  written = spell(signs.map(((sign, choice, _)) => (sign, choice)) + [last])
+  typed = spell(signs.map(((sign, _, choice)) => (sign, choice)) + [other_last])
+  scene = scene_of(Content { heading: "PIER", cast: [written], speeches: [], props: [] })
+  expect (scene.page_for(Duties { plays: [typed] }) is not none) == (last.0 == other_last.0)
+}
