@@ -39,7 +39,8 @@ SPEC.md is a short brief, so these were decided without the owner.
   current draft is accepted. Times have no numbers, so the last to arrive counts.
 - An unknown field in a line is refused.
 - A character who speaks is in the scene, even if the cast list leaves them out. Characters match in
-  any case, with i, ı, İ and I as one letter. For people and scenes, case counts.
+  any case, with i, ı, İ and I as one letter, and with any kind of apostrophe or space. For people
+  and scenes, case counts.
 - The order of a cast list or of props, spaces at the ends of a text, and how an accent is encoded
   aren't changes.
 - Times are shown in Istanbul time (UTC+3).

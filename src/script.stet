@@ -24,8 +24,16 @@ pub data Duties { plays: List<Text> = [], follows: List<Part> = [] }
 pub data Page { draft: DraftNumber, shoots_at: Moment?, roles: List<Text>, content: Content }
 
 // Scripts write characters in capitals, and keyboards disagree on which i goes with which I. Taking
-// all four for one letter may send an actor a spare scene, but never loses one.
-fn character_key(name: Str) -> Text { unicode.name_key(name.replace("İ", "i").replace("ı", "i")) }
+// all four for one letter may send an actor a spare scene, but never loses one. The same goes for
+// the apostrophes and spaces that editors put in.
+fn character_key(name: Str) -> Text {
+  key = unicode.name_key(unicode.words(name).join(" "))
+  if key.is_ascii() { return key }
+
+  // In a key, İ is an i and a dot.
+  letters = key.replace("i\u{307}", "i").replace("ı", "i")
+  letters.replace("’", "'").replace("‘", "'").replace("ʼ", "'")
+}
 
 pub fn Page.has_role(self, character: Str) -> Bool {
   // A key is slow to make, and the spelling is nearly always the same.
