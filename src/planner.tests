@@ -167,3 +167,23 @@ test "a packet is marked afresh if an earlier one was confirmed after it went ou
   expect office.plan(11m) == "3 Elif 7"
   expect office.planner.formatting[3].sheets[0].against?.draft == 1
 }
+
+// Gives the scene an actor of its own, with the scene's name, who has confirmed it for that time.
+fn Office.add_solo(edit self, scene: Str, shoots_in: Duration) {
+  @board.assign(scene, script.Duties { plays: [scene] })
+  content = script.Content { heading: "PIER", cast: [scene], speeches: [], props: [] }
+  @board.revise(scene, Draft { number: 1, content })
+  @board.schedule(scene, start + shoots_in)
+  packet = @board.new_packet(scene, [scene])
+  @board.record_sent(packet, "file", start)
+  @board.confirm(scene, packet.number)
+}
+
+test "a scene that's put off from yesterday to next week lets one that's about to shoot go first" {
+  var office = Office.new()
+  office.add_solo("Can", shoots_in: -24h)
+  office.board.schedule("Can", start + 168h)
+  office.rewrite("7")
+  office.board.schedule("7", start + 10m)
+  expect office.plan(0m) == "2 Elif 7, 3 Can Can"
+}
