@@ -187,3 +187,26 @@ test "a scene that's put off from yesterday to next week lets one that's about t
   office.board.schedule("7", start + 10m)
   expect office.plan(0m) == "2 Elif 7, 3 Can Can"
 }
+
+type Hours = Int where -30 <= it <= 30
+data Move { from: Hours, to: Hours? }
+
+// The first time at which the actor may be wanted on set, or may turn up there.
+fn Move.call_time(self) -> Int {
+  min(@to else 999, if @from >= 0 { @from } else { 999 })
+}
+
+test "whoever is due on set first is served first" (moves: List<Move>) {
+  var office = Office.new()
+  for at, move in moves {
+    office.add_solo("{at}", shoots_in: 1h * move.from)
+    office.board.schedule("{at}", move.to.map(hours => start + 1h * hours))
+  }
+
+  office.planner.hurry(office.board, start)
+  plan = office.planner.plan(edit office.board, start, free_helpers: moves.size)
+  served = plan.started.map(packet => moves[packet.person.to_int() else panic("it's a number")])
+  expect served.size == moves.count(move => move.to != move.from)
+  pressing = served.map(move => move.call_time()).filter(hours => hours <= 3).sorted()
+  expect served[..pressing.size].map(move => move.call_time()) == pressing
+}
