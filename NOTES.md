@@ -21,7 +21,7 @@ SPEC.md is a short brief, so these were decided without the owner.
 - Gathering counts from a person's first unsent change, and takes all their distant changes along.
   What an earlier run was gathering goes out as soon as the next one starts.
 - A scene with no time is distant. One that's put off stays rushed for those whose pages have the
-  old time.
+  old time. Once that has passed, it goes after the scenes that are about to shoot.
 - A free helper takes rushed packets first, soonest first. It finishes a distant one that it has begun.
 - Any newer draft of one of its scenes overtakes a packet, even if that person's parts didn't change.
   So does a new time, a change to their page from new duties, or a confirmation of an earlier page.

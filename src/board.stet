@@ -306,6 +306,22 @@ pub fn Board.needed_at(self, slot: Slot) -> Moment? {
   times.min()
 }
 
+// When the person may next be on set for the scene. Nobody will turn up for an old time that has
+// passed, but the scene's own time still counts, since it may be running late.
+pub fn Board.call_time(self, slot: Slot, now: Moment) -> Moment? {
+  spec shoots_at = @scenes.get(slot.scene)?.shoots_at
+  claim if result is some(at) { @is_time_for(slot, at) and (at >= now or shoots_at == at) }
+  claim every at: Moment {
+    if @is_time_for(slot, at) and (at >= now or shoots_at == at) {
+      result is some(first) and first <= at
+    }
+  }
+
+  var times = @holding(slot).times().filter(at => at >= now)
+  if @scenes.get(slot.scene)?.shoots_at is some(at) { times.push(at) }
+  times.min()
+}
+
 fn Board.open_slots_of(self, person: Text) -> List<Slot> {
   claim every slot: Slot {
     result.has(slot)

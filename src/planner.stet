@@ -40,7 +40,7 @@ fn Wait.is_restless(self) -> Bool { @setbacks >= 3 }
 // Scenes that would go in one packet, which starts as soon as any of them is due. Rushed scenes
 // travel apart from distant ones, whose rewrites could otherwise overtake their packet.
 data Group { person: Text, is_rush: Bool, restless_scene: Text? }
-data Batch { scenes: List<Text> = [], due: Moment = never_needed, needed_at: Moment = never_needed }
+data Batch { scenes: List<Text> = [], due: Moment = never_needed, call_time: Moment = never_needed }
 
 pub type Planner {
   pub readonly policy: Policy,
@@ -173,11 +173,13 @@ fn Planner.batches(self, board: Board, now: Moment) -> List<(Group, Batch)> {
     edit batch = batches.get_or_insert(group, Batch {})
     batch.scenes.push(slot.scene)
     batch.due = min(batch.due, min(wait.gather_until, @policy.rush_from(needed_at)))
-    batch.needed_at = min(batch.needed_at, needed_at else never_needed)
+    batch.call_time = min(batch.call_time, board.call_time(slot, now) else never_needed)
   }
 
   batches.map((group, batch) => (group, batch)).sorted_by(((group, batch)) => {
-    (not group.is_rush, group.restless_scene is not none, batch.needed_at)
+    // A scene that's rushed only for an old time that has passed isn't about to shoot.
+    is_about_to_shoot = @policy.is_rush(batch.call_time, now)
+    (not group.is_rush, not is_about_to_shoot, group.restless_scene is not none, batch.call_time)
   })
 }
 

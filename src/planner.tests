@@ -210,3 +210,15 @@ test "whoever is due on set first is served first" (moves: List<Move>) {
   pressing = served.map(move => move.call_time()).filter(hours => hours <= 3).sorted()
   expect served[..pressing.size].map(move => move.call_time()) == pressing
 }
+
+test "a restless scene that's about to shoot still goes before one that's put off" {
+  var office = Office.new()
+  office.add_solo("Can", shoots_in: -24h)
+  office.board.schedule("Can", start + 168h)
+  office.board.schedule("7", start + 10m)
+  for number in 2..=6 {
+    office.rewrite("7")
+    _ = office.planner.drop_overtaken(office.board)
+    expect office.plan(0m, free_helpers: 1) == "{number} Elif 7"
+  }
+}
