@@ -395,3 +395,18 @@ test "an actor who also follows the props is told when their character is cut" {
     expect Exec.stdin_of(1).contains("ROLE CUT: you no longer play Defne in this scene.\n")
   })
 }
+
+test "somebody who confirms the right pages is left alone, though they were sent them twice" {
+  on_set(() => {
+    worker = start_command(command)
+    worker.type_text(crew(1) + shoots_soon + draft(1, "DEFNE", "No."))
+    wait(1m)
+
+    // The props don't change, but packet 1 can't be resent with an old draft's number.
+    worker.type_text(draft(2, "DEFNE", "Yes."))
+    wait(11m)
+    worker.type_text(confirm(1).replace("Elif", "1"))
+    wait(1h)
+    expect sent(worker) == [1, 2] and outdated_list() == "Everybody has confirmed their pages.\n"
+  })
+}
