@@ -32,14 +32,10 @@ pub fn Holding.new() -> Holding { Holding {} }
 
 // `wanted` is the page that the person should have now.
 pub fn Holding.standing(self, wanted: Page?) -> Standing {
-  // Nobody is left alone while any page that they may be working from is wrong.
-  claim if result is :settled {
-    reads_the_same(@confirmed, wanted)
-      and every sent in @unconfirmed { reads_the_same(sent.sheet.page, wanted) }
-  }
-
-  // Nobody who is up to date is bothered.
-  claim if @unconfirmed.is_empty() and reads_the_same(@confirmed, wanted) { result is :settled }
+  // Somebody is left alone just if every page that they may be working from is right.
+  claim (result is :settled)
+    == (reads_the_same(@confirmed, wanted)
+      and every sent in @unconfirmed { reads_the_same(sent.sheet.page, wanted) })
 
   // This compares with the last page sent, and not the confirmed one, so that a change which is
   // taken back, or a cut from a scene that was never confirmed, is owed too.

@@ -96,8 +96,13 @@ fn Day.last_confirmed(self, person: Str, scene: Str) -> Gist? {
 }
 
 fn Day.is_up_to_date(self, person: Str, scene: Str) -> Bool {
-  (last, is_confirmed) = @history(person, scene).last() else (none, true)
-  is_confirmed and last == @scenes[scene].gist_for(person)
+  right = @scenes[scene].gist_for(person)
+  for (gist, is_confirmed) in @history(person, scene).reversed() {
+    if gist != right { return false }
+    if is_confirmed { return true }
+  }
+
+  right is none
 }
 
 fn Day.judge(self, packet: Packet) {

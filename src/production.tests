@@ -107,7 +107,9 @@ fn Production.has_been_told(self, person: Text, scene: Text) -> Bool {
 }
 
 fn Production.is_up_to_date(self, person: Text, scene: Text) -> Bool {
-  @has_been_told(person, scene) and @binders[(person, scene)].since.is_empty()
+  binder = @binders[(person, scene)]
+  right = unnumbered(@right_page(person, scene))
+  unnumbered(binder.confirmed) == right and binder.since.all(sent => unnumbered(sent.page) == right)
 }
 
 // Whether the scene shoots by `time`, or any page that they may be working from says so.
@@ -222,7 +224,7 @@ fn Production.pass(edit self, minutes: Int) {
     is_rushed = @is_needed_by(person, scene, Clock.now() - slack + 3h)
     if not is_rushed and quiet < 30m + slack { continue }
     expect @has_been_told(person, scene)
-    if binder.since.last() is some(last) {
+    if not @is_up_to_date(person, scene) and binder.since.last() is some(last) {
       expect Clock.now() - last.heard_at <= slack + (if is_rushed { 10m } else { 2h })
     }
   }
