@@ -34,7 +34,8 @@ SPEC.md is a short brief, so these were decided without the owner.
   their new page with a `ROLE CUT` line. It's in each packet until they confirm one that has it.
 - A change that's taken back is sent to those who were sent the change.
 - Confirming a packet settles earlier packets' pages of the same scenes. Confirming one of those
-  afterward, or confirming twice, does nothing.
+  afterward, or confirming twice, does nothing. Somebody who was sent the same page in several
+  packets in a row can confirm any of them.
 - An older draft is refused, and so is a different draft with the current number. A repeat of the
   current draft is accepted. Times have no numbers, so the last to arrive counts.
 - An unknown field in a line is refused.

@@ -24,7 +24,7 @@ pub type Holding { pub readonly confirmed: Page? = none, pub readonly unconfirme
 pub Holding is Bytes
 
 pub type Standing =
-  | settled                    // They've confirmed the right page, and were sent nothing since.
+  | settled                    // They've confirmed the right page, and were sent no other since.
   | unconfirmed(PacketNumber)  // The right page is in this packet.
   | owed                       // The last page that they were sent isn't the right one.
 
@@ -37,15 +37,15 @@ pub fn Holding.standing(self, wanted: Page?) -> Standing {
     == (reads_the_same(@confirmed, wanted)
       and every sent in @unconfirmed { reads_the_same(sent.sheet.page, wanted) })
 
+  if reads_the_same(@confirmed, wanted)
+      and @unconfirmed.all(sent => reads_the_same(sent.sheet.page, wanted)) {
+    return :settled
+  }
+
   // This compares with the last page sent, and not the confirmed one, so that a change which is
   // taken back, or a cut from a scene that was never confirmed, is owed too.
-  if @unconfirmed.last() is some(latest) {
-    if reads_the_same(latest.sheet.page, wanted) { :unconfirmed(latest.packet) } else { :owed }
-  } else if reads_the_same(@confirmed, wanted) {
-    :settled
-  } else {
-    :owed
-  }
+  latest = @unconfirmed.last() else return :owed
+  if reads_the_same(latest.sheet.page, wanted) { :unconfirmed(latest.packet) } else { :owed }
 }
 
 pub fn Holding.record_sent(edit self, packet: PacketNumber, sheet: Sheet) {
