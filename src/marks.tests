@@ -196,3 +196,10 @@ test "a packet tells of each role that its reader may still think is theirs" (
     }
   }
 }
+
+test "a tab or a soft line break in a speech isn't printed as garbage" {
+  speech = "(sessizce)\tGel.\u{2028}Otur."
+  text =
+    sheet_text(Sheet { scene: "7", draft: 1, against: none, page: page(1, defne_says(speech)) })
+  expect text.ends_with("+   DEFNE: (sessizce) Gel.\n+   Otur.\n")
+}
