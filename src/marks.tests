@@ -1,4 +1,5 @@
 import time
+import unicode
 import ./board { Board }
 import ./reader { expected_scene, read_scenes }
 import ./samples { defne_says }
@@ -202,4 +203,15 @@ test "a tab or a soft line break in a speech isn't printed as garbage" {
   text =
     sheet_text(Sheet { scene: "7", draft: 1, against: none, page: page(1, defne_says(speech)) })
   expect text.ends_with("+   DEFNE: (sessizce) Gel.\n+   Otur.\n")
+}
+
+test "every kind of space is printed as a space or a line break" {
+  spaces = unicode.property_ranges("White_Space") else panic("Unicode has that property")
+  for range in spaces.chunks(2) {
+    for code in range[0]..=range[1] {
+      space = Char.of(u32(code)) else panic("a space is a character")
+      text = marked("+", "Gel.{space}Otur.")
+      expect text == "+   Gel.\n+   Otur.\n" or unicode.words(text) == ["+", "Gel.", "Otur."]
+    }
+  }
 }
