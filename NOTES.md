@@ -44,6 +44,8 @@ SPEC.md is a short brief, so these were decided without the owner.
   and scenes, case counts.
 - The order of a cast list or of props, spaces at the ends of a text, and how an accent is encoded
   aren't changes.
+- On a page, a tab is printed as a space, and any kind of line break starts a new line. Other control
+  characters are printed as U+FFFD.
 - Times are shown in Istanbul time (UTC+3).
 - The list also has those who haven't been sent a scene yet.
 - After a crash or a failure, the next run at once resends the last packets, in case they were never

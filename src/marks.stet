@@ -36,9 +36,21 @@ fn Section.items(self, page: Page) -> List<Text> {
   }
 }
 
+// The other ways in which editors break a line.
+const line_breaks: List<Text> = ["\r\n", "\r", "\u{b}", "\u{c}", "\u{85}", "\u{2028}", "\u{2029}"]
+
+fn with_plain_spacing(item: Str) -> Text {
+  var plain = item.replace("\t", " ")
+  for line_break in line_breaks { plain = plain.replace(line_break, "\n") }
+  plain
+}
+
 // Every line of the item gets the mark, so that nothing in a script can pass for one.
 fn marked(mark: Str, item: Str) -> Text {
-  item.lines().map(line => "{mark}   {printf.replace_control_chars(line)}\n").join("")
+  with_plain_spacing(item)
+    .lines()
+    .map(line => "{mark}   {printf.replace_control_chars(line)}\n")
+    .join("")
 }
 
 fn marked_items(before: [Text], after: [Text]) -> Text {
