@@ -7,14 +7,27 @@ SPEC.md is a short brief, so these were decided without the owner.
 - **Is a new shooting time a change that people are sent?** Here it is: the time is on the page.
 - **When is a scene over?** Nothing says that one has been shot, so a scene whose time has passed
   is taken to be running late, and its packets are rushed and resent until they're confirmed. An
-  assistant can confirm for somebody who has left. Use a new folder for each episode.
+  assistant can confirm for somebody who has left. Use a new folder for each episode. A late change
+  to a scene that was shot yesterday therefore goes ahead of today's scenes, and heads the list. The
+  alternative is a line that says that a scene is shot, or a time after which it counts as shot.
+- **Should a rushed packet take a helper from a distant one?** Here it waits for the first free
+  helper, which can take as long as `--timeout`. Stopping the distant one would waste its work.
+- **Are "ÖMER (DIŞ SES)" and "ÖMER" one character? Are "Kâmil" and "KAMİL"?** Here they aren't, and
+  nothing warns of a role that's in no scene, so that actor gets no pages unless the cast list has
+  their spelling. The alternative is to ignore brackets and accents, or to report such roles.
+- **Should a `schedule` line with no `at` be refused?** Here it takes the scene off the schedule, as
+  null does, since some programs leave nulls out. A sender that drops the time by mistake makes the
+  scene distant without a warning.
+- **Should the worker mend a folder that somebody has tidied?** Here a resend names its packet's file
+  even if that's gone. If the file "board" is gone, the worker starts afresh and writes over the old
+  packets. It could format a missing packet again, and refuse a folder with packets but no board.
 
 ## Rules that must always hold
 1. My changes are marked against the version that I last confirmed, however many drafts came between.
 2. If I'm cut from a scene that I was sent, I'm told, even if I never confirmed it.
 3. I'm never sent a packet that a newer draft overtook while it was being formatted.
 4. If my pages may be out of date, I'm on the assistants' list, and I'm sent pages until I confirm.
-5. A scene that's about to shoot doesn't wait for distant ones.
+5. A scene that's about to shoot doesn't wait for distant ones, except those that a helper has begun.
 6. A restart forgets nothing that I was sent, and no confirmation that the worker said it had saved.
 
 ## Other rules
@@ -46,7 +59,8 @@ SPEC.md is a short brief, so these were decided without the owner.
   aren't changes.
 - On a page, a tab is printed as a space, and any kind of line break starts a new line. Other control
   characters are printed as U+FFFD.
-- Times are shown in Istanbul time (UTC+3).
+- Times are shown in Istanbul time (UTC+3), to the minute. A move of a few seconds is still sent,
+  with nothing marked.
 - The list also has those who haven't been sent a scene yet.
 - After a crash or a failure, the next run at once resends the last packets, in case they were never
   announced. So a packet may first be heard of as a resend.
