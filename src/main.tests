@@ -410,3 +410,43 @@ test "somebody who confirms the right pages is left alone, though they were sent
     expect sent(worker) == [1, 2] and outdated_list() == "Everybody has confirmed their pages.\n"
   })
 }
+
+fn actor(name: Str, role: Str) -> Text {
+  `{"type":"person","name":"` + name + `","plays":["` + role + `"]}` + "\n"
+}
+
+// What a run prints if it saves its lines, and then sends one new packet of a distant scene.
+fn one_packet(lines: Int, packet: Int, person: Str, scene: Str) -> CommandResult {
+  stdout = """
+    \{"type":"saved","lines":{lines}}
+    \{"type":"packet","packet":{packet},"person":"{person}","file":"packets/{packet}.pdf","scenes":["{scene}"],"rush":false,"resend":false}
+
+    """
+
+  CommandResult { stdout }
+}
+
+test "an actor whose speech becomes a voice-over gets the marked page" {
+  on_set(() => {
+    set_up = actor("Barış", "Ömer") + schedule("7", Clock.now() + 24h)
+    expect run_command(command, input: set_up + draft(1, "ÖMER", "Alo?"))
+      == one_packet(3, 1, "Barış", "7")
+
+    second = confirm(1).replace("Elif", "Barış") + draft(2, "ÖMER (DIŞ SES)", "Alo?")
+    expect run_command(command, input: second) == one_packet(2, 2, "Barış", "7")
+    expect not Exec.stdin_of(1).contains("CUT")
+    expect Exec.stdin_of(1).contains("-   ÖMER: Alo?\n+   ÖMER (DIŞ SES): Alo?\n")
+
+    third = confirm(2).replace("Elif", "Barış") + draft(3, "ÖMER(DIŞ SES)", "Defne, sen misin?")
+    expect run_command(command, input: third) == one_packet(2, 3, "Barış", "7")
+  })
+}
+
+test "a role with a note of its own gets only the scenes that have that note" {
+  on_set(() => {
+    as_child = `{"type":"draft","scene":"8","draft":1,"heading":"PIER","props":[],"speeches":[],`
+      + `"cast":["DEFNE (ÇOCUK) (DIŞ SES)"]}`
+    input = actor("Ada", "Defne (çocuk)") + draft(1, "DEFNE (DIŞ SES)", "O yaz.") + as_child
+    expect run_command(command, input) == one_packet(3, 1, "Ada", "8")
+  })
+}

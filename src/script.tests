@@ -66,6 +66,7 @@ test "an actor has their page however their character's name was typed" {
     ("DEFNE'NİN ANNESİ", "Defne’nin Annesi"),
     ("AYŞE HANIM", "Ayşe  Hanım"),
     ("AYŞE HANIM", "Ayşe\u{a0}Hanım"),
+    ("KAMİL", "Kâmil"),
   )
 
   scene = scene_of(Content { ..without_defne(), cast: [written] })
