@@ -75,11 +75,15 @@ test "an actor has their page however their character's name was typed" {
 
 // Each is one sign of a name, with ways in which it gets typed.
 table Sign   | spellings: Str {
-  i          | "i|ı|I|İ|i\u{307}|I\u{307}"
+  a          | "a|A|â|Â|a\u{302}|A\u{302}"
+  i          | "i|ı|I|İ|i\u{307}|I\u{307}|î|Î|i\u{302}|I\u{302}|ı\u{302}|İ\u{302}"
+  u          | "u|U|û|Û|u\u{302}|U\u{302}"
+  u_umlaut   | "ü|Ü|u\u{308}|U\u{308}"
   s          | "s|S"
   s_cedilla  | "ş|Ş|s\u{327}|S\u{327}"
   o          | "o|O"
   o_umlaut   | "ö|Ö|o\u{308}|O\u{308}"
+  o_hat      | "ô|Ô|o\u{302}|O\u{302}"
   apostrophe | "'|’|‘|ʼ"
   gap        | "A A|A  A|A\u{a0}A|A\tA|A \u{202f}A"
 }
@@ -102,4 +106,42 @@ test "names match just if they have the same signs, however each is typed" (
   typed = spell(signs.map(((sign, _, choice)) => (sign, choice)) + [other_last])
   scene = scene_of(Content { heading: "PIER", cast: [written], speeches: [], props: [] })
   expect (scene.page_for(Duties { plays: [typed] }) is not none) == (last.0 == other_last.0)
+}
+
+fn is_cast(written: Str, role: Str, is_speaker: Bool) -> Bool {
+  cast: List<Text> = if is_speaker { [] } else { [written] }
+  speeches: List<Speech> = if is_speaker { [Speech { speaker: written, text: "Alo?" }] } else { [] }
+  scene = scene_of(Content { heading: "PIER", cast, speeches, props: [] })
+  scene.page_for(Duties { plays: [role] }) is not none
+}
+
+test "no note in brackets after a character's name cuts its actor" (
+  name: Text,
+  note: Text,
+  is_speaker: Bool,
+) {
+  gap = each("", " ", "  ", "\u{a0}")
+  expect is_cast("K{name}{gap}({note})", "K{name}", is_speaker)
+}
+
+table Piece | text: Str {
+  letter    | "Ö"
+  space     | " "
+  open      | "("
+  close     | ")"
+}
+
+test "a name is a part for just the roles that are all of it, or all before a bracket" (
+  pieces: List<Piece>,
+  is_speaker: Bool,
+) {
+  written = "K" + pieces.map(piece => piece.text).join("")
+  for kept in 0..=pieces.size {
+    role = "K" + pieces[..kept].map(piece => piece.text).join("")
+    next = pieces[kept..].first_where(piece => piece is not :space)
+    expect is_cast(written, role, is_speaker) == (next is none or next == :open)
+
+    // A role isn't shortened.
+    expect is_cast(role, written, is_speaker) == (next is none)
+  }
 }
