@@ -12,9 +12,6 @@ SPEC.md is a short brief, so these were decided without the owner.
   alternative is a line that says that a scene is shot, or a time after which it counts as shot.
 - **Should a rushed packet take a helper from a distant one?** Here it waits for the first free
   helper, which can take as long as `--timeout`. Stopping the distant one would waste its work.
-- **Are "ÖMER (DIŞ SES)" and "ÖMER" one character? Are "Kâmil" and "KAMİL"?** Here they aren't, and
-  nothing warns of a role that's in no scene, so that actor gets no pages unless the cast list has
-  their spelling. The alternative is to ignore brackets and accents, or to report such roles.
 - **Should a `schedule` line with no `at` be refused?** Here it takes the scene off the schedule, as
   null does, since some programs leave nulls out. A sender that drops the time by mistake makes the
   scene distant without a warning.
@@ -29,6 +26,7 @@ SPEC.md is a short brief, so these were decided without the owner.
 4. If my pages may be out of date, I'm on the assistants' list, and I'm sent pages until I confirm.
 5. A scene that's about to shoot doesn't wait for distant ones, except those that a helper has begun.
 6. A restart forgets nothing that I was sent, and no confirmation that the worker said it had saved.
+7. A note in brackets after my character's name never cuts me from a scene.
 
 ## Other rules
 - Gathering counts from a person's first unsent change, and takes all their distant changes along.
@@ -53,8 +51,8 @@ SPEC.md is a short brief, so these were decided without the owner.
   current draft is accepted. Times have no numbers, so the last to arrive counts.
 - An unknown field in a line is refused.
 - A character who speaks is in the scene, even if the cast list leaves them out. Characters match in
-  any case, with i, ı, İ and I as one letter, and with any kind of apostrophe or space. For people
-  and scenes, case counts.
+  any case, with i, ı, İ and I as one letter, and with any kind of apostrophe or space. â, î and û
+  match a, i and u, but other accents count. For people and scenes, case counts.
 - The order of a cast list or of props, spaces at the ends of a text, and how an accent is encoded
   aren't changes.
 - On a page, a tab is printed as a space, and any kind of line break starts a new line. Other control

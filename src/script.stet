@@ -25,14 +25,22 @@ pub data Page { draft: DraftNumber, shoots_at: Moment?, roles: List<Text>, conte
 
 // Scripts write characters in capitals, and keyboards disagree on which i goes with which I. Taking
 // all four for one letter may send an actor a spare scene, but never loses one. The same goes for
-// the apostrophes and spaces that editors put in.
+// the apostrophes and spaces that editors put in, and for the circumflex that Turkish may leave
+// off.
 fn character_key(name: Str) -> Text {
   key = unicode.name_key(unicode.words(name).join(" "))
   if key.is_ascii() { return key }
 
-  // In a key, İ is an i and a dot.
-  letters = key.replace("i\u{307}", "i").replace("ı", "i")
+  // In a key, İ is an i and a dot, and a circumflex on İ or ı is a separate mark.
+  one_i = key.replace("i\u{307}", "i").replace("ı", "i").replace("i\u{302}", "i")
+  letters = one_i.replace("â", "a").replace("î", "i").replace("û", "u")
   letters.replace("’", "'").replace("‘", "'").replace("ʼ", "'")
+}
+
+// A name in a script also counts as the text before any "(" in it. A role is never shortened.
+fn is_part_for(name_key: Str, role_key: Str) -> Bool {
+  rest = name_key.strip_prefix(role_key) else return false
+  rest.is_empty() or rest.trim_start().starts_with("(")
 }
 
 pub fn Page.has_role(self, character: Str) -> Bool {
@@ -41,9 +49,9 @@ pub fn Page.has_role(self, character: Str) -> Bool {
 }
 
 spec fn Content.lists_or_speaks(self, character: Str) -> Bool {
-  (any name in @cast { character_key(name) == character_key(character) })
+  (any name in @cast { is_part_for(character_key(name), character_key(character)) })
     or any speech in @speeches {
-      speech.speaker is some(name) and character_key(name) == character_key(character)
+      speech.speaker is some(name) and is_part_for(character_key(name), character_key(character))
     }
 }
 
@@ -66,7 +74,7 @@ fn Content.has_character(self, character: Str) -> Bool {
   }
 
   key = character_key(character)
-  names.any(name => character_key(name) == key)
+  names.any(name => is_part_for(character_key(name), key))
 }
 
 // Returns none if the person has nothing to do with the scene.
