@@ -450,3 +450,25 @@ test "a role with a note of its own gets only the scenes that have that note" {
     expect run_command(command, input) == one_packet(3, 1, "Ada", "8")
   })
 }
+
+test "the list names each speaker whom nobody plays, until somebody does" {
+  on_set(() => {
+    company = actor("Ali", "Kâmil") + actor("Barış", "Omer") + actor("Ada", "Defne (çocuk)")
+    scene = `{"type":"draft","scene":"7","draft":1,"heading":"PIER","cast":["KAMİL","GARSON"],`
+      + `"props":[],"speeches":[{"speaker":"ÖMER","text":"Okudun mu?"},`
+      + `{"speaker":"DEFNE","text":"Hayır."},{"speaker":"ÖMER","text":"Oku."},`
+      + `{"speaker":"KAMİL","text":"Yeter."}]}`
+    expect run_command(command, input: company + scene) == one_packet(4, 1, "Ali", "7")
+    unplayed = "\nScene 7: nobody plays ÖMER\nScene 7: nobody plays DEFNE\n"
+    expect outdated_list() == """
+      NEEDED BY      SCENE  PERSON  CONFIRMED  NEEDS    STATUS
+      not scheduled  7      Ali     nothing    draft 1  packet 1 not confirmed
+      {unplayed}
+      """
+
+    _ = run_command(command, input: confirm(1).replace("Elif", "Ali"))
+    expect outdated_list() == "Everybody has confirmed their pages.\n{unplayed}"
+    _ = run_command(command, input: actor("Barış", "Ömer"))
+    expect outdated_list().ends_with("not confirmed\n\nScene 7: nobody plays DEFNE\n")
+  })
+}
