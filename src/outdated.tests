@@ -1,5 +1,5 @@
 import ./samples { actor, defne_says, props_master, without_defne }
-import ./script { Draft }
+import ./script { Content, Draft, Duties, Speech }
 
 test "the list has everybody who isn't settled, and the soonest scene first" {
   var state = Board.new()
@@ -60,4 +60,70 @@ test "a scene that's put off is listed by the time on the person's pages" {
   state.record_sent(state.new_packet("Elif", ["9"]), "file", Moment.epoch())
   state.schedule("9", Moment.epoch() + 24h)
   expect report(state).lines()[1].starts_with("Thu 1970-01-01 03:00  9 ")
+}
+
+// These are in the order of the table's ties.
+table Place | scene: Str {
+  ten       | "10"
+  seven     | "7"
+  seven_a   | "7A"
+}
+
+table Role | typed: Str {
+  omer     | "Ömer"
+  misspelt | "Omer"
+  defne    | "Defne"
+  child    | "Defne (çocuk)"
+}
+
+table Speaker | written: Str     | roles: List<Role> {
+  omer        | "ÖMER"           | [:omer]
+  lower_case  | "Ömer"           | [:omer]
+  voice_over  | "ÖMER (DIŞ SES)" | [:omer]
+  defne       | "DEFNE"          | [:defne]
+  child       | "DEFNE (ÇOCUK)"  | [:defne, :child]
+}
+
+type Change = write(Place, List<Speaker?>) | omit(Place) | cast(is_elif: Bool, List<Role>)
+
+fn content_with(speakers: [Speaker?]) -> Content {
+  speeches = speakers.map(speaker => Speech { speaker: copy speaker?.written, text: "Alo?" })
+  Content { heading: "PIER", cast: ["GARSON"], speeches, props: [] }
+}
+
+test "each speaker has an actor who gets the scene, or else is listed" (changes: List<Change>) {
+  var state = Board.new(), speakers = Map<Place, List<Speaker?>>(), roles = Map<Text, List<Role>>()
+  state.assign("Sound", Duties { follows: [:speeches] })
+  for at, change in changes {
+    match change {
+      :write(place, speaking) => {
+        state.revise(place.scene, Draft { number: at + 1, content: content_with(speaking) })
+        speakers[place] = speaking
+      }
+      :omit(place) => {
+        state.revise(place.scene, Draft { number: at + 1, content: none })
+        speakers[place] = []
+      }
+      :cast(is_elif, played) => {
+        person = if is_elif { "Elif" } else { "Barış" }
+        state.assign(person, Duties { plays: played.map(role => copy role.typed) })
+        roles[person] = played
+      }
+    }
+  }
+
+  var expected = List<Text>()
+  for place in Place.all {
+    for speaking in speakers.get(place) else [] {
+      speaker = speaking else continue
+      actors = roles.keys().filter(name => roles[name].any(role => speaker.roles.has(role)))
+      expect actors.all(person => state.wanted(Slot { person, scene: place.scene }) is not none)
+      if actors.is_empty() {
+        expected.push_unique("Scene {place.scene}: nobody plays {speaker.written}\n")
+      }
+    }
+  }
+
+  list = report(state)
+  expect list.cut_text("\n\n").1 == if expected.is_empty() { none } else { expected.join("") }
 }
