@@ -27,6 +27,7 @@ SPEC.md is a short brief, so these were decided without the owner.
 5. A scene that's about to shoot doesn't wait for distant ones, except those that a helper has begun.
 6. A restart forgets nothing that I was sent, and no confirmation that the worker said it had saved.
 7. A note in brackets after my character's name never cuts me from a scene.
+8. Every speaker in a scene's latest draft has an actor who gets that scene, or is named on the list.
 
 ## Other rules
 - Gathering counts from a person's first unsent change, and takes all their distant changes along.
@@ -60,6 +61,8 @@ SPEC.md is a short brief, so these were decided without the owner.
 - Times are shown in Istanbul time (UTC+3), to the minute. A move of a few seconds is still sent,
   with nothing marked.
 - The list also has those who haven't been sent a scene yet.
+- A speaker whom nobody plays is listed once a scene for each spelling, by scene name ("10" before
+  "7") and then by first speech. Characters who don't speak aren't listed. It's no refusal.
 - After a crash or a failure, the next run at once resends the last packets, in case they were never
   announced. So a packet may first be heard of as a resend.
 - Only one worker can use a folder at a time, and none starts if its saved state is damaged.

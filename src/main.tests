@@ -407,7 +407,9 @@ test "somebody who confirms the right pages is left alone, though they were sent
     wait(11m)
     worker.type_text(confirm(1).replace("Elif", "1"))
     wait(1h)
-    expect sent(worker) == [1, 2] and outdated_list() == "Everybody has confirmed their pages.\n"
+    expect sent(worker) == [1, 2]
+    expect outdated_list()
+      == "Everybody has confirmed their pages.\n\nScene 7: nobody plays DEFNE\n"
   })
 }
 

@@ -1,8 +1,9 @@
-// The assistants' list of who holds outdated pages.
+// The assistants' list of who holds outdated pages, and of the speakers whom nobody plays.
+import printf
 import unicode
 import ./board { Board, Slot, never_needed }
 import ./marks { shooting_time }
-import ./script { Page }
+import ./script { Page, Scene, is_played_as }
 
 fn confirmed_text(confirmed: Page?) -> Text {
   if confirmed is some(page) { "draft {page.draft}" } else { "nothing" }
@@ -49,7 +50,7 @@ fn rows(board: Board, take slots: List<Slot>) -> List<List<Text>> {
 
 const all_clear = "Everybody has confirmed their pages.\n"
 
-pub fn report(board: Board) -> Text {
+fn table_of(board: Board) -> Text {
   claim result
     == if board.open_slots().is_empty() {
       all_clear
@@ -59,4 +60,54 @@ pub fn report(board: Board) -> Text {
 
   slots = board.open_slots()
   if slots.is_empty() { all_clear } else { unicode.format_table(rows(board, slots), []) }
+}
+
+fn unplayed_line(scene: Str, speaker: Str) -> Text {
+  printf.replace_control_chars("Scene {scene}: nobody plays {speaker}") + "\n"
+}
+
+// The scenes and their speakers whom nobody plays, by scene and then by first speech.
+fn unplayed(board: Board) -> List<(Text, Text)> {
+  // Every speaker in a scene's latest draft is here, unless somebody plays them. That person then
+  // has a page of the scene, by `script.speaker_has_page`.
+  claim every name, scene in board.scenes {
+    if scene.draft?.content is some(content) {
+      every speech in content.speeches {
+        if speech.speaker is some(speaker) {
+          result.has((name, speaker)) or any _, duties in board.people {
+            any role in duties.plays { is_played_as(speaker, role) }
+          }
+        }
+      }
+    }
+  }
+
+  roles = board.people.values().flat_map(duties => copy duties.plays)
+  prove every role in roles {
+    any _, duties in board.people { duties.plays.has(role) }
+  }
+
+  board.scenes.keys().sorted().flat_map(name => unplayed_in(name, board.scenes[name], roles))
+}
+
+fn unplayed_in(name: Text, scene: Scene, roles: [Text]) -> List<(Text, Text)> {
+  claim if scene.draft?.content is some(content) {
+    every speech in content.speeches {
+      if speech.speaker is some(speaker) {
+        result.has((name, speaker)) or any role in roles { is_played_as(speaker, role) }
+      }
+    }
+  }
+
+  content = scene.draft?.content else return []
+  content.unplayed_speakers(roles).map(speaker => (name, speaker))
+}
+
+pub fn report(board: Board) -> Text {
+  claim result.starts_with(table_of(board))
+  claim if unplayed(board).is_empty() { result == table_of(board) }
+  claim every (scene, speaker) in unplayed(board) { result.contains(unplayed_line(scene, speaker)) }
+
+  lines = unplayed(board).map(((scene, speaker)) => unplayed_line(scene, speaker))
+  if lines.is_empty() { table_of(board) } else { "{table_of(board)}\n{lines.join("")}" }
 }

@@ -22,6 +22,9 @@ test "the list has everybody who isn't settled, and the soonest scene first" {
     Thu 1970-01-01 03:00  9      Elif    draft 1    cut notice  not sent yet
     not scheduled         7      Barış   nothing    draft 1     not sent yet
 
+    Scene 7: nobody plays ÖMER
+    Scene 9: nobody plays ÖMER
+
     """
 
   state.schedule("7", Moment.epoch())
@@ -44,7 +47,9 @@ test "a long list has a line for every person and scene, by time, scene and name
     for scene in first..first + 10 { expected += people.map(person => "{scene} {person}") }
   }
 
-  listed = report(state).lines()[1..].map(line => line[22..].words().list()[..2].join(" "))
+  list = report(state)
+  listed =
+    list.cut_text("\n\n").0.lines()[1..].map(line => line[22..].words().list()[..2].join(" "))
   expect listed == expected
 }
 
@@ -126,4 +131,11 @@ test "each speaker has an actor who gets the scene, or else is listed" (changes:
 
   list = report(state)
   expect list.cut_text("\n\n").1 == if expected.is_empty() { none } else { expected.join("") }
+}
+
+test "a line break in a name can't add a line to the list" {
+  var state = Board.new()
+  speeches: List<Speech> = [Speech { speaker: "ALİ\nCAN", text: "Alo?" }]
+  state.revise("7\n", Draft { number: 1, content: Content { ..content_with([]), speeches } })
+  expect report(state) == all_clear + "\nScene 7\u{fffd}: nobody plays ALİ\u{fffd}CAN\n"
 }

@@ -43,16 +43,19 @@ fn is_part_for(name_key: Str, role_key: Str) -> Bool {
   rest.is_empty() or rest.trim_start().starts_with("(")
 }
 
+pub spec fn is_played_as(name: Str, role: Str) -> Bool {
+  is_part_for(character_key(name), character_key(role))
+}
+
 pub fn Page.has_role(self, character: Str) -> Bool {
   // A key is slow to make, and the spelling is nearly always the same.
   @roles.has(character) or @roles.any(role => character_key(role) == character_key(character))
 }
 
 spec fn Content.lists_or_speaks(self, character: Str) -> Bool {
-  (any name in @cast { is_part_for(character_key(name), character_key(character)) })
-    or any speech in @speeches {
-      speech.speaker is some(name) and is_part_for(character_key(name), character_key(character))
-    }
+  (any name in @cast { is_played_as(name, character) }) or any speech in @speeches {
+    speech.speaker is some(name) and is_played_as(name, character)
+  }
 }
 
 // A character who speaks is in the scene, even if the cast list forgets them.
@@ -75,6 +78,30 @@ fn Content.has_character(self, character: Str) -> Bool {
 
   key = character_key(character)
   names.any(name => is_part_for(character_key(name), key))
+}
+
+// The speakers that none of the roles is for. Each spelling comes once, in order of first speech.
+pub fn Content.unplayed_speakers(self, roles: [Text]) -> List<Text> {
+  claim every speech in @speeches {
+    if speech.speaker is some(name) {
+      result.has(name) == every role in roles { not is_played_as(name, role) }
+    }
+  }
+
+  var speakers = Set<Text>()
+  for at, speech in @speeches {
+    invariant every done in @speeches[..at] {
+      if done.speaker is some(name) { speakers.has(name) }
+    }
+
+    if speech.speaker is some(name) { speakers.add(name) }
+  }
+
+  role_keys = roles.map(role => character_key(role))
+  speakers.keys().filter(name => {
+    key = character_key(name)
+    not role_keys.any(role_key => is_part_for(key, role_key))
+  })
 }
 
 // Returns none if the person has nothing to do with the scene.
@@ -113,6 +140,16 @@ pub fn Scene.page_for(self, duties: Duties) -> Page? {
   }
 
   Page { draft: draft.number, shoots_at: @shoots_at, roles, content: shown }
+}
+
+// Whoever plays a speaker has a page with that role on it, and all of the scene's speeches.
+pub proof fn speaker_has_page(scene: Scene, duties: Duties, speech: Speech, role: Text) {
+  require duties.plays.has(role) and speech.speaker is some(name) and is_played_as(name, role)
+  claim if scene.draft?.content is some(whole) and whole.speeches.has(speech) {
+    scene.page_for(duties) is some(page)
+      and page.roles.has(role)
+      and page.content.speeches == whole.speeches
+  }
 }
 
 // Whether somebody who holds one page could work from it in place of the other. Only the draft's
