@@ -4,7 +4,7 @@ import exec { Script }
 import json
 import sim
 import server/scenarios {
-  CommandResult, HostProcess, read_file, run_command, start_command, wait, write_file,
+  CommandResult, HostProcess, read_file, remove_file, run_command, start_command, wait, write_file,
 }
 import ./production { Production, Step }
 
@@ -472,5 +472,32 @@ test "the list names each speaker whom nobody plays, until somebody does" {
     expect outdated_list() == "Everybody has confirmed their pages.\n{unplayed}"
     _ = run_command(command, input: actor("Barış", "Ömer"))
     expect outdated_list().ends_with("not confirmed\n\nScene 7: nobody plays DEFNE\n")
+  })
+}
+
+// Every file on the machine, with its contents.
+fn all_files() -> Map<Text, List<u8>> { scenarios.main_host().edit_disk(disk => copy disk.files) }
+
+test "packets with no saved state stop the run, which changes nothing" {
+  on_set(() => {
+    if each(true, false) {
+      _ = run_command(command, input: elif + draft(1, "DEFNE", "No."))
+      remove_file("ep/board")
+    } else {
+      write_file("ep/packets/1.txt", "PACKET 1 for Elif\n")
+    }
+
+    before = all_files()
+    result = run_command(command, input: actor("Barış", "Ömer") + draft(1, "ÖMER", "Alo?"))
+    expect result.exit_code == 3 and result.stdout == "" and result.stderr.contains(`"board"`)
+    expect all_files() == before
+  })
+}
+
+test "a folder with neither packets nor saved state starts afresh" {
+  on_set(() => {
+    write_file(each("ep/call-sheet.txt", "ep/packets/.DS_Store", "ep/packets/notes.txt"), "Day 1\n")
+    expect run_command(command, input: actor("Barış", "Ömer") + draft(1, "ÖMER", "Alo?"))
+      == one_packet(2, 1, "Barış", "7")
   })
 }
