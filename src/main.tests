@@ -501,3 +501,62 @@ test "a folder with neither packets nor saved state starts afresh" {
       == one_packet(2, 1, "Barış", "7")
   })
 }
+
+type Chore = rewrite | delete_board | back_up_board | restore_board
+type Chores = List<Chore> where it.size <= 12
+
+test "whatever is done to the board, no announced packet is written over" (chores: Chores) {
+  on_set(() => {
+    // This formatter always fails, so that each packet's file is different.
+    Exec.register("format", Script { steps: [:read_to_end], code: 1 })
+    var announced = Map<Text, List<u8>>(), backup: List<u8>? = none
+    for at, chore in chores {
+      match chore {
+        :rewrite => {
+          is_lost = not announced.is_empty() and not all_files().has("ep/board")
+          result = run_command(command, input: elif + draft(at + 1, "DEFNE", "Take {at}."))
+          expect result.exit_code == if is_lost { 3 } else { 0 }
+          files = result.stdout.lines().filter_map(line => {
+            notice = json.parse(line) catch _ { panic("the output isn't JSON") }
+            copy notice.at("file").as_text()
+          })
+
+          expect files.is_empty() == is_lost
+          for file in files {
+            _ = announced.get_or_insert("ep/{file}", all_files()["ep/{file}"])
+          }
+        }
+        :delete_board => if all_files().has("ep/board") { remove_file("ep/board") }
+        :back_up_board => backup = scenarios.read_file_bytes("ep/board")
+        :restore_board => if backup is some(saved) { write_file("ep/board", saved) }
+      }
+
+      expect announced.all((file, pages) => all_files().get(file) == pages)
+    }
+  })
+}
+
+test "an older board that's put back carries on after the last packet" {
+  on_set(() => {
+    _ = run_command(command, input: elif)
+    older = scenarios.read_file_bytes("ep/board") else panic("there's no board")
+    _ = run_command(command, input: crew(9) + draft(1, "DEFNE", "No."))
+    write_file("ep/board", older)
+    expect run_command(command, input: draft(2, "DEFNE", "Yes.")) == one_packet(1, 11, "Elif", "7")
+  })
+}
+
+test "whatever fails in a new folder, the next run takes it, and keeps what was announced" {
+  on_set(() => {
+    Exec.register("format", Script { steps: [:read_to_end], code: 1 })
+    input = elif + draft(1, "DEFNE", "No.")
+    stdout = simulate(() => run_command(command, input).stdout + run_command(command).stdout)
+    before = all_files()
+    last = run_command(command, input: elif + draft(2, "DEFNE", "Yes."))
+    expect last.exit_code == 0 and last.stdout.contains(`"resend":false`)
+    for number in 1..=2 {
+      file = "ep/packets/{number}.txt"
+      if stdout.contains(`"packet":` + "{number},") { expect all_files()[file] == before[file] }
+    }
+  })
+}

@@ -48,6 +48,10 @@ pub fn run(take folder: Folder, settings: Settings) -> Int {
   claim never uses Stdout except [Worker.publish]
   claim never uses Board.record_sent except [Worker.send]
 
+  // The worker removes no file, and writes over none but the board and the list.
+  claim never uses files
+    except [files.read, io.save_new, Folder.save_board, Folder.save_outdated, Helpers.start]
+
   saved = folder.load_board()
   folder.save_outdated(outdated.report(saved))
   var worker = Worker {
