@@ -16,8 +16,7 @@ SPEC.md is a short brief, so these were decided without the owner.
   null does, since some programs leave nulls out. A sender that drops the time by mistake makes the
   scene distant without a warning.
 - **Should the worker mend a folder that somebody has tidied?** Here a resend names its packet's file
-  even if that's gone. If the file "board" is gone, the worker starts afresh and writes over the old
-  packets. It could format a missing packet again, and refuse a folder with packets but no board.
+  even if that's gone. It could format a missing packet again.
 
 ## Rules that must always hold
 1. My changes are marked against the version that I last confirmed, however many drafts came between.
@@ -28,6 +27,8 @@ SPEC.md is a short brief, so these were decided without the owner.
 6. A restart forgets nothing that I was sent, and no confirmation that the worker said it had saved.
 7. A note in brackets after my character's name never cuts me from a scene.
 8. Every speaker in a scene's latest draft has an actor who gets that scene, or is named on the list.
+9. A packet that was announced is never written over, and no crash leaves a folder that the next run
+   refuses.
 
 ## Other rules
 - Gathering counts from a person's first unsent change, and takes all their distant changes along.
@@ -66,3 +67,6 @@ SPEC.md is a short brief, so these were decided without the owner.
 - After a crash or a failure, the next run at once resends the last packets, in case they were never
   announced. So a packet may first be heard of as a resend.
 - Only one worker can use a folder at a time, and none starts if its saved state is damaged.
+- A packet's file is any in packets/ that's named by a number and an extension. New packets are
+  numbered above all that are there at the start. If a file takes a packet's name after that, the
+  worker stops with 3, and the next run carries on.

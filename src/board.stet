@@ -210,6 +210,13 @@ pub fn Board.new_packet(edit self, person: Str, scenes: [Text]) -> Packet {
   Packet { number: @next_packet - 1, person, sheets }
 }
 
+// Gives later packets higher numbers than this.
+pub fn Board.skip_past(edit self, number: Size) {
+  claim identical(self, Board { ..old self, next_packet: max(old @next_packet, number + 1) })
+
+  @next_packet = max(@next_packet, number + 1)
+}
+
 // The sheet has the latest draft, is marked against what the person last confirmed, and has the
 // roles that they've lost.
 pub spec fn Board.is_fit_to_send(self, person: Text, sheet: Sheet) -> Bool {

@@ -32,14 +32,34 @@ fn decode(saved: [u8]) -> Board? {
 
 pub proof fn board_reads_back(state: Board) { claim decode(encode(state)) == state }
 
+// The number in a name such as "12.pdf". No run could reach one that's too large for a Size.
+fn packet_number(name: Str) -> Size? {
+  (stem, some(_)) = name.cut_last('.') else return none
+  Size.of(try stem.parse_digits(10))
+}
+
+// The highest number that a packet's file has.
+pub fn Folder.last_packet(self) -> Size? {
+  io.list_names("{@top}/packets").filter_map(name => packet_number(name)).max()
+}
+
 pub fn Folder.load_board(self) -> Board {
-  // A board that can't be read is never taken for an empty one.
+  // A board that can't be read is never taken for an empty one, and nor is one that's been lost.
   claim if succeeds {
-    io.read failed io.Error { reason: :missing, .. }
+    (io.read failed io.Error { reason: :missing, .. } and Folder.last_packet returned none)
       or any io.read(_, _) returned contents { decode(contents) == result }
   }
 
-  saved = io.read("{@top}/board") catch io.Error { reason: :missing, .. } { return Board.new() }
+  saved = io.read("{@top}/board") catch io.Error { reason: :missing, .. } {
+    // No crash leaves this, since the board is saved with the news that the first packet is made
+    // of.
+    if @last_packet() is not none {
+      fail error.other("the folder has packets, but its file \"board\" is missing")
+    }
+
+    return Board.new()
+  }
+
   decode(saved) else fail error.other("the folder's file \"board\" is damaged")
 }
 
@@ -54,11 +74,11 @@ pub fn Folder.save_board(self, state: Board) {
 // Returns the file's name inside the folder.
 pub fn Folder.save_packet(self, number: PacketNumber, extension: Str, pages: [u8]) -> Text {
   claim if succeeds {
-    any io.save(_, saved, _) returned _ { saved == pages }
+    any io.save_new(_, saved, _) returned _ { saved == pages }
   }
 
   name = "{number}.{extension}"
-  io.save("{@top}/packets/{name}", pages)
+  io.save_new("{@top}/packets/{name}", pages)
   "packets/{name}"
 }
 

@@ -49,8 +49,13 @@ pub fn run(take folder: Folder, settings: Settings) -> Int {
   claim never uses Board.record_sent except [Worker.send]
 
   // The worker removes no file, and writes over none but the board and the list.
-  claim never uses files
-    except [files.read, io.save_new, Folder.save_board, Folder.save_outdated, Helpers.start]
+  claim never uses files except [
+    files.read,
+    io.save_new,
+    Folder.save_board,
+    Folder.save_outdated,
+    Helpers.start,
+  ]
 
   saved = folder.load_board()
   folder.save_outdated(outdated.report(saved))
@@ -62,6 +67,9 @@ pub fn run(take folder: Folder, settings: Settings) -> Int {
     helpers: Helpers.new(settings.formatter),
     input: Input.new(),
   }
+
+  // After a crash, or if an older board was put back, there are packets that it doesn't know of.
+  if worker.folder.last_packet() is some(number) { worker.board.skip_past(number) }
 
   // What an earlier run left unsent has waited for an unknown time, so it waits no longer.
   worker.board.make_unannounced_due()
