@@ -560,3 +560,43 @@ test "whatever fails in a new folder, the next run takes it, and keeps what was 
     }
   })
 }
+
+test "a cut notice whose file is gone is made again when its resend is due" {
+  on_set(() => {
+    _ = run_command(command, input: elif + shoots_soon + draft(1, "DEFNE", "No."))
+    worker = start_command(command)
+    worker.type_text(confirm(1) + draft(2, "ÖMER", "Alone at last."))
+    wait(1m)
+    remove_file("ep/packets/2.pdf")
+    if each(false, true) {
+      remove_file("ep/packets/1.pdf")
+      scenarios.main_host().run_function(() => io.remove("ep/packets"))
+    }
+
+    expect_sent_in(9m + 40s, worker, [2], [2, 3])
+    expect worker.stdout().lines().last()
+      == `{"type":"packet","packet":3,"person":"Elif","file":"packets/3.pdf","scenes":["7"],"rush":true,"resend":false}`
+    expect read_file("ep/packets/3.pdf") == "PDF" and Exec.stdin_of(2).contains("CUT: ")
+    expect_sent_in(10m - 1s, worker, [2, 3], [2, 3, 3])
+
+    // Either number will do.
+    worker.type_text(confirm(each(2, 3)))
+    wait(1h)
+    expect sent(worker) == [2, 3, 3] and worker.stderr() == ""
+    expect outdated_list().starts_with("Everybody")
+  })
+}
+
+test "a packet that may not have been announced is made again if its file is gone" {
+  on_set(() => {
+    first = start_command(command)
+    first.type_text(elif + shoots_soon + draft(1, "DEFNE", "No."))
+    wait(1s)
+    first.close_output()
+    expect first.wait_for_exit(1m) == 3
+    remove_file("ep/packets/1.pdf")
+    expect run_command(command).stdout.lines() == [
+      `{"type":"packet","packet":2,"person":"Elif","file":"packets/2.pdf","scenes":["7"],"rush":true,"resend":false}`,
+    ]
+  })
+}
