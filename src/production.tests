@@ -2,7 +2,7 @@
 // the lines of output, the packets' files and the assistants' list. It's written from the README,
 // and calls none of the worker's code but the format of a time.
 import json { Json }
-import server/scenarios { HostProcess, read_file, start_command, wait }
+import server/scenarios { HostProcess, read_file, remove_file, start_command, wait }
 import ./holding { Sheet }
 import ./reader { expected_scene, read_scenes }
 import ./script { Content, Page, Speech }
@@ -20,6 +20,7 @@ pub type Step =
   | pass_seconds(u8)
   | pass_minutes(u8)
   | restart(is_killed: Bool)
+  | move_files_away
 
 data Line {
   lines: Int? = none,
@@ -266,6 +267,10 @@ pub fn Production.take_step(edit self, step: Step) {
       _ = @listen()
       (@worker, @lines_heard) = (start_command(@command), 0)
       wait(1s)
+    }
+    :move_files_away => for (packet, _) in @packets {
+      file = "ep/packets/{packet}.txt"
+      if read_file(file) is not none { remove_file(file) }
     }
   }
 
