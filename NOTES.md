@@ -15,8 +15,6 @@ SPEC.md is a short brief, so these were decided without the owner.
 - **Should a `schedule` line with no `at` be refused?** Here it takes the scene off the schedule, as
   null does, since some programs leave nulls out. A sender that drops the time by mistake makes the
   scene distant without a warning.
-- **Should the worker mend a folder that somebody has tidied?** Here a resend names its packet's file
-  even if that's gone. It could format a missing packet again.
 
 ## Rules that must always hold
 1. My changes are marked against the version that I last confirmed, however many drafts came between.
@@ -41,8 +39,9 @@ SPEC.md is a short brief, so these were decided without the owner.
   Its number is never used.
 - A scene that has overtaken three of a person's packets in a row travels alone, and after other
   packets that are as urgent, so that it can't hold them up.
-- A packet is resent as it is only while all of it is current. Otherwise its unconfirmed scenes get a
-  new packet when the resend is due.
+- A packet is resent as it is only while all of it is current and its file is there. Otherwise each of
+  its unconfirmed scenes gets a new packet when that scene's resend is due. The old number can still
+  be confirmed.
 - Somebody whose character is cut, but who has another role or follows some part of the scene, gets
   their new page with a `ROLE CUT` line. It's in each packet until they confirm one that has it.
 - A change that's taken back is sent to those who were sent the change.

@@ -2,6 +2,7 @@
 import bytes
 import crc
 import error
+import file_details
 import io
 import ./board { Board }
 import ./holding { PacketNumber }
@@ -77,9 +78,19 @@ pub fn Folder.save_packet(self, number: PacketNumber, extension: Str, pages: [u8
     any io.save_new(_, saved, _) returned _ { saved == pages }
   }
 
+  // Somebody may have moved all the packets away, folder and all.
+  if not io.exists("{@top}/packets") { file_details.make_folder("{@top}/packets", 0o777) }
+
   name = "{number}.{extension}"
   io.save_new("{@top}/packets/{name}", pages)
   "packets/{name}"
+}
+
+// `file` is a name that `save_packet` returned. One that can't be reached is as good as gone, and
+// if the whole folder is at fault, saving the new packet will say so.
+pub fn Folder.has_packet(self, file: Str) -> Bool {
+  found = io.stat("{@top}/packets/{file.trim_prefix("packets/")}") catch _ { return false }
+  found?.kind == :file
 }
 
 pub fn Folder.save_outdated(self, report: Str) {

@@ -157,7 +157,7 @@ fn Day.take_step(edit self, step: Step) {
 
   dropped = @planner.drop_overtaken(@board)
   @formatting.retain(number => not dropped.has(number))
-  plan = @planner.plan(edit @board, @now, helpers - @formatting.size)
+  plan = @planner.plan(edit @board, @now, helpers - @formatting.size, _ => true)
   @formatting += plan.started.map(packet => packet.number)
   expect @formatting.size <= helpers and plan.wake_at > @now
   for number in plan.resent {

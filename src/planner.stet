@@ -80,13 +80,20 @@ fn Planner.resend_at(self, board: Board, slot: Slot, packet: PacketNumber) -> Mo
   @policy.resend_at(dispatch.last_sent, board.needed_at(slot))
 }
 
-fn Planner.resend(self, edit board: Board, open: [Slot], now: Moment) -> List<PacketNumber> {
-  var resent = List<PacketNumber>()
+fn Planner.resend(
+  self,
+  edit board: Board,
+  open: [Slot],
+  now: Moment,
+  has_file: fn(Str) -> Bool,
+) -> List<PacketNumber> {
+  var resent = List<PacketNumber>(), tried = Set<PacketNumber>()
   for slot in open {
     :unconfirmed(packet) = board.standing(slot) else continue
-    if @resend_at(board, slot, packet) <= now and board.can_resend(packet) {
+    if @resend_at(board, slot, packet) > now or not tried.add(packet) { continue }
+    if has_file(board.dispatches[packet].file) and board.can_resend(packet) {
       board.record_resent(packet, now)
-      resent.push_unique(packet)
+      resent.push(packet)
     }
   }
 
@@ -183,9 +190,16 @@ fn Planner.batches(self, board: Board, now: Moment) -> List<(Group, Batch)> {
   })
 }
 
-pub fn Planner.plan(edit self, edit board: Board, now: Moment, free_helpers: Int) -> Plan {
+// `has_file` says whether a packet's file is still there to be resent.
+pub fn Planner.plan(
+  edit self,
+  edit board: Board,
+  now: Moment,
+  free_helpers: Int,
+  has_file: fn(Str) -> Bool,
+) -> Plan {
   open = board.open_slots()
-  var plan = Plan { resent: @resend(edit board, open, now) }
+  var plan = Plan { resent: @resend(edit board, open, now, has_file) }
   plan.wake_at = @note_waits(board, open, now)
   for (group, batch) in @batches(board, now) {
     if batch.due > now {

@@ -4,7 +4,13 @@ import ./script { Draft }
 const start = Moment.from_seconds(1_800_000_000)  // This is in January 2027.
 
 // A board and a planner, with Elif as the only person to begin with.
-type Office { board: Board, planner: Planner, now: Moment = start, wake_at: Moment = start }
+type Office {
+  board: Board,
+  planner: Planner,
+  now: Moment = start,
+  wake_at: Moment = start,
+  has_files: Bool = true,
+}
 
 fn Office.new() -> Office {
   var state = Board.new()
@@ -21,7 +27,7 @@ fn Office.rewrite(edit self, scene: Str) {
 // Plans at this time after the start, and describes the packets as in "1 Elif 7+9, 2 again".
 fn Office.plan(edit self, time: Duration, free_helpers: Int = 3) -> Text {
   @now = start + time
-  plan = @planner.plan(edit @board, @now, free_helpers)
+  plan = @planner.plan(edit @board, @now, free_helpers, _ => @has_files)
   @wake_at = plan.wake_at
   (plan.started.map(describe) + plan.resent.map(number => "{number} again")).join(", ")
 }
@@ -159,6 +165,15 @@ test "a packet with an outdated scene isn't resent, and its other scenes get a n
   expect office.plan(20m) == "3 again"
 }
 
+test "a packet whose file is gone isn't resent, and its scenes get a new one" {
+  var office = office_after_first_packet(shoots_in: 24h)
+  office.has_files = false
+  expect office.plan(119m) == "" and office.plan(2h, free_helpers: 0) == ""
+  expect office.plan(121m) == "2 Elif 7+9" and office.plan(122m) == "" and office.finish(2)
+  office.board.confirm("Elif", each(1, 2))
+  expect office.plan(24h) == "" and office.board.open_slots().is_empty()
+}
+
 test "a packet is marked afresh if an earlier one was confirmed after it went out" {
   var office = office_after_first_packet(shoots_in: 1h)
   office.rewrite("7")
@@ -204,7 +219,7 @@ test "whoever is due on set first is served first" (moves: List<Move>) {
   }
 
   office.planner.hurry(office.board, start)
-  plan = office.planner.plan(edit office.board, start, free_helpers: moves.size)
+  plan = office.planner.plan(edit office.board, start, moves.size, _ => true)
   served = plan.started.map(packet => moves[packet.person.to_int() else panic("it's a number")])
   expect served.size == moves.count(move => move.to != move.from)
   pressing = served.map(move => move.call_time()).filter(hours => hours <= 3).sorted()

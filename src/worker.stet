@@ -1,5 +1,6 @@
 // The event loop. It waits for input, for the helpers and for the clock, all at once.
 import clock
+import file_details
 import io
 import json { Json }
 import tasks
@@ -52,6 +53,7 @@ pub fn run(take folder: Folder, settings: Settings) -> Int {
   claim never uses files except [
     files.read,
     io.save_new,
+    file_details.make_folder,
     Folder.save_board,
     Folder.save_outdated,
     Helpers.start,
@@ -119,7 +121,7 @@ fn Worker.round(edit self) -> Moment {
   }
 
   if @input.has_ended { @planner.hurry(@board, now) }
-  plan = @planner.plan(edit @board, now, @helpers.free())
+  plan = @planner.plan(edit @board, now, @helpers.free(), file => @folder.has_packet(file))
   for packet in plan.started { @helpers.start(packet.number, marks.packet_text(packet)) }
   for number in plan.resent { notices.push(@delivery(number, now, resend: true)) }
 
