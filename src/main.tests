@@ -600,3 +600,21 @@ test "a packet that may not have been announced is made again if its file is gon
     ]
   })
 }
+
+test "a schedule line with no time is refused, and only null takes a scene off" {
+  on_set(() => {
+    (no_time, null_time) =
+      (`{"type":"schedule","scene":"7"}`, `{"type":"schedule","scene":"7","at":null}`)
+    expect run_command(command, input: "{null_time}\n{no_time}\n") == CommandResult {
+      exit_code: 1,
+      stdout: `{"type":"saved","lines":2}` + "\n",
+      stderr: "line 2: \"at\": is needed\n",
+    }
+
+    _ = run_command(command, input: elif + shoots_soon + draft(1, "DEFNE", "No."))
+    list = outdated_list()
+    expect run_command(command, input: no_time).exit_code == 1 and outdated_list() == list
+    expect run_command(command, input: null_time).exit_code == 0
+    expect Exec.stdin_of(1).contains("+   not scheduled\n")
+  })
+}
