@@ -114,3 +114,17 @@ test "a line that's incomplete or misspelled is refused" {
 
   expect parse(line) fails json.Error { .. }
 }
+
+test "every field of every kind of line is needed, but for a person's two lists" {
+  line = lines_naming("Ali")[each(0..5)]
+  whole = json.parse(line)
+  for json.Member { name, .. } in whole.root().entries() {
+    var fields = json.decode<json.Tree>(line)
+    _ = fields.remove(name)
+    if name == "plays" or name == "follows" {
+      expect parse(json.encode(fields)) is :person(_)
+    } else {
+      expect parse(json.encode(fields)) fails json.Error { cause: :missing, .. }
+    }
+  }
+}
