@@ -12,9 +12,6 @@ SPEC.md is a short brief, so these were decided without the owner.
   alternative is a line that says that a scene is shot, or a time after which it counts as shot.
 - **Should a rushed packet take a helper from a distant one?** Here it waits for the first free
   helper, which can take as long as `--timeout`. Stopping the distant one would waste its work.
-- **Should a `schedule` line with no `at` be refused?** Here it takes the scene off the schedule, as
-  null does, since some programs leave nulls out. A sender that drops the time by mistake makes the
-  scene distant without a warning.
 
 ## Rules that must always hold
 1. My changes are marked against the version that I last confirmed, however many drafts came between.

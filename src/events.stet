@@ -26,9 +26,17 @@ pub data NewDraft {
 
 pub data NewSpeech { speaker: Name? = none, text: Text }
 pub data Omission { scene: Name, draft: DraftNumber }
-pub data NewTime { scene: Name, at: Moment? = none }
+pub data NewTime { scene: Name, at: TimeOrNull }
 pub data Assignment { name: Name, plays: List<Name> = [], follows: List<Part> = [] }
 pub data Confirmation { person: Name, packet: PacketNumber }
+
+// A field of type `Moment?` could be left out. One of this type may be null, but has to be there.
+pub data TimeOrNull { moment: Moment? }
+
+TimeOrNull is StandIn {
+  fn stand_in(self) -> Moment? { @moment }
+  fn from_stand_in(take moment: Moment?) -> TimeOrNull? { TimeOrNull { moment } }
+}
 
 Event is Json { tag = :member("type") }
 
@@ -63,8 +71,9 @@ pub fn Event.apply_to(self, edit board: Board) {
     :omit(omitted) => if succeeds {
       board.scenes.get(tidy(omitted.scene))?.draft == Draft { number: omitted.draft, content: none }
     }
-    :schedule(new) =>
-      succeeds and board.scenes.get(tidy(new.scene)) is some(scene) and scene.shoots_at == new.at
+    :schedule(new) => succeeds
+      and board.scenes.get(tidy(new.scene)) is some(scene)
+      and scene.shoots_at == new.at.moment
     :person(new) => succeeds
       and board.people.get(tidy(new.name))
         == Duties { plays: tidy_names(new.plays), follows: new.follows }
@@ -79,7 +88,7 @@ pub fn Event.apply_to(self, edit board: Board) {
       board.revise(tidy(new.scene), Draft { number: new.draft, content: new.content() })
     :omit(omitted) =>
       board.revise(tidy(omitted.scene), Draft { number: omitted.draft, content: none })
-    :schedule(new) => board.schedule(tidy(new.scene), new.at)
+    :schedule(new) => board.schedule(tidy(new.scene), new.at.moment)
     :person(new) =>
       board.assign(tidy(new.name), Duties { plays: tidy_names(new.plays), follows: new.follows })
     :confirm(confirmed) => board.confirm(tidy(confirmed.person), confirmed.packet)
