@@ -1,17 +1,17 @@
 # Notes
 
 ## Open questions
-SPEC.md is a short brief, so these were decided without the owner.
-- **How do packets reach people?** The worker saves each as a file and prints a line for it. Passing
-  it to a phone or a printer is left to whatever reads those lines.
-- **Is a new shooting time a change that people are sent?** Here it is: the time is on the page.
-- **When is a scene over?** Nothing says that one has been shot, so a scene whose time has passed
-  is taken to be running late, and its packets are rushed and resent until they're confirmed. An
-  assistant can confirm for somebody who has left. Use a new folder for each episode. A late change
-  to a scene that was shot yesterday therefore goes ahead of today's scenes, and heads the list. The
-  alternative is a line that says that a scene is shot, or a time after which it counts as shot.
-- **Should a rushed packet take a helper from a distant one?** Here it waits for the first free
-  helper, which can take as long as `--timeout`. Stopping the distant one would waste its work.
+- **When is a scene over?** The owner has left this for a later ticket. Nothing says that one has
+  been shot, so a scene whose time has passed is taken to be running late, and its packets are
+  rushed and resent until they're confirmed. An assistant can confirm for somebody who has left. Use
+  a new folder for each episode. A late change to a scene that was shot yesterday therefore goes
+  ahead of today's scenes, and heads the list. The alternative is a line that says that a scene is
+  shot, or a time after which it counts as shot.
+- **Should an older copy of "board" be refused?** The worker can't tell it from what a crash leaves,
+  so it carries on, and numbers new packets above those in the folder. It doesn't know who was sent
+  those, so it refuses their confirmations, and can't tell of a cut from a scene that only they had.
+- **Should a `person` line with neither `plays` nor `follows` be refused?** Here it means that they've
+  left, and they're sent cut notices.
 
 ## Rules that must always hold
 1. My changes are marked against the version that I last confirmed, however many drafts came between.
@@ -26,6 +26,7 @@ SPEC.md is a short brief, so these were decided without the owner.
    refuses.
 
 ## Other rules
+- A new shooting time is a change, and is sent like any other.
 - Gathering counts from a person's first unsent change, and takes all their distant changes along.
   What an earlier run was gathering goes out as soon as the next one starts.
 - A scene with no time is distant. One that's put off stays rushed for those whose pages have the

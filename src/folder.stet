@@ -52,8 +52,7 @@ pub fn Folder.load_board(self) -> Board {
   }
 
   saved = io.read("{@top}/board") catch io.Error { reason: :missing, .. } {
-    // No crash leaves this, since the board is saved with the news that the first packet is made
-    // of.
+    // No crash leaves packets alone, since news is saved before any packet that's made from it.
     if @last_packet() is not none {
       fail error.other("the folder has packets, but its file \"board\" is missing")
     }

@@ -25,8 +25,7 @@ pub data Page { draft: DraftNumber, shoots_at: Moment?, roles: List<Text>, conte
 
 // Scripts write characters in capitals, and keyboards disagree on which i goes with which I. Taking
 // all four for one letter may send an actor a spare scene, but never loses one. The same goes for
-// the apostrophes and spaces that editors put in, and for the circumflex that Turkish may leave
-// off.
+// the apostrophes and spaces that editors put in, and for Turkish's optional circumflex.
 fn character_key(name: Str) -> Text {
   key = unicode.name_key(unicode.words(name).join(" "))
   if key.is_ascii() { return key }
