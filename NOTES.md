@@ -1,31 +1,43 @@
 # Notes
 
 ## Open questions
-- **When is a scene over?** The owner has left this for a later ticket. Nothing says that one has
-  been shot, so a scene whose time has passed is taken to be running late, and its packets are
-  rushed and resent until they're confirmed. An assistant can confirm for somebody who has left. Use
-  a new folder for each episode. A late change to a scene that was shot yesterday therefore goes
-  ahead of today's scenes, and heads the list. The alternative is a line that says that a scene is
-  shot, or a time after which it counts as shot.
-- **Should an older copy of "board" be refused?** The worker can't tell it from what a crash leaves,
-  so it carries on, and numbers new packets above those in the folder. It doesn't know who was sent
-  those, so it refuses their confirmations, and can't tell of a cut from a scene that only they had.
-- **Should a `person` line with neither `plays` nor `follows` be refused?** Here it means that they've
-  left, and they're sent cut notices.
+- **Does a resend make a page's time count again after a reshoot?** Here it doesn't: a page counts
+  from when it was first sent. It matters only if a reshoot is called at the page's own time, and is
+  then put off. Those who hold that page hear of the new time as distant news, as do those who had
+  confirmed it, so they may turn up for the old one.
 
 ## Rules that must always hold
 1. My changes are marked against the version that I last confirmed, however many drafts came between.
 2. If I'm cut from a scene that I was sent, I'm told, even if I never confirmed it.
 3. I'm never sent a packet that a newer draft overtook while it was being formatted.
-4. If my pages may be out of date, I'm on the assistants' list, and I'm sent pages until I confirm.
+4. If my pages of a scene that isn't shot may be out of date, I'm on the assistants' list, and I'm
+   sent pages until I confirm.
 5. A scene that's about to shoot doesn't wait for distant ones, except those that a helper has begun.
 6. A restart forgets nothing that I was sent, and no confirmation that the worker said it had saved.
 7. A note in brackets after my character's name never cuts me from a scene.
-8. Every speaker in a scene's latest draft has an actor who gets that scene, or is named on the list.
+8. Every speaker in the latest draft of a scene that isn't shot has an actor who gets that scene, or
+   is named on the list.
 9. A packet that was announced is never written over, and no crash leaves a folder that the next run
    refuses.
+10. Once a scene is shot, I'm sent nothing of it until a reshoot, unless I'm cut from it or lose a
+    role in it. Then I'm still told.
+11. A shot scene whose latest draft is newer than the one filmed is always named on the list.
+12. A reshoot's pages are marked against what I last confirmed, whether before the scene was shot or
+    since.
 
 ## Other rules
+- Time passing never makes a scene shot. Until a `shot` line comes, one whose time has passed is taken
+  to be running late, and is rushed. Use a new folder for each episode.
+- A `shot` line may name any number up to the latest draft's, even one that the worker never saw. An
+  `omit` counts as a draft. Another `shot` line replaces the number.
+- A `CUT` or `ROLE CUT` notice for a shot scene has the same pages as for any other, whether the cut
+  came before or after the `shot` line. It's distant, and is resent and listed until it's confirmed.
+  Somebody whose cut is taken back while the scene is shot hears nothing more until a reshoot.
+- A shot scene's old packets can still be confirmed, and that counts for the shot scene too.
+- After a reshoot, everybody is owed what they would be had the scene never been shot. Gathering
+  starts afresh, and a resend that fell due meanwhile goes at once.
+- Times on pages that were sent before a scene's last `reshoot` line don't count toward rushing, the
+  helpers' order or NEEDED BY, even if they're confirmed after it.
 - A new shooting time is a change, and is sent like any other.
 - Gathering counts from a person's first unsent change, and takes all their distant changes along.
   What an earlier run was gathering goes out as soon as the next one starts.
@@ -33,13 +45,13 @@
   old time. Once that has passed, it goes after the scenes that are about to shoot.
 - A free helper takes rushed packets first, soonest first. It finishes a distant one that it has begun.
 - Any newer draft of one of its scenes overtakes a packet, even if that person's parts didn't change.
-  So does a new time, a change to their page from new duties, or a confirmation of an earlier page.
-  Its number is never used.
+  So does a new time, a change to their page from new duties, a confirmation of an earlier page, or
+  a `shot` line, unless the packet has that scene as a cut. Its number is never used.
 - A scene that has overtaken three of a person's packets in a row travels alone, and after other
   packets that are as urgent, so that it can't hold them up.
-- A packet is resent as it is only while all of it is current and its file is there. Otherwise each of
-  its unconfirmed scenes gets a new packet when that scene's resend is due. The old number can still
-  be confirmed.
+- A packet is resent as it is only while all of it is current, it has no shot scene but as a cut, and
+  its file is there. Otherwise each of its scenes that's still to be confirmed gets a new packet when
+  that scene's resend is due. The old number can still be confirmed.
 - Somebody whose character is cut, but who has another role or follows some part of the scene, gets
   their new page with a `ROLE CUT` line. It's in each packet until they confirm one that has it.
 - A change that's taken back is sent to those who were sent the change.
@@ -49,6 +61,8 @@
 - An older draft is refused, and so is a different draft with the current number. A repeat of the
   current draft is accepted. Times have no numbers, so the last to arrive counts.
 - An unknown field in a line is refused.
+- A `person` line with neither `plays` nor `follows` means that they've left, and they're sent cut
+  notices. An assistant can confirm for them.
 - A character who speaks is in the scene, even if the cast list leaves them out. Characters match in
   any case, with i, ı, İ and I as one letter, and with any kind of apostrophe or space. â, î and û
   match a, i and u, but other accents count. For people and scenes, case counts.
@@ -64,6 +78,9 @@
 - After a crash or a failure, the next run at once resends the last packets, in case they were never
   announced. So a packet may first be heard of as a resend.
 - Only one worker can use a folder at a time, and none starts if its saved state is damaged.
+- An older copy of "board" looks like what a crash leaves, so the worker carries on. It doesn't know
+  who was sent the later packets, so it refuses their confirmations, and can't tell of a cut from a
+  scene that only they had.
 - A packet's file is any in packets/ that's named by a number and an extension. New packets are
   numbered above all that are there at the start. If a file takes a packet's name after that, the
   worker stops with 3, and the next run carries on.
