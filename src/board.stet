@@ -2,7 +2,7 @@
 // packet, but not when.
 import bytes { Bytes }
 import ./holding { Holding, PacketNumber, Sent, Sheet, Standing }
-import ./script { Draft, Duties, Page, Scene }
+import ./script { Draft, DraftNumber, Duties, Page, Scene }
 
 // One person and one scene.
 pub data Slot { person: Text, scene: Text }
@@ -46,12 +46,18 @@ pub type Board {
     }
   }
 
+  // Only the assistants' word makes a scene shot.
+  claim every method except [mark_shot] {
+    every name: Text { @scenes.get(name)?.filmed == (old @scenes).get(name)?.filmed }
+  }
+
 pub Board is Bytes { is_saved = true }
 
 pub table Refusal   | message: LogLine {
   older_draft       | "the scene already has a later draft"
   conflicting_draft | "the scene already has a different draft with this number"
   not_their_packet  | "this person wasn't sent that packet"
+  no_such_draft     | "the scene has no draft with this number or a later one"
 }
 
 const empty_holding = Holding.new()
@@ -99,11 +105,29 @@ pub fn Board.revise(edit self, name: Str, draft: Draft) {
 }
 
 pub fn Board.schedule(edit self, name: Str, shoots_at: Moment?) {
-  claim @scenes.get(name) == Scene { draft: (old @scenes).get(name)?.draft, shoots_at }
+  claim @scenes.get(name) == Scene { ..((old @scenes).get(name) else Scene {}), shoots_at }
   claim @only_scene_differs(name, old self)
 
   @scenes.get_or_insert(name, Scene {}).shoots_at = shoots_at
 }
+
+// `filmed` may be older than the latest draft, and replaces any number that was given before.
+pub fn Board.mark_shot(edit self, name: Str, filmed: DraftNumber) {
+  claim succeeds == ((old @scenes).get(name)?.draft is some(had) and filmed <= had.number)
+  claim if succeeds {
+    @scenes.get(name) == Scene { ..(old @scenes)[name], filmed }
+  } else {
+    identical(self, old self)
+  }
+
+  claim @only_scene_differs(name, old self)
+
+  latest = @scenes.get(name)?.draft?.number else fail Refusal.no_such_draft
+  if filmed > latest { fail Refusal.no_such_draft }
+  @scenes[name].filmed = filmed
+}
+
+pub fn Board.is_shot(self, scene: Str) -> Bool { @scenes.get(scene)?.filmed is not none }
 
 // People are never removed. One who leaves is given no duties, and so is told that they're cut.
 pub fn Board.assign(edit self, person: Str, duties: Duties) {
@@ -165,7 +189,16 @@ pub fn Board.wanted(self, slot: Slot) -> Page? {
   scene.page_for(try @people.get(slot.person))
 }
 
+// A shot scene counts as settled, except for those who have a cut to hear of.
 pub fn Board.standing(self, slot: Slot) -> Standing {
+  claim if @is_shot(slot.scene)
+      and @wanted(slot) is not none
+      and @holding(slot).cut_roles(@wanted(slot)).is_empty() {
+    result is :settled
+  } else {
+    result == @holding(slot).standing(@wanted(slot))
+  }
+
   // Somebody who is cut is owed a packet if the last that they were sent had them in the scene.
   claim if @wanted(slot) is none {
     match @holding(slot).unconfirmed.last() {
@@ -174,7 +207,19 @@ pub fn Board.standing(self, slot: Slot) -> Standing {
     }
   }
 
-  @holding(slot).standing(@wanted(slot))
+  // Shot or not, nobody is left alone while a page that they may be using has a role they've lost.
+  claim every role: Text {
+    if @holding(slot).has_page_with(role) and result is :settled {
+      @wanted(slot) is some(page) and page.has_role(role)
+    }
+  }
+
+  wanted = @wanted(slot)
+  if @is_shot(slot.scene) and wanted is not none and @holding(slot).cut_roles(wanted).is_empty() {
+    return :settled
+  }
+
+  @holding(slot).standing(wanted)
 }
 
 // The sheet that would bring the person up to date, or none if they need none.
@@ -197,7 +242,7 @@ pub fn Board.new_packet(edit self, person: Str, scenes: [Text]) -> Packet {
   claim identical(self, Board { ..old self, next_packet: result.number + 1 })
   claim @is_current(result)
 
-  // It leaves out no scene that's been written, unless they've confirmed it as it is.
+  // It leaves out no scene that's been written, unless it's settled.
   claim every scene: Text {
     result.scenes().has(scene)
       == (scenes.has(scene)
@@ -218,16 +263,18 @@ pub fn Board.skip_past(edit self, number: Size) {
 }
 
 // The sheet has the latest draft, is marked against what the person last confirmed, and has the
-// roles that they've lost.
+// roles that they've lost. If its scene is shot, it tells of a cut.
 pub spec fn Board.is_fit_to_send(self, person: Text, sheet: Sheet) -> Bool {
   slot = Slot { person, scene: sheet.scene }
   @scenes.get(sheet.scene)?.draft?.number == sheet.draft
     and sheet.page == @wanted(slot)
     and sheet.against == @holding(slot).confirmed
     and sheet.cut_roles == @holding(slot).cut_roles(sheet.page)
+    and (not @is_shot(sheet.scene) or sheet.page is none or not sheet.cut_roles.is_empty())
 }
 
-// False once a newer draft, a new time, a change of duties or a confirmation has overtaken it.
+// False once a newer draft, a new time, a change of duties, a confirmation or the shooting of its
+// scene has overtaken it.
 pub fn Board.is_sheet_current(self, person: Str, sheet: Sheet) -> Bool {
   @sheet(Slot { person, scene: sheet.scene }) == sheet
 }

@@ -129,3 +129,62 @@ test "a notice of a lost role can be resent, and a respelled role isn't lost" {
   board.assign("Elif", actor)
   expect board.send().sheets[0].cut_roles == ["Ömer"] and board.can_resend(3)
 }
+
+test "a scene can be shot from any draft up to the latest, which may be an omission" {
+  var board = board_after_first_packet()
+  board.schedule("8", Moment.epoch())
+  expect board.mark_shot(each("8", "9"), 1) fails :no_such_draft
+  expect board.mark_shot("7", 2) fails :no_such_draft
+  expect board.scenes.keys() == ["7", "8"] and not board.is_shot("7") and not board.is_shot("8")
+  board.write(3, none)
+  for filmed in [3, 1, 2, 2] {
+    board.mark_shot("7", filmed)
+    expect board.scenes["7"].filmed == filmed
+  }
+}
+
+test "nobody is owed a shot scene, late drafts included, but its packets can be confirmed" {
+  var board = board_after_first_packet()
+  board.mark_shot("7", 1)
+  expect board.open_slots().is_empty() and not board.can_resend(1)
+  board.assign("Understudy", actor)
+  board.write(2, defne_says("Two."))
+  expect board.is_shot("7") and board.open_slots().is_empty()
+  board.confirm("Elif", 1)
+  expect board.holding(elif).confirmed?.draft == 1 and board.open_slots().is_empty()
+}
+
+test "a cut from a shot scene is told as any other, whichever came first" {
+  var board = board_after_first_packet()
+  if each(true, false) { board.confirm("Elif", 1) }
+  var never_shot = copy board
+  if each(true, false) { board.mark_shot("7", 1) }
+  (content, duties) = each(
+    (without_defne(), actor),
+    (defne_says("One."), Duties {}),
+    (without_defne(), Duties { ..actor, follows: [:props] }),
+    (defne_says("One."), Duties { plays: ["Ömer"] }),
+  )
+
+  board.write(2, content)
+  board.assign("Elif", duties)
+  never_shot.write(2, content)
+  never_shot.assign("Elif", duties)
+  board.mark_shot("7", 1)
+  expect board.standing(elif) == :owed and board.send() == never_shot.send()
+  expect board.standing(elif) == :unconfirmed(2) and board.can_resend(2)
+
+  // Once they know, they hear no more of it.
+  board.confirm("Elif", 2)
+  board.write(3, Content { ..content, heading: "PIER" })
+  expect board.standing(elif) == :settled
+}
+
+test "a cut that's taken back while the scene is shot isn't sent again" {
+  var board = board_after_first_packet()
+  board.mark_shot("7", 1)
+  board.write(2, without_defne())
+  _ = board.send()
+  board.write(3, defne_says("Three."))
+  expect board.standing(elif) == :settled and not board.can_resend(2)
+}

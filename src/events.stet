@@ -11,6 +11,7 @@ pub type Event =
   | draft(NewDraft)
   | omit(Omission)
   | schedule(NewTime)
+  | shot(Filming)
   | person(Assignment)
   | confirm(Confirmation)
 
@@ -27,6 +28,7 @@ pub data NewDraft {
 pub data NewSpeech { speaker: Name? = none, text: Text }
 pub data Omission { scene: Name, draft: DraftNumber }
 pub data NewTime { scene: Name, at: TimeOrNull }
+pub data Filming { scene: Name, draft: DraftNumber }
 pub data Assignment { name: Name, plays: List<Name> = [], follows: List<Part> = [] }
 pub data Confirmation { person: Name, packet: PacketNumber }
 
@@ -74,6 +76,7 @@ pub fn Event.apply_to(self, edit board: Board) {
     :schedule(new) => succeeds
       and board.scenes.get(tidy(new.scene)) is some(scene)
       and scene.shoots_at == new.at.moment
+    :shot(shot) => if succeeds { board.scenes.get(tidy(shot.scene))?.filmed == shot.draft }
     :person(new) => succeeds
       and board.people.get(tidy(new.name))
         == Duties { plays: tidy_names(new.plays), follows: new.follows }
@@ -89,6 +92,7 @@ pub fn Event.apply_to(self, edit board: Board) {
     :omit(omitted) =>
       board.revise(tidy(omitted.scene), Draft { number: omitted.draft, content: none })
     :schedule(new) => board.schedule(tidy(new.scene), new.at.moment)
+    :shot(shot) => board.mark_shot(tidy(shot.scene), shot.draft)
     :person(new) =>
       board.assign(tidy(new.name), Duties { plays: tidy_names(new.plays), follows: new.follows })
     :confirm(confirmed) => board.confirm(tidy(confirmed.person), confirmed.packet)

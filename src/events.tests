@@ -57,13 +57,14 @@ fn lines_naming(name: Str) -> List<Text> {
     `{"type":"schedule","scene":"@","at":"1970-01-01T00:00:00Z"}`,
     `{"type":"confirm","person":"@","packet":1}`,
     `{"type":"omit","scene":"@","draft":2}`,
+    `{"type":"shot","scene":"@","draft":1}`,
   ].map(line => line.replace("@", name))
 }
 
 test "in every kind of line, a name means the same however it's padded or encoded" {
   name: Text = "Barış"
   var lines = lines_naming(name)
-  odd_one = each(0..5)
+  odd_one = each(0..6)
   lines[odd_one] = lines_naming(each("Barış ", `\tBarış`, `Barış\u00a0`, `Barıs\u0327`))[odd_one]
 
   var state = board_from([lines[0], lines[1], lines[2]])
@@ -71,6 +72,7 @@ test "in every kind of line, a name means the same however it's padded or encode
   for line in lines[3..] { parse(line).apply_to(edit state) }
   expect state.people.keys() == [name] and state.scenes.keys() == [name]
   expect state.scenes[name].draft == Draft { number: 2, content: none }
+  expect state.scenes[name].filmed == 1
   expect state.holding(Slot { person: name, scene: name }).confirmed == script.Page {
     draft: 1,
     shoots_at: Moment.epoch(),
@@ -106,6 +108,8 @@ test "a line that's incomplete or misspelled is refused" {
     `{"type":"person","name":"Elif","play":["Defne"]}`,
     `{"type":"person","name":" "}`,
     `{"type":"omit","scene":"7","draft":0}`,
+    `{"type":"shot","scene":"7","draft":0}`,
+    `{"type":"shot","scene":"7","draft":null}`,
     `{"type":"schedule","scene":"7","at":"2027-03-02T09:00:00"}`,
     `{"type":"confirm","packet":1}`,
     `{"type":"lunch"}`,
@@ -116,7 +120,7 @@ test "a line that's incomplete or misspelled is refused" {
 }
 
 test "every field of every kind of line is needed, but for a person's two lists" {
-  line = lines_naming("Ali")[each(0..5)]
+  line = lines_naming("Ali")[each(0..6)]
   whole = json.parse(line)
   for json.Member { name, .. } in whole.root().entries() {
     var fields = json.decode<json.Tree>(line)

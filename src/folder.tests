@@ -23,6 +23,7 @@ test "a board that an earlier build saved is still read, with all that was sent 
   elif = board.Slot { person: "Elif", scene: "7" }
   expect state.holding(elif).confirmed?.draft == 1 and state.standing(elif) == :unconfirmed(4)
   expect state.standing(board.Slot { ..elif, person: "Barış" }) == :unconfirmed(5)
+  expect not state.is_shot("7")
   expect state.new_packet("Elif", ["7"]).number == 6
   state.confirm("Elif", 4)
   expect state.holding(elif).confirmed?.draft == 3

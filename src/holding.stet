@@ -100,7 +100,7 @@ pub fn Holding.cut_roles(self, wanted: Page?) -> List<Text> {
   roles.keys().filter(role => not (wanted is some(page) and page.has_role(role)))
 }
 
-spec fn Holding.has_page_with(self, role: Text) -> Bool {
+pub spec fn Holding.has_page_with(self, role: Text) -> Bool {
   (@confirmed is some(page) and page.roles.has(role))
     or any sent in @unconfirmed { sent.sheet.page is some(page) and page.roles.has(role) }
 }

@@ -237,3 +237,31 @@ test "a restless scene that's about to shoot still goes before one that's put of
     expect office.plan(0m, free_helpers: 1) == "{number} Elif 7"
   }
 }
+
+test "shooting a scene overtakes its packet, whose other scenes still go out" {
+  var office = Office.new()
+  for scene in ["7", "9"] { office.rewrite(scene) }
+  expect office.plan(0m) == "" and office.plan(30m) == "1 Elif 7+9"
+  office.board.mark_shot("7", 1)
+  if each(true, false) { expect office.planner.drop_overtaken(office.board) == [1] }
+  expect not office.finish(1)
+  expect office.plan(31m) == "2 Elif 9" and office.finish(2)
+}
+
+test "a packet with a shot scene isn't resent, and its other scenes get a new one when due" {
+  var office = office_after_first_packet(shoots_in: -24h)
+  office.board.mark_shot("7", 1)
+  expect office.plan(9m) == "" and office.wake_at == start + 10m
+  expect office.plan(10m) == "2 Elif 9" and office.finish(2)
+  expect office.plan(20m) == "2 again"
+  office.board.mark_shot("9", 1)
+  expect office.plan(24h) == "" and office.wake_at == never_needed
+}
+
+test "shooting a scene doesn't overtake the notice of a cut from it" {
+  var office = office_after_first_packet(shoots_in: 1h)
+  office.board.revise("7", Draft { number: 2, content: none })
+  expect office.plan(1m) == "2 Elif 7"
+  office.board.mark_shot("7", 1)
+  expect office.planner.drop_overtaken(office.board).is_empty() and office.finish(2)
+}

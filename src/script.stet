@@ -12,7 +12,11 @@ pub type DraftNumber = Int where it >= 1
 pub data Draft { number: DraftNumber, content: Content? }
 
 // A scene can be scheduled before it's written, and written before it's scheduled.
-pub data Scene { draft: Draft? = none, shoots_at: Moment? = none }
+pub data Scene {
+  draft: Draft? = none,
+  shoots_at: Moment? = none,
+  filmed: DraftNumber? = none,  // While the scene is shot, the draft that it was shot from.
+}
 
 pub type Part = cast | speeches | props
 
