@@ -340,11 +340,13 @@ pub fn Board.record_sent(edit self, packet: Packet, file: Str, now: Moment) {
   @unannounced.add(packet.number)
 }
 
-// The scene shoots at this time, or one of the person's pages says that it does.
+// The scene shoots at this time, or one of the person's pages says that it does. A shot scene has
+// no such time, and so is distant.
 spec fn Board.is_time_for(self, slot: Slot, at: Moment) -> Bool {
-  @scenes.get(slot.scene)?.shoots_at == at
-    or @holding(slot).confirmed?.shoots_at == at
-    or any sent in @holding(slot).unconfirmed { sent.sheet.page?.shoots_at == at }
+  not @is_shot(slot.scene)
+    and (@scenes.get(slot.scene)?.shoots_at == at
+      or @holding(slot).confirmed?.shoots_at == at
+      or any sent in @holding(slot).unconfirmed { sent.sheet.page?.shoots_at == at })
 }
 
 // When the person needs to know by. If a scene is put off, that's still the time on their pages, or
@@ -355,6 +357,7 @@ pub fn Board.needed_at(self, slot: Slot) -> Moment? {
     if @is_time_for(slot, at) { result is some(first) and first <= at }
   }
 
+  if @is_shot(slot.scene) { return none }
   var times = @holding(slot).times()
   if @scenes.get(slot.scene)?.shoots_at is some(at) { times.push(at) }
   times.min()
@@ -371,6 +374,7 @@ pub fn Board.call_time(self, slot: Slot, now: Moment) -> Moment? {
     }
   }
 
+  if @is_shot(slot.scene) { return none }
   var times = @holding(slot).times().filter(at => at >= now)
   if @scenes.get(slot.scene)?.shoots_at is some(at) { times.push(at) }
   times.min()

@@ -26,7 +26,7 @@ fn row(board: Board, slot: Slot) -> List<Text> {
   }
 
   [
-    shooting_time(board.needed_at(slot)),
+    if board.is_shot(slot.scene) { "shot" } else { shooting_time(board.needed_at(slot)) },
     slot.scene,
     slot.person,
     confirmed_text(board.holding(slot).confirmed),
@@ -35,15 +35,18 @@ fn row(board: Board, slot: Slot) -> List<Text> {
   ]
 }
 
-// The heading, and a row for each person and scene, with the most pressing first.
+// The heading, and a row for each person and scene, with the most pressing first and shot scenes
+// last.
 fn rows(board: Board, take slots: List<Slot>) -> List<List<Text>> {
   proved require every slot in slots { board.standing(slot) is not :settled }
   claim result.size == (old slots).size + 1
   claim every slot in old slots { result.has(row(board, slot)) }
 
-  slots.sort_by(
-    slot => ((board.needed_at(slot) else never_needed), slot.scene[..], slot.person[..])
-  )
+  slots.sort_by(slot => {
+    needed_at = board.needed_at(slot) else never_needed
+    (board.is_shot(slot.scene), needed_at, slot.scene[..], slot.person[..])
+  })
+
   header: List<Text> = ["NEEDED BY", "SCENE", "PERSON", "CONFIRMED", "NEEDS", "STATUS"]
   [header] + slots.map(slot => row(board, slot))
 }

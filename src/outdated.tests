@@ -67,6 +67,36 @@ test "a scene that's put off is listed by the time on the person's pages" {
   expect report(state).lines()[1].starts_with("Thu 1970-01-01 03:00  9 ")
 }
 
+test "a shot scene has rows only for its cuts, which come last, by scene and then person" {
+  var state = Board.new()
+  state.assign("Elif", Duties { ..actor, follows: [:props] })
+  state.assign("Ada", actor)
+  state.assign("Barış", Duties { plays: ["Ömer"] })
+  for hours, scene in ["7", "10"] {
+    state.revise(scene, Draft { number: 1, content: defne_says("No.") })
+    state.schedule(scene, Moment.epoch() + 1h * hours)
+    for person in ["Elif", "Ada"] {
+      state.record_sent(state.new_packet(person, [scene]), "file", Moment.epoch())
+    }
+
+    state.revise(scene, Draft { number: 2, content: without_defne() })
+    state.mark_shot(scene, 2)
+  }
+
+  state.record_sent(state.new_packet("Ada", ["7"]), "file", Moment.epoch())
+  state.revise("9", Draft { number: 1, content: without_defne() })
+  expect report(state) == """
+    NEEDED BY      SCENE  PERSON  CONFIRMED  NEEDS       STATUS
+    not scheduled  9      Barış   nothing    draft 1     not sent yet
+    not scheduled  9      Elif    nothing    draft 1     not sent yet
+    shot           10     Ada     nothing    cut notice  not sent yet
+    shot           10     Elif    nothing    draft 2     not sent yet
+    shot           7      Ada     nothing    cut notice  packet 5 not confirmed
+    shot           7      Elif    nothing    draft 2     not sent yet
+
+    """
+}
+
 // These are in the order of the table's ties.
 table Place | scene: Str {
   ten       | "10"

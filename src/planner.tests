@@ -265,3 +265,27 @@ test "shooting a scene doesn't overtake the notice of a cut from it" {
   office.board.mark_shot("7", 1)
   expect office.planner.drop_overtaken(office.board).is_empty() and office.finish(2)
 }
+
+test "a cut from a shot scene is gathered and resent as a distant one, whatever its times" {
+  var office = office_after_first_packet(shoots_in: each(-24h, 1h))
+  office.board.confirm("Elif", 1)
+  office.board.mark_shot("7", 1)
+  office.board.revise("7", Draft { number: 2, content: none })
+  expect office.plan(0m) == "" and office.wake_at == start + 30m
+  expect office.plan(30m) == "2 Elif 7" and office.finish(2)
+  expect office.plan(149m) == "" and office.plan(150m) == "2 again"
+  office.board.confirm("Elif", 2)
+  expect office.plan(24h) == "" and office.wake_at == never_needed
+}
+
+test "a cut from a shot scene goes after a distant scene that has a time" {
+  var office = Office.new()
+  office.add_solo("Can", shoots_in: each(-24h, 1h))
+  office.board.mark_shot("Can", 1)
+  office.board.assign("Can", script.Duties {})
+  expect office.plan(0m) == ""
+  office.rewrite("7")
+  office.board.schedule("7", start + 168h)
+  office.planner.hurry(office.board, start)
+  expect office.plan(0m) == "2 Elif 7, 3 Can Can"
+}
