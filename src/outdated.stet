@@ -1,4 +1,5 @@
-// The assistants' list of who holds outdated pages, and of the speakers whom nobody plays.
+// The assistants' list of who holds outdated pages, of the scenes that have a newer draft than was
+// shot, and of the speakers whom nobody plays.
 import printf
 import unicode
 import ./board { Board, Slot, never_needed }
@@ -65,16 +66,44 @@ fn table_of(board: Board) -> Text {
   if slots.is_empty() { all_clear } else { unicode.format_table(rows(board, slots), []) }
 }
 
+fn late_rewrite_line(scene: Str, filmed: Int, latest: Int) -> Text {
+  line = "Scene {scene}: shot from draft {filmed}, but the latest is draft {latest}"
+  printf.replace_control_chars(line) + "\n"
+}
+
+// The shot scenes whose latest draft is newer than the one filmed, by name, with those two numbers.
+fn late_rewrites(board: Board) -> List<(Text, Int, Int)> {
+  claim every name, scene in board.scenes {
+    if scene.filmed is some(filmed) and scene.draft is some(latest) and latest.number > filmed {
+      result.has((name, filmed, latest.number))
+    }
+  }
+
+  claim every (name, filmed, latest) in result {
+    board.scenes.get(name)?.filmed == filmed
+      and board.scenes.get(name)?.draft?.number == latest
+      and latest > filmed
+  }
+
+  board.scenes.keys().sorted().filter_map(name => late_rewrite_of(name, board.scenes[name]))
+}
+
+fn late_rewrite_of(name: Text, scene: Scene) -> (Text, Int, Int)? {
+  filmed: Int = try scene.filmed
+  latest: Int = try scene.draft?.number
+  if latest > filmed { (name, filmed, latest) } else { none }
+}
+
 fn unplayed_line(scene: Str, speaker: Str) -> Text {
   printf.replace_control_chars("Scene {scene}: nobody plays {speaker}") + "\n"
 }
 
 // The scenes and their speakers whom nobody plays, by scene and then by first speech.
 fn unplayed(board: Board) -> List<(Text, Text)> {
-  // Every speaker in a scene's latest draft is here, unless somebody plays them. That person then
-  // has a page of the scene, by `script.speaker_has_page`.
+  // Every speaker in the latest draft of a scene that isn't shot is here, unless somebody plays
+  // them. That person then has a page of the scene, by `script.speaker_has_page`.
   claim every name, scene in board.scenes {
-    if scene.draft?.content is some(content) {
+    if scene.filmed is none and scene.draft?.content is some(content) {
       every speech in content.speeches {
         if speech.speaker is some(speaker) {
           result.has((name, speaker)) or any _, duties in board.people {
@@ -94,7 +123,7 @@ fn unplayed(board: Board) -> List<(Text, Text)> {
 }
 
 fn unplayed_in(name: Text, scene: Scene, roles: [Text]) -> List<(Text, Text)> {
-  claim if scene.draft?.content is some(content) {
+  claim if scene.filmed is none and scene.draft?.content is some(content) {
     every speech in content.speeches {
       if speech.speaker is some(speaker) {
         result.has((name, speaker)) or any role in roles { is_played_as(speaker, role) }
@@ -102,15 +131,25 @@ fn unplayed_in(name: Text, scene: Scene, roles: [Text]) -> List<(Text, Text)> {
     }
   }
 
+  if scene.filmed is not none { return [] }
   content = scene.draft?.content else return []
   content.unplayed_speakers(roles).map(speaker => (name, speaker))
 }
 
 pub fn report(board: Board) -> Text {
   claim result.starts_with(table_of(board))
-  claim if unplayed(board).is_empty() { result == table_of(board) }
+  claim if late_rewrites(board).is_empty() and unplayed(board).is_empty() {
+    result == table_of(board)
+  }
+
+  claim every (scene, filmed, latest) in late_rewrites(board) {
+    result.contains(late_rewrite_line(scene, filmed, latest))
+  }
+
   claim every (scene, speaker) in unplayed(board) { result.contains(unplayed_line(scene, speaker)) }
 
-  lines = unplayed(board).map(((scene, speaker)) => unplayed_line(scene, speaker))
+  late =
+    late_rewrites(board).map(((scene, filmed, latest)) => late_rewrite_line(scene, filmed, latest))
+  lines = late + unplayed(board).map(((scene, speaker)) => unplayed_line(scene, speaker))
   if lines.is_empty() { table_of(board) } else { "{table_of(board)}\n{lines.join("")}" }
 }

@@ -168,4 +168,32 @@ test "a line break in a name can't add a line to the list" {
   speeches: List<Speech> = [Speech { speaker: "ALİ\nCAN", text: "Alo?" }]
   state.revise("7\n", Draft { number: 1, content: Content { ..content_with([]), speeches } })
   expect report(state) == all_clear + "\nScene 7\u{fffd}: nobody plays ALİ\u{fffd}CAN\n"
+  state.mark_shot("7\n", 1)
+  state.revise("7\n", Draft { number: 2, content: none })
+  expect report(state)
+    == all_clear + "\nScene 7\u{fffd}: shot from draft 1, but the latest is draft 2\n"
+}
+
+test "late rewrites are named by scene, before the unplayed speakers of scenes that aren't shot" {
+  var state = Board.new()
+  for scene in ["7", "8", "10", "1"] {
+    state.revise(scene, Draft { number: 2, content: without_defne() })
+  }
+
+  for scene in ["7", "8", "10"] { state.mark_shot(scene, 2) }
+  expect report(state) == all_clear + "\nScene 1: nobody plays ÖMER\n"
+
+  state.revise("7", Draft { number: 5, content: none })
+  state.mark_shot("10", 1)
+  expect report(state) == """
+    Everybody has confirmed their pages.
+
+    Scene 10: shot from draft 1, but the latest is draft 2
+    Scene 7: shot from draft 2, but the latest is draft 5
+    Scene 1: nobody plays ÖMER
+
+    """
+
+  for (scene, filmed) in [("7", 5), ("10", 2), ("1", 2)] { state.mark_shot(scene, filmed) }
+  expect report(state) == all_clear
 }
