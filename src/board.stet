@@ -46,8 +46,8 @@ pub type Board {
     }
   }
 
-  // Only the assistants' word makes a scene shot.
-  claim every method except [mark_shot] {
+  // Only the assistants' word makes a scene shot, or reopens it.
+  claim every method except [mark_shot, reshoot] {
     every name: Text { @scenes.get(name)?.filmed == (old @scenes).get(name)?.filmed }
   }
 
@@ -58,6 +58,8 @@ pub table Refusal   | message: LogLine {
   conflicting_draft | "the scene already has a different draft with this number"
   not_their_packet  | "this person wasn't sent that packet"
   no_such_draft     | "the scene has no draft with this number or a later one"
+  already_shot      | "the scene is shot, so only a reshoot can change its time"
+  not_shot          | "the scene isn't shot"
 }
 
 const empty_holding = Holding.new()
@@ -104,10 +106,18 @@ pub fn Board.revise(edit self, name: Str, draft: Draft) {
   @scenes.get_or_insert(name, Scene {}).draft = draft
 }
 
+// A shot scene's time may be repeated, but not changed.
 pub fn Board.schedule(edit self, name: Str, shoots_at: Moment?) {
-  claim @scenes.get(name) == Scene { ..((old @scenes).get(name) else Scene {}), shoots_at }
+  claim fails == ((old self).is_shot(name) and (old @scenes).get(name)?.shoots_at != shoots_at)
+  claim if succeeds {
+    @scenes.get(name) == Scene { ..((old @scenes).get(name) else Scene {}), shoots_at }
+  } else {
+    identical(self, old self)
+  }
+
   claim @only_scene_differs(name, old self)
 
+  if @is_shot(name) and @scenes[name].shoots_at != shoots_at { fail Refusal.already_shot }
   @scenes.get_or_insert(name, Scene {}).shoots_at = shoots_at
 }
 
@@ -125,6 +135,24 @@ pub fn Board.mark_shot(edit self, name: Str, filmed: DraftNumber) {
   latest = @scenes.get(name)?.draft?.number else fail Refusal.no_such_draft
   if filmed > latest { fail Refusal.no_such_draft }
   @scenes[name].filmed = filmed
+}
+
+// Reopens a shot scene. Who holds what was kept up all along, so everybody is then owed what they
+// would be had it never been shot.
+pub fn Board.reshoot(edit self, name: Str, shoots_at: Moment?) {
+  claim succeeds == (old self).is_shot(name)
+  claim if succeeds {
+    @scenes.get(name) == Scene { ..(old @scenes)[name], filmed: none, shoots_at }
+  } else {
+    identical(self, old self)
+  }
+
+  claim @only_scene_differs(name, old self)
+
+  if not @is_shot(name) { fail Refusal.not_shot }
+  edit scene = @scenes[name]
+  scene.filmed = none
+  scene.shoots_at = shoots_at
 }
 
 pub fn Board.is_shot(self, scene: Str) -> Bool { @scenes.get(scene)?.filmed is not none }

@@ -188,3 +188,28 @@ test "a cut that's taken back while the scene is shot isn't sent again" {
   board.write(3, defne_says("Three."))
   expect board.standing(elif) == :settled and not board.can_resend(2)
 }
+
+test "only a shot scene can be reopened, and that any number of times" {
+  var board = board_after_first_packet()
+  expect board.reshoot("9", none) fails :not_shot
+  for _ in 0..3 {
+    expect board.reshoot("7", Moment.epoch()) fails :not_shot
+    board.mark_shot("7", 1)
+    board.reshoot("7", none)
+    expect board.scenes.keys() == ["7"] and board.standing(elif) == :unconfirmed(1)
+  }
+}
+
+test "a reshoot's pages are marked against what was confirmed, before the shot line or since" {
+  var board = board_after_first_packet()
+  board.write(2, defne_says("Two."))
+  _ = board.send()
+  board.confirm("Elif", 1)
+  board.mark_shot("7", 2)
+  board.write(3, defne_says("Three."))
+  last_confirmed = each(1, 2)
+  board.confirm("Elif", last_confirmed)
+  board.reshoot("7", Moment.epoch())
+  expect board.send().sheets is [sheet] and sheet.against?.draft == last_confirmed
+  expect board.sheet(elif)?.page?.content == as_elif_sees("Three.")
+}

@@ -12,6 +12,7 @@ pub type Event =
   | omit(Omission)
   | schedule(NewTime)
   | shot(Filming)
+  | reshoot(NewTime)
   | person(Assignment)
   | confirm(Confirmation)
 
@@ -73,10 +74,23 @@ pub fn Event.apply_to(self, edit board: Board) {
     :omit(omitted) => if succeeds {
       board.scenes.get(tidy(omitted.scene))?.draft == Draft { number: omitted.draft, content: none }
     }
-    :schedule(new) => succeeds
-      and board.scenes.get(tidy(new.scene)) is some(scene)
-      and scene.shoots_at == new.at.moment
-    :shot(shot) => if succeeds { board.scenes.get(tidy(shot.scene))?.filmed == shot.draft }
+    :schedule(new) => if succeeds {
+      board.scenes.get(tidy(new.scene)) is some(scene) and scene.shoots_at == new.at.moment
+    } else {
+      board.is_shot(tidy(new.scene)) and board.scenes[tidy(new.scene)].shoots_at != new.at.moment
+    }
+    :shot(shot) => if succeeds {
+      board.scenes.get(tidy(shot.scene))?.filmed == shot.draft
+    } else {
+      (board.scenes.get(tidy(shot.scene))?.draft?.number else 0) < shot.draft
+    }
+    :reshoot(new) => if succeeds {
+      board.scenes.get(tidy(new.scene)) is some(scene)
+        and scene.filmed is none
+        and scene.shoots_at == new.at.moment
+    } else {
+      not board.is_shot(tidy(new.scene))
+    }
     :person(new) => succeeds
       and board.people.get(tidy(new.name))
         == Duties { plays: tidy_names(new.plays), follows: new.follows }
@@ -93,6 +107,7 @@ pub fn Event.apply_to(self, edit board: Board) {
       board.revise(tidy(omitted.scene), Draft { number: omitted.draft, content: none })
     :schedule(new) => board.schedule(tidy(new.scene), new.at.moment)
     :shot(shot) => board.mark_shot(tidy(shot.scene), shot.draft)
+    :reshoot(new) => board.reshoot(tidy(new.scene), new.at.moment)
     :person(new) =>
       board.assign(tidy(new.name), Duties { plays: tidy_names(new.plays), follows: new.follows })
     :confirm(confirmed) => board.confirm(tidy(confirmed.person), confirmed.packet)

@@ -42,6 +42,22 @@ test "a scene can be omitted, or taken off the schedule" {
   expect result.wanted(slot) is none and result.scenes["7"].shoots_at is none
 }
 
+test "a shot scene's time can be repeated in any zone, but only a reshoot changes it" {
+  var state = board_from([
+    draft_line("[]", "Gel."),
+    `{"type":"schedule","scene":"7","at":"2027-03-02T09:00:00+03:00"}`,
+    `{"type":"shot","scene":"7","draft":1}`,
+    `{"type":"schedule","scene":"7","at":"2027-03-02T06:00:00Z"}`,
+  ])
+
+  (at, expected) = each(("null", none), (`"1970-01-01T00:00:00Z"`, some(Moment.epoch())))
+  fields = `"scene":"7","at":` + "{at}}"
+  expect parse(`{"type":"schedule",` + fields).apply_to(edit state) fails :already_shot
+  expect state.is_shot("7") and state.scenes["7"].shoots_at == time.parse("2027-03-02T06:00:00Z")
+  parse(`{"type":"reshoot",` + fields).apply_to(edit state)
+  expect not state.is_shot("7") and state.scenes["7"].shoots_at == expected
+}
+
 test "order, spaces at the ends and the encoding of accents aren't changes" {
   first = board_from([director, draft_line(`["ALİ","CAN"]`, "Koş!")])
   second = board_from([director, draft_line(`["CAN ","ALİ"]`, ` Kos\u0327!`)])
@@ -58,21 +74,24 @@ fn lines_naming(name: Str) -> List<Text> {
     `{"type":"confirm","person":"@","packet":1}`,
     `{"type":"omit","scene":"@","draft":2}`,
     `{"type":"shot","scene":"@","draft":1}`,
+    `{"type":"reshoot","scene":"@","at":null}`,
   ].map(line => line.replace("@", name))
 }
 
 test "in every kind of line, a name means the same however it's padded or encoded" {
   name: Text = "Barış"
   var lines = lines_naming(name)
-  odd_one = each(0..6)
+  odd_one = each(0..7)
   lines[odd_one] = lines_naming(each("Barış ", `\tBarış`, `Barış\u00a0`, `Barıs\u0327`))[odd_one]
 
   var state = board_from([lines[0], lines[1], lines[2]])
   state.record_sent(state.new_packet(name, [name]), "file", Moment.epoch())
-  for line in lines[3..] { parse(line).apply_to(edit state) }
+  for line in lines[3..6] { parse(line).apply_to(edit state) }
   expect state.people.keys() == [name] and state.scenes.keys() == [name]
   expect state.scenes[name].draft == Draft { number: 2, content: none }
   expect state.scenes[name].filmed == 1
+  parse(lines[6]).apply_to(edit state)
+  expect state.scenes[name].filmed is none and state.scenes[name].shoots_at is none
   expect state.holding(Slot { person: name, scene: name }).confirmed == script.Page {
     draft: 1,
     shoots_at: Moment.epoch(),
@@ -120,7 +139,7 @@ test "a line that's incomplete or misspelled is refused" {
 }
 
 test "every field of every kind of line is needed, but for a person's two lists" {
-  line = lines_naming("Ali")[each(0..6)]
+  line = lines_naming("Ali")[each(0..7)]
   whole = json.parse(line)
   for json.Member { name, .. } in whole.root().entries() {
     var fields = json.decode<json.Tree>(line)

@@ -289,3 +289,14 @@ test "a cut from a shot scene goes after a distant scene that has a time" {
   office.planner.hurry(office.board, start)
   expect office.plan(0m) == "2 Elif 7, 3 Can Can"
 }
+
+test "a reshoot at the old time undoes a mistaken shot line" {
+  var office = office_after_first_packet(shoots_in: 1h)
+  is_confirmed = each(true, false)
+  if is_confirmed { office.board.confirm("Elif", 1) }
+  for scene in ["7", "9"] { office.board.mark_shot(scene, 1) }
+  office.board.assign("Barış", props_master)
+  expect office.plan(15m) == ""
+  for scene in ["7", "9"] { office.board.reshoot(scene, start + 1h) }
+  expect office.plan(16m) == if is_confirmed { "2 Barış 7+9" } else { "2 Barış 7+9, 1 again" }
+}
