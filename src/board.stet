@@ -138,11 +138,12 @@ pub fn Board.mark_shot(edit self, name: Str, filmed: DraftNumber) {
 }
 
 // Reopens a shot scene. Who holds what was kept up all along, so everybody is then owed what they
-// would be had it never been shot.
+// would be had it never been shot. But the times on the pages sent so far stop counting.
 pub fn Board.reshoot(edit self, name: Str, shoots_at: Moment?) {
   claim succeeds == (old self).is_shot(name)
   claim if succeeds {
-    @scenes.get(name) == Scene { ..(old @scenes)[name], filmed: none, shoots_at }
+    (old @scenes).get(name) is some(had)
+      and @scenes.get(name) == Scene { ..had, filmed: none, shoots_at, reshoots: had.reshoots + 1 }
   } else {
     identical(self, old self)
   }
@@ -153,9 +154,12 @@ pub fn Board.reshoot(edit self, name: Str, shoots_at: Moment?) {
   edit scene = @scenes[name]
   scene.filmed = none
   scene.shoots_at = shoots_at
+  scene.reshoots += 1
 }
 
 pub fn Board.is_shot(self, scene: Str) -> Bool { @scenes.get(scene)?.filmed is not none }
+
+fn reshoots_in(scenes: Map<Text, Scene>, scene: Str) -> Int { scenes.get(scene)?.reshoots else 0 }
 
 // People are never removed. One who leaves is given no duties, and so is told that they're cut.
 pub fn Board.assign(edit self, person: Str, duties: Duties) {
@@ -325,7 +329,7 @@ pub fn Board.record_sent(edit self, packet: Packet, file: Str, now: Moment) {
   claim every sheet in packet.sheets {
     @holding(packet.slot(sheet)).unconfirmed
       == (old self).holding(packet.slot(sheet)).unconfirmed
-        + [Sent { packet: packet.number, sheet }]
+        + [Sent { packet: packet.number, sheet, reshoots: reshoots_in(@scenes, sheet.scene) }]
   }
 
   claim every slot: Slot {
@@ -350,8 +354,9 @@ pub fn Board.record_sent(edit self, packet: Packet, file: Str, now: Moment) {
   for at, sheet in packet.sheets {
     invariant every done in packet.sheets[..at] {
       holding_in(@holdings, packet.slot(done)).unconfirmed
-        == holding_in(old @holdings, packet.slot(done)).unconfirmed
-          + [Sent { packet: packet.number, sheet: done }]
+        == holding_in(old @holdings, packet.slot(done)).unconfirmed + [
+          Sent { packet: packet.number, sheet: done, reshoots: reshoots_in(@scenes, done.scene) },
+        ]
     }
 
     invariant every slot: Slot {
@@ -360,7 +365,8 @@ pub fn Board.record_sent(edit self, packet: Packet, file: Str, now: Moment) {
     }
 
     slot = Slot { person: packet.person, scene: sheet.scene }
-    @holdings.get_or_insert(slot, Holding.new()).record_sent(packet.number, sheet)
+    reshoots = reshoots_in(@scenes, sheet.scene)
+    @holdings.get_or_insert(slot, Holding.new()).record_sent(packet.number, sheet, reshoots)
   }
 
   scenes = packet.scenes()
@@ -368,13 +374,17 @@ pub fn Board.record_sent(edit self, packet: Packet, file: Str, now: Moment) {
   @unannounced.add(packet.number)
 }
 
-// The scene shoots at this time, or one of the person's pages says that it does. A shot scene has
-// no such time, and so is distant.
+// The scene shoots at this time, or a page that the person was sent since its last reshoot says
+// that it does. A shot scene has no such time, and so is distant.
 spec fn Board.is_time_for(self, slot: Slot, at: Moment) -> Bool {
+  held = @holding(slot)
+  reshoots = reshoots_in(@scenes, slot.scene)
   not @is_shot(slot.scene)
     and (@scenes.get(slot.scene)?.shoots_at == at
-      or @holding(slot).confirmed?.shoots_at == at
-      or any sent in @holding(slot).unconfirmed { sent.sheet.page?.shoots_at == at })
+      or (held.confirmed_reshoots == reshoots and held.confirmed?.shoots_at == at)
+      or any sent in held.unconfirmed {
+        sent.reshoots == reshoots and sent.sheet.page?.shoots_at == at
+      })
 }
 
 // When the person needs to know by. If a scene is put off, that's still the time on their pages, or
@@ -386,7 +396,7 @@ pub fn Board.needed_at(self, slot: Slot) -> Moment? {
   }
 
   if @is_shot(slot.scene) { return none }
-  var times = @holding(slot).times()
+  var times = @holding(slot).times(reshoots_in(@scenes, slot.scene))
   if @scenes.get(slot.scene)?.shoots_at is some(at) { times.push(at) }
   times.min()
 }
@@ -403,7 +413,7 @@ pub fn Board.call_time(self, slot: Slot, now: Moment) -> Moment? {
   }
 
   if @is_shot(slot.scene) { return none }
-  var times = @holding(slot).times().filter(at => at >= now)
+  var times = @holding(slot).times(reshoots_in(@scenes, slot.scene)).filter(at => at >= now)
   if @scenes.get(slot.scene)?.shoots_at is some(at) { times.push(at) }
   times.min()
 }

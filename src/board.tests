@@ -213,3 +213,35 @@ test "a reshoot's pages are marked against what was confirmed, before the shot l
   expect board.send().sheets is [sheet] and sheet.against?.draft == last_confirmed
   expect board.sheet(elif)?.page?.content == as_elif_sees("Three.")
 }
+
+test "times on pages from before a reshoot don't count, and those on later pages do" {
+  var board = board_after_first_packet()
+  confirms = each("early", "late", "never")
+  for month in 1..=3 {
+    at = Moment.epoch() + 720h * month
+    before = board.send().number
+    if confirms == "early" { board.confirm("Elif", before) }
+    board.mark_shot("7", 1)
+    board.reshoot("7", at)
+    if confirms == "late" { board.confirm("Elif", before) }
+    expect board.needed_at(elif) == at and board.call_time(elif, Moment.epoch()) == at
+
+    after = board.send().number
+    if confirms != "never" { board.confirm("Elif", after) }
+    board.schedule("7", at + 24h)
+    expect board.needed_at(elif) == at and board.call_time(elif, Moment.epoch()) == at
+  }
+}
+
+test "a page that's made before a reshoot line, and sent after it, is a later page" {
+  var board = board_after_first_packet()
+  board.schedule("7", Moment.epoch())
+  board.assign("Elif", Duties { plays: ["Ömer"] })
+  board.mark_shot("7", 1)
+  packet = board.new_packet("Elif", ["7"])
+  board.reshoot("7", Moment.epoch())
+  expect board.is_current(packet)
+  board.record_sent(packet, "file", Moment.epoch())
+  board.schedule("7", none)
+  expect board.needed_at(elif) == Moment.epoch()
+}

@@ -27,4 +27,12 @@ test "a board that an earlier build saved is still read, with all that was sent 
   expect state.new_packet("Elif", ["7"]).number == 6
   state.confirm("Elif", 4)
   expect state.holding(elif).confirmed?.draft == 3
+
+  // The times on its pages count, until a reshoot.
+  shoots_at = state.scenes["7"].shoots_at
+  state.schedule("7", none)
+  expect shoots_at is not none and state.needed_at(elif) == shoots_at
+  state.mark_shot("7", 3)
+  state.reshoot("7", none)
+  expect state.needed_at(elif) is none
 }

@@ -15,11 +15,17 @@ pub data Sheet {
   cut_roles: List<Text> = [],
 }
 
-pub data Sent { packet: PacketNumber, sheet: Sheet }
+// `reshoots` is how many the scene had had when the sheet was first sent.
+pub data Sent { packet: PacketNumber, sheet: Sheet, reshoots: Int = 0 }
 
 // The person may be working from the confirmed page, or from any that was sent after it. Those are
 // in `unconfirmed`, oldest first.
-pub type Holding { pub readonly confirmed: Page? = none, pub readonly unconfirmed: List<Sent> = [] }
+pub type Holding {
+  pub readonly confirmed: Page? = none,
+  pub readonly unconfirmed: List<Sent> = [],
+  // The `reshoots` that the confirmed page was sent with.
+  pub readonly confirmed_reshoots: Int = 0,
+}
 
 pub Holding is Bytes
 
@@ -48,16 +54,18 @@ pub fn Holding.standing(self, wanted: Page?) -> Standing {
   if reads_the_same(latest.sheet.page, wanted) { :unconfirmed(latest.packet) } else { :owed }
 }
 
-pub fn Holding.record_sent(edit self, packet: PacketNumber, sheet: Sheet) {
-  claim @confirmed == old @confirmed
-  claim @unconfirmed == old @unconfirmed + [Sent { packet, sheet }]
+pub fn Holding.record_sent(edit self, packet: PacketNumber, sheet: Sheet, reshoots: Int) {
+  claim @confirmed == old @confirmed and @confirmed_reshoots == old @confirmed_reshoots
+  claim @unconfirmed == old @unconfirmed + [Sent { packet, sheet, reshoots }]
 
-  @unconfirmed.push(Sent { packet, sheet })
+  @unconfirmed.push(Sent { packet, sheet, reshoots })
 }
 
 pub spec fn Holding.is_after_confirming(self, packet: PacketNumber, before: Holding) -> Bool {
   if before.unconfirmed.find_where(sent => sent.packet == packet) is some(at) {
-    @confirmed == before.unconfirmed[at].sheet.page and @unconfirmed == before.unconfirmed[at + 1..]
+    @confirmed == before.unconfirmed[at].sheet.page
+      and @confirmed_reshoots == before.unconfirmed[at].reshoots
+      and @unconfirmed == before.unconfirmed[at + 1..]
   } else {
     self == before
   }
@@ -70,13 +78,18 @@ pub fn Holding.confirm(edit self, packet: PacketNumber) {
 
   position = @unconfirmed.find_where(sent => sent.packet == packet) else return
   @confirmed = @unconfirmed[position].sheet.page
+  @confirmed_reshoots = @unconfirmed[position].reshoots
   @unconfirmed.remove_range(0, position + 1)
 }
 
-// The shooting times on all the pages that the person may be working from.
-pub fn Holding.times(self) -> List<Moment> {
-  var times = @unconfirmed.filter_map(sent => sent.sheet.page?.shoots_at)
-  if @confirmed?.shoots_at is some(at) { times.push(at) }
+// The shooting times on the pages that the person may be working from, but for those that were sent
+// before the last of the scene's `reshoots`.
+pub fn Holding.times(self, reshoots: Int) -> List<Moment> {
+  var times = @unconfirmed.filter_map(sent => {
+    if sent.reshoots == reshoots { sent.sheet.page?.shoots_at } else { none }
+  })
+
+  if @confirmed_reshoots == reshoots and @confirmed?.shoots_at is some(at) { times.push(at) }
   times
 }
 

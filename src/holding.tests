@@ -8,7 +8,8 @@ fn page(text: Str) -> Page {
 fn holding_sent(pages: [Page?]) -> Holding {
   var holding = Holding.new()
   for index, each_page in pages {
-    holding.record_sent(index + 1, Sheet { scene: "7", draft: 1, against: none, page: each_page })
+    sheet = Sheet { scene: "7", draft: 1, against: none, page: each_page }
+    holding.record_sent(index + 1, sheet, reshoots: 0)
   }
 
   holding

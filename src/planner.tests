@@ -300,3 +300,13 @@ test "a reshoot at the old time undoes a mistaken shot line" {
   for scene in ["7", "9"] { office.board.reshoot(scene, start + 1h) }
   expect office.plan(16m) == if is_confirmed { "2 Barış 7+9" } else { "2 Barış 7+9, 1 again" }
 }
+
+test "a reshoot next month is distant, and doesn't affect another scene's old time" {
+  var office = office_after_first_packet(shoots_in: -24h)
+  office.board.confirm("Elif", 1)
+  office.board.mark_shot("7", 1)
+  office.board.reshoot("7", each(some(start + 720h), none))
+  office.board.schedule("9", start + 720h)
+  expect office.plan(0m) == "2 Elif 9" and office.plan(29m) == ""
+  expect office.plan(30m) == "3 Elif 7"
+}

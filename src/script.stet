@@ -16,6 +16,7 @@ pub data Scene {
   draft: Draft? = none,
   shoots_at: Moment? = none,
   filmed: DraftNumber? = none,  // While the scene is shot, the draft that it was shot from.
+  reshoots: Int = 0,            // How many times it has been reopened.
 }
 
 pub type Part = cast | speeches | props
