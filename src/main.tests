@@ -6,7 +6,7 @@ import sim
 import server/scenarios {
   CommandResult, HostProcess, read_file, remove_file, run_command, start_command, wait, write_file,
 }
-import ./production { Production, Step }
+import ./production { Production, Step, Version }
 
 with scenarios
 
@@ -279,6 +279,35 @@ test "on generated days, every file and the list are right, and nothing is late"
   set_time_limit(120s)
   on_set(() => {
     // This formatter always fails, so that the packets can be read as plain text.
+    Exec.register("format", Script { steps: [:read_to_end, :sleep(20s)], code: 1 })
+    var day = Production.start(command)
+    for step in steps { day.take_step(step) }
+    day.wrap()
+  })
+}
+
+// Generated days seldom take one scene through all of this.
+test "a scene is shot, recast, rewritten, reopened and put off, with a restart at any point" {
+  both = Version { has_defne: true, has_omer: true, is_angry: false, has_gun: false }
+  var steps: List<Step> = [
+    :write(:yali, both),
+    :schedule(:yali, 1),
+    :pass_minutes(40),
+    :confirm(0),
+    :shoot(:yali, is_latest: true),
+    :swap_roles,
+    :pass_minutes(160),
+    :write(:yali, Version { ..both, has_omer: false, has_gun: true }),
+    :pass_minutes(40),
+    :confirm(1),
+    :reshoot(:yali, 5),
+    :pass_minutes(40),
+    :schedule(:yali, 8),
+    :pass_minutes(120),
+  ]
+
+  steps.insert(each(0..=steps.size), :restart(is_killed: true))
+  on_set(() => {
     Exec.register("format", Script { steps: [:read_to_end, :sleep(20s)], code: 1 })
     var day = Production.start(command)
     for step in steps { day.take_step(step) }

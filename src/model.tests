@@ -15,6 +15,8 @@ type Step =
   | write(Where, Version)
   | omit(Where)
   | schedule(Where, hours: Hours)
+  | shoot(Where)
+  | reshoot(Where, hours: Hours)
   | confirm(choice: u8)
   | finish(choice: u8)
   | finish_all
@@ -23,7 +25,12 @@ type Step =
 type Hours = Int where 0 <= it <= 8
 type Steps = List<Step> where it.size <= 60
 
-data ModelScene { draft: Int = 0, version: Version? = none, at: Moment? = none }
+data ModelScene {
+  draft: Int = 0,
+  version: Version? = none,
+  at: Moment? = none,
+  is_shot: Bool = false,
+}
 
 // All of a page that matters to its reader.
 data Gist { at: Moment?, cast: List<Text>, speech: Text?, props: List<Text> }
@@ -105,13 +112,24 @@ fn Day.is_up_to_date(self, person: Str, scene: Str) -> Bool {
   right is none
 }
 
+// Nobody here has two roles, so the only news of a shot scene is that they have no page of it.
+fn Day.is_left_alone(self, person: Str, scene: Str) -> Bool {
+  @is_up_to_date(person, scene)
+    or (@scenes[scene].is_shot and @scenes[scene].gist_for(person) is not none)
+}
+
+fn Day.has_been_told(self, person: Str, scene: Str) -> Bool {
+  @is_left_alone(person, scene)
+    or @history(person, scene).last()?.0 == @scenes[scene].gist_for(person)
+}
+
 fn Day.judge(self, packet: Packet) {
   expect not packet.sheets.is_empty()
   for sheet in packet.sheets {
     expect sheet.draft == @scenes[sheet.scene].draft
     expect gist_of(sheet.page) == @scenes[sheet.scene].gist_for(packet.person)
     expect gist_of(sheet.against) == @last_confirmed(packet.person, sheet.scene)
-    expect not @is_up_to_date(packet.person, sheet.scene)
+    expect not @is_left_alone(packet.person, sheet.scene)
   }
 }
 
@@ -127,6 +145,37 @@ fn Day.write(edit self, place: Where, version: Version?) {
   })
 
   @board.revise(place.name, Draft { number: scene.draft, content })
+}
+
+fn Day.schedule(edit self, name: Str, at: Moment) {
+  if @scenes[name].is_shot and @scenes[name].at != at {
+    expect @board.schedule(name, at) fails :already_shot
+    return
+  }
+
+  @scenes[name].at = at
+  @board.schedule(name, at)
+}
+
+fn Day.shoot(edit self, name: Str) {
+  if @scenes[name].draft == 0 {
+    expect @board.mark_shot(name, 1) fails :no_such_draft
+    return
+  }
+
+  @scenes[name].is_shot = true
+  @board.mark_shot(name, @scenes[name].draft)
+}
+
+fn Day.reshoot(edit self, name: Str, at: Moment) {
+  if not @scenes[name].is_shot {
+    expect @board.reshoot(name, at) fails :not_shot
+    return
+  }
+
+  @scenes[name].is_shot = false
+  @scenes[name].at = at
+  @board.reshoot(name, at)
 }
 
 fn Day.finish(edit self, position: Int) {
@@ -145,10 +194,9 @@ fn Day.take_step(edit self, step: Step) {
   match step {
     :write(place, version) => @write(place, version)
     :omit(place) => @write(place, none)
-    :schedule(place, hours) => {
-      @scenes[place.name].at = @now + 1h * hours
-      @board.schedule(place.name, @now + 1h * hours)
-    }
+    :schedule(place, hours) => @schedule(place.name, @now + 1h * hours)
+    :shoot(place) => @shoot(place.name)
+    :reshoot(place, hours) => @reshoot(place.name, @now + 1h * hours)
     :confirm(choice) => if not @sent.is_empty() { @confirm(Int(choice) % @sent.size) }
     :finish(choice) => if not @formatting.is_empty() { @finish(Int(choice) % @formatting.size) }
     :finish_all => while not @formatting.is_empty() { @finish(0) }
@@ -167,10 +215,10 @@ fn Day.take_step(edit self, step: Step) {
   open = @board.open_slots()
   for who in Who.all {
     for name, scene in @scenes {
-      expect open.has(Slot { person: who.name, scene: name }) != @is_up_to_date(who.name, name)
+      expect open.has(Slot { person: who.name, scene: name }) != @is_left_alone(who.name, name)
 
       // No helper is idle while news of a scene that's about to shoot is unsent.
-      if @formatting.is_empty() and scene.at is some(at) and at <= @now + 3h {
+      if @formatting.is_empty() and not scene.is_shot and scene.at is some(at) and at <= @now + 3h {
         expect @history(who.name, name).last()?.0 == scene.gist_for(who.name)
       }
     }
@@ -188,9 +236,7 @@ test "all that goes out is right, and everybody is told in the end" (steps: Step
   for step in steps { day.take_step(step) }
   day.catch_up()
   for who in Who.all {
-    for name, scene in day.scenes {
-      expect day.history(who.name, name).last()?.0 == scene.gist_for(who.name)
-    }
+    for name, _ in day.scenes { expect day.has_been_told(who.name, name) }
   }
 
   for position in reverse 0..day.sent.size { day.confirm(position) }

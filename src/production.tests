@@ -4,6 +4,7 @@
 import json { Json }
 import server/scenarios { HostProcess, read_file, remove_file, start_command, wait }
 import ./holding { Sheet }
+import ./marks { shooting_time }
 import ./reader { expected_scene, read_scenes }
 import ./script { Content, Page, Speech }
 
@@ -15,6 +16,8 @@ pub type Hours = Int where 0 <= it <= 8
 pub type Step =
   | write(Where, Version?)  // With no version, the scene is omitted.
   | schedule(Where, Hours?)
+  | shoot(Where, is_latest: Bool)  // It's filmed from the latest draft, or else from the first.
+  | reshoot(Where, Hours?)
   | swap_roles
   | confirm(choice: u8)
   | pass_seconds(u8)
@@ -33,18 +36,19 @@ data Line {
 
 Line is Json
 
-data Written { draft: Int = 0, version: Version? = none, at: Moment? = none }
+data Written { draft: Int = 0, version: Version? = none, at: Moment? = none, filmed: Int? = none }
 
-// One scene of a packet that somebody was sent.
-data Received { packet: Int, page: Page?, heard_at: Moment }
+// One scene of a packet that somebody was sent. `time` is the page's, until a reshoot is called.
+data Received { packet: Int, page: Page?, time: Moment?, heard_at: Moment }
 
 // The last page that somebody confirmed of a scene, and those that they've been sent since.
-data Binder { confirmed: Page? = none, since: List<Received> = [] }
+data Binder { confirmed: Page? = none, confirmed_time: Moment? = none, since: List<Received> = [] }
 
 pub type Production {
   command: Text,
   worker: HostProcess,
   lines_heard: Int = 0,
+  exit_code: Int = 0,  // What this run should end with.
   scenes: Map<Text, Written> = Map(),
   is_swapped: Bool = false,
   binders: Map<(Text, Text), Binder> = Map(),
@@ -83,7 +87,7 @@ fn role(person: Str, is_swapped: Bool) -> Text {
 }
 
 fn Production.right_page(self, person: Str, scene: Str) -> Page? {
-  Written { draft, version, at } = @scenes[scene]
+  Written { draft, version, at, .. } = @scenes[scene]
   whole = (try version).content()
   if person == "can" {
     return Page {
@@ -101,24 +105,40 @@ fn Production.right_page(self, person: Str, scene: Str) -> Page? {
 
 fn unnumbered(page: Page?) -> Page? { page.map(known => Page { ..known, draft: 1 }) }
 
+// Whether the scene is shot, and they still have a page of it with every role that they may think
+// is theirs.
+fn Production.is_over_for(self, person: Text, scene: Text) -> Bool {
+  right = @right_page(person, scene) else return false
+  binder = @binders[(person, scene)]
+  pages = binder.since.map(sent => copy sent.page) + [binder.confirmed]
+  @scenes[scene].filmed is not none
+    and pages.all(page => page is none or page?.roles == right.roles)
+}
+
 fn Production.has_been_told(self, person: Text, scene: Text) -> Bool {
+  if @is_over_for(person, scene) { return true }
   binder = @binders[(person, scene)]
   latest = if binder.since.last() is some(last) { last.page } else { binder.confirmed }
   unnumbered(latest) == unnumbered(@right_page(person, scene))
 }
 
 fn Production.is_up_to_date(self, person: Text, scene: Text) -> Bool {
+  if @is_over_for(person, scene) { return true }
   binder = @binders[(person, scene)]
   right = unnumbered(@right_page(person, scene))
   unnumbered(binder.confirmed) == right and binder.since.all(sent => unnumbered(sent.page) == right)
 }
 
-// Whether the scene shoots by `time`, or any page that they may be working from says so.
-fn Production.is_needed_by(self, person: Text, scene: Text, time: Moment) -> Bool {
+// The first of the scene's own time and those on the pages that they may be working from.
+fn Production.needed_at(self, person: Text, scene: Text) -> Moment? {
+  if @scenes[scene].filmed is not none { return none }
   binder = @binders[(person, scene)]
-  times = binder.since.map(sent => sent.page?.shoots_at)
-    + [binder.confirmed?.shoots_at, @scenes[scene].at]
-  times.any(each_time => each_time is some(at) and at <= time)
+  times = binder.since.map(sent => sent.time) + [binder.confirmed_time, @scenes[scene].at]
+  times.filter_map(time => time).min()
+}
+
+fn Production.is_needed_by(self, person: Text, scene: Text, time: Moment) -> Bool {
+  @needed_at(person, scene) is some(at) and at <= time
 }
 
 // The file has to have the latest of each scene that the line lists, marked against what its reader
@@ -137,8 +157,15 @@ fn Production.receive(edit self, line: Line) {
   for sheet in sheets {
     expect not @is_up_to_date(line.person, sheet.scene)
     edit binder = @binders[(line.person, sheet.scene)]
+    first = copy binder.since.first_where(sent => sent.packet == line.packet)
+    time = if first is some(sent) { sent.time } else { sheet.page?.shoots_at }
     binder.since.retain(sent => sent.packet != line.packet)
-    binder.since.push(Received { packet: line.packet, page: sheet.page, heard_at: Clock.now() })
+    binder.since.push(Received {
+      packet: line.packet,
+      page: sheet.page,
+      time,
+      heard_at: Clock.now(),
+    })
   }
 
   if line.rush {
@@ -198,12 +225,51 @@ fn Production.write(edit self, scene: Str, version: Version?) {
   @scenes[scene].version = version
 }
 
+// `kind` is "schedule" or "reshoot". Returns the time that the line gave.
+fn Production.tell_time(edit self, kind: Str, scene: Str, hours: Hours?) -> Moment? {
+  at = hours.map(ahead => Clock.now() + 1h * ahead)
+  time = at.map(moment => "\"{moment}\"") else "null"
+  @tell(`{"type":"` + kind + `","scene":"` + scene + `","at":` + "{time}}")
+  at
+}
+
+fn Production.schedule(edit self, scene: Str, hours: Hours?) {
+  at = @tell_time("schedule", scene, hours)
+  if @scenes[scene].filmed is not none and @scenes[scene].at != at {
+    @exit_code = 1
+  } else {
+    @scenes[scene].at = at
+  }
+}
+
+fn Production.shoot(edit self, scene: Str, filmed: Int) {
+  @tell(`{"type":"shot","scene":"` + scene + `","draft":` + "{filmed}}")
+  @scenes[scene].filmed = filmed
+}
+
+fn Production.reshoot(edit self, scene: Str, hours: Hours?) {
+  at = @tell_time("reshoot", scene, hours)
+  if @scenes[scene].filmed is none {
+    @exit_code = 1
+    return
+  }
+
+  @scenes[scene].filmed = none
+  @scenes[scene].at = at
+  for who in Who.all {
+    edit binder = @binders[(who.name, scene)]
+    binder.confirmed_time = none
+    for edit sent in binder.since { sent.time = none }
+  }
+}
+
 fn Production.confirm(edit self, position: Int) {
   (packet, person) = copy @packets[position]
   @tell(`{"type":"confirm","person":"` + person + `","packet":` + "{packet}}")
   for _, edit binder in @binders {
     at = binder.since.find_where(sent => sent.packet == packet) else continue
     binder.confirmed = binder.since[at].page
+    binder.confirmed_time = binder.since[at].time
     binder.since.remove_range(0, at + 1)
   }
 }
@@ -233,27 +299,43 @@ fn Production.pass(edit self, minutes: Int) {
 
 fn Production.check_list(self) {
   list = read_file("ep/outdated.txt") else panic("there's no list")
-  listed = list.lines()[1..].map(row => {
+  (rows, after) = list.cut_text("\n\n")
+  listed = rows.lines()[1..].map(row => {
     words = row.words().list()
     (
       copy words.first_where(word => Who.from_name(word) is not none) else "",
       copy words.first_where(word => Where.from_name(word) is not none) else "",
+      copy row.cut_text("  ").0,
     )
   })
 
-  expect listed.sorted()
-    == @binders.keys().filter(((person, scene)) => not @is_up_to_date(person, scene)).sorted()
+  open = @binders.keys().filter(((person, scene)) => not @is_up_to_date(person, scene))
+  expected = open.map(((person, scene)) => {
+    is_shot = @scenes[scene].filmed is not none
+    (person, scene, if is_shot { "shot" } else { shooting_time(@needed_at(person, scene)) })
+  })
+
+  expect listed.sorted() == expected.sorted()
+  expect listed.map(row => row.2 == "shot").is_sorted()
+
+  var late = ""
+  for scene in @scenes.keys().sorted() {
+    Written { draft, filmed, .. } = @scenes[scene]
+    if filmed is some(number) and number < draft {
+      late.add("Scene {scene}: shot from draft {number}, but the latest is draft {draft}\n")
+    }
+  }
+
+  expect after == if late.is_empty() { none } else { late }
 }
 
 pub fn Production.take_step(edit self, step: Step) {
   match step {
     :write(place, version) => @write(place.name, version)
-    :schedule(place, hours) => {
-      at = hours.map(ahead => Clock.now() + 1h * ahead)
-      time = at.map(moment => "\"{moment}\"") else "null"
-      @tell(`{"type":"schedule","scene":"` + place.name + `","at":` + "{time}}")
-      @scenes[place.name].at = at
-    }
+    :schedule(place, hours) => @schedule(place.name, hours)
+    :shoot(place, is_latest) =>
+      @shoot(place.name, if is_latest { @scenes[place.name].draft } else { 1 })
+    :reshoot(place, hours) => @reshoot(place.name, hours)
     :swap_roles => {
       @tell(role_lines(not @is_swapped))
       @is_swapped = not @is_swapped
@@ -265,7 +347,7 @@ pub fn Production.take_step(edit self, step: Step) {
       @worker.signal(if is_killed { :kill } else { :term })
       wait(1s)
       _ = @listen()
-      (@worker, @lines_heard) = (start_command(@command), 0)
+      (@worker, @lines_heard, @exit_code) = (start_command(@command), 0, 0)
       wait(1s)
     }
     :move_files_away => for (packet, _) in @packets {
@@ -281,7 +363,7 @@ pub fn Production.take_step(edit self, step: Step) {
 // Once the input has ended, everybody has to have been told everything.
 pub fn Production.wrap(edit self) {
   @worker.close_input()
-  expect @worker.wait_for_exit(slack) == 0
+  expect @worker.wait_for_exit(slack) == @exit_code
   _ = @listen()
   expect @binders.keys().all(((person, scene)) => @has_been_told(person, scene))
   @check_list()
