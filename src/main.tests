@@ -647,3 +647,137 @@ test "a schedule line with no time is refused, and only null takes a scene off" 
     expect Exec.stdin_of(1).contains("+   not scheduled\n")
   })
 }
+
+fn shot(scene: Str, filmed: Int) -> Text {
+  `{"type":"shot","scene":"` + scene + `","draft":` + "{filmed}}\n"
+}
+
+fn reshoot(scene: Str, at: Moment) -> Text { schedule(scene, at).replace("schedule", "reshoot") }
+
+// A draft of a scene that has a letter in it. Each speech is a speaker and their words.
+fn letter_scene(scene: Str, number: Int, speeches: [(Str, Str)]) -> Text {
+  spoken = speeches.map(((speaker, text)) => `{"speaker":"` + speaker + `","text":"` + text + `"}`)
+  `{"type":"draft","heading":"INT. YALI - NIGHT","cast":[],"props":["letter"],"scene":"`
+    + "{scene}\",\"draft\":{number},\"speeches\":[{spoken.join(",")}]}\n"
+}
+
+fn saved_line(lines: Int) -> Text { `{"type":"saved","lines":` + "{lines}}\n" }
+
+fn new_packet_line(packet: Int, person: Str, scenes: List<Text>, rush: Bool) -> Text {
+  """
+    \{"type":"packet","packet":{packet},"person":"{person}","file":"packets/{packet}.pdf","scenes":{json.encode(scenes)},"rush":{rush},"resend":false}
+
+    """
+}
+
+const one_helper = command + " --helpers 1"
+const long_past = Moment.from_seconds(1_578_308_400)  // This is 14:00 on 2020-01-06 in Istanbul.
+const far_ahead = long_past + 24h * 7305
+
+test "a shot scene goes out only as a cut, until it's reshot, with a new run at each step" {
+  on_set(() => {
+    morning = elif
+      + actor("Barış", "Ömer")
+      + schedule("7", long_past)
+      + schedule("8", long_past + 24h)
+      + letter_scene("6", 1, [("DEFNE", "Günaydın."), ("GARSON", "Çay?")])
+      + shot("6", 1)
+      + letter_scene("7", 1, [("ÖMER", "Okudun mu?"), ("DEFNE", "Hayır.")])
+      + letter_scene("8", 1, [("DEFNE", "Gitti.")])
+    expect run_command(one_helper, input: morning) == CommandResult {
+      stdout: saved_line(8)
+        + new_packet_line(1, "Elif", ["7", "8"], rush: true)
+        + new_packet_line(2, "Barış", ["7"], rush: true),
+    }
+
+    expect run_command(one_helper, input: shot("7", 1)) == CommandResult { stdout: saved_line(1) }
+    expect run_command("{one_helper} --rush-resend 1ms")
+      == CommandResult { stdout: new_packet_line(3, "Elif", ["8"], rush: true) }
+
+    evening = confirm(1)
+      + confirm(3)
+      + crew(1).replace(`"1"`, `"Can"`)
+      + letter_scene("7", 2, [("DEFNE", "Okumayacağım.")])
+    expect run_command(one_helper, input: evening) == CommandResult {
+      stdout: saved_line(4)
+        + new_packet_line(4, "Can", ["8"], rush: true)
+        + new_packet_line(5, "Barış", ["7"], rush: false),
+    }
+
+    expect Exec.stdin_of(4).contains("\nCUT: ")
+    expect outdated_list() == """
+      NEEDED BY             SCENE  PERSON  CONFIRMED  NEEDS       STATUS
+      Tue 2020-01-07 14:00  8      Can     nothing    draft 1     packet 4 not confirmed
+      shot                  7      Barış   nothing    cut notice  packet 5 not confirmed
+
+      Scene 7: shot from draft 1, but the latest is draft 2
+
+      """
+
+    next_day = confirm(4).replace("Elif", "Can")
+      + confirm(5).replace("Elif", "Barış")
+      + reshoot("7", far_ahead)
+    expect run_command(one_helper, input: next_day) == CommandResult {
+      stdout: saved_line(3)
+        + new_packet_line(6, "Elif", ["7"], rush: false)
+        + new_packet_line(7, "Can", ["7"], rush: false),
+    }
+
+    expect Exec.stdin_of(5).contains("Marked against draft 1")
+    expect Exec.stdin_of(6).contains("All new")
+  })
+}
+
+test "wrong shot, reshoot and schedule lines are refused, and a mistaken shot line is undone" {
+  on_set(() => {
+    wrong = elif
+      + letter_scene("7", 2, [("DEFNE", "Hayır.")])
+      + shot("7", 3)
+      + shot("9", 1)
+      + "\{\"type\":\"shot\",\"scene\":\"7\"}\n"
+      + reshoot("7", long_past)
+    expect run_command(one_helper, input: wrong) == CommandResult {
+      exit_code: 1,
+      stdout: saved_line(6) + new_packet_line(1, "Elif", ["7"], rush: false),
+      stderr: """
+        line 3: the scene has no draft with this number or a later one
+        line 4: the scene has no draft with this number or a later one
+        line 5: "draft": is needed
+        line 6: the scene isn't shot
+
+        """,
+    }
+
+    no_time = `{"type":"schedule","scene":"7","at":null}` + "\n"
+    moved = shot("7", 1) + no_time + schedule("7", far_ahead)
+    expect run_command(one_helper, input: moved) == CommandResult {
+      exit_code: 1,
+      stdout: saved_line(3),
+      stderr: "line 3: the scene is shot, so only a reshoot can change its time\n",
+    }
+
+    undone = shot("7", 2) + shot("7", 2) + no_time.replace("schedule", "reshoot")
+    expect run_command(one_helper, input: undone) == CommandResult { stdout: saved_line(3) }
+    expect outdated_list() == """
+      NEEDED BY      SCENE  PERSON  CONFIRMED  NEEDS    STATUS
+      not scheduled  7      Elif    nothing    draft 2  packet 1 not confirmed
+
+      """
+  })
+}
+
+test "helpers that finish just as their scene is shot send only the other scenes" {
+  on_set(() => {
+    worker = start_command(command)
+    scenes = ["7", "8"].map(name => letter_scene(name, 1, []) + schedule(name, long_past))
+    worker.type_text(crew(3) + scenes.join(""))
+    simulate(only: [], () => {
+      wait(20s)
+      expect Exec.calls.size == 3
+      worker.type_text(shot("7", 1))
+      wait(1m)
+    })
+
+    expect sent(worker).sorted() == [4, 5, 6] and worker.stdout().count(`"scenes":["8"]`) == 3
+  })
+}

@@ -35,7 +35,7 @@ def take_in(event):
         duties[event["name"]] = event
     elif event["type"] == "draft":
         latest[event["scene"]] = event
-    else:
+    elif event["type"] == "confirm":
         confirmed.update(sent[event["packet"]])
 
 
@@ -76,7 +76,8 @@ def outdated():
 
 
 def listed():
-    rows = open("ep/outdated.txt", encoding="utf-8").read().splitlines()[1:]
+    lines = open("ep/outdated.txt", encoding="utf-8").read().splitlines()[1:]
+    rows = [line for line in lines if line and ": shot from draft " not in line]
     return sorted((cells[2], cells[1]) for cells in (re.split("  +", row) for row in rows))
 
 
@@ -122,17 +123,38 @@ assert len(packets) == len(people)
 worker.stdin.close()
 assert worker.wait() == 0
 
+
+def run_again(events):
+    """Gives the events to a new run, and returns the people and scenes that it sent packets of."""
+    began, told = time.time(), []
+    with open("news", "w+") as news:
+        for event in events:
+            take_in(event)
+            news.write(json.dumps(event) + "\n")
+        news.seek(0)
+        run = subprocess.run(command + ["--helpers", "20"], stdin=news, stdout=subprocess.PIPE,
+                             check=True, timeout=300)
+    print(f"a new run took {len(events)} lines in {time.time() - began:.1f} s")
+    for notice in map(json.loads, run.stdout.splitlines()):
+        if notice["type"] == "packet":
+            check_packet(notice, open("ep/" + notice["file"], encoding="utf-8").read())
+            told += sent[notice["packet"]]
+    return sorted(told)
+
+
 # A second run gets a rewrite of every scene. Nobody confirms, so the list has to have them all.
-with open("rewrites", "w+") as rewrites:
-    for scene in range(SCENES):
-        take_in(draft(scene, 9))
-        rewrites.write(json.dumps(draft(scene, 9)) + "\n")
-    rewrites.seek(0)
-    second = subprocess.run(command + ["--helpers", "20"], stdin=rewrites, stdout=subprocess.PIPE,
-                            check=True, timeout=300)
-told = []
-for notice in map(json.loads, second.stdout.splitlines()):
-    if notice["type"] == "packet":
-        check_packet(notice, open("ep/" + notice["file"], encoding="utf-8").read())
-        told += sent[notice["packet"]]
-assert len(told) > 5000 and sorted(told) == outdated() == listed()
+told = run_again([draft(scene, 9) for scene in range(SCENES)])
+assert len(told) > 5000 and told == outdated() == listed()
+
+# Every scene is shot, and then rewritten. Only the actors whom drafts 9 and 10 cut are listed.
+told = run_again([{"type": "shot", "scene": scene, "draft": 9} for scene in latest]
+                 + [draft(scene, 10) for scene in range(SCENES)])
+cut = [sorted((f"actor {(scene + n) % ACTORS}", str(scene)) for scene in range(SCENES)) for n in (8, 9)]
+assert told == cut[1] and listed() == sorted(cut[0] + cut[1])
+assert open("ep/outdated.txt").read().split("\n\n")[1].splitlines() == [
+    f"Scene {scene}: shot from draft 9, but the latest is draft 10" for scene in sorted(latest)]
+
+# After a reshoot of them all, everybody else is sent draft 10.
+told = run_again([{"type": "reshoot", "scene": scene, "at": None} for scene in latest])
+assert told == sorted(set(outdated()) - set(cut[0] + cut[1]))
+assert listed() == outdated()
