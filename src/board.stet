@@ -157,7 +157,11 @@ pub fn Board.reshoot(edit self, name: Str, shoots_at: Moment?) {
   scene.reshoots += 1
 }
 
-pub fn Board.is_shot(self, scene: Str) -> Bool { @scenes.get(scene)?.filmed is not none }
+pub fn Board.is_shot(self, scene: Str) -> Bool {
+  claim result == (@scenes.get(scene) is some(known) and known.filmed is not none)
+
+  @scenes.get(scene)?.filmed is not none
+}
 
 fn reshoots_in(scenes: Map<Text, Scene>, scene: Str) -> Int { scenes.get(scene)?.reshoots else 0 }
 

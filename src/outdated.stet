@@ -119,7 +119,13 @@ fn unplayed(board: Board) -> List<(Text, Text)> {
     any _, duties in board.people { duties.plays.has(role) }
   }
 
-  board.scenes.keys().sorted().flat_map(name => unplayed_in(name, board.scenes[name], roles))
+  names = board.scenes.keys().sorted()
+  found = names.flat_map(name => unplayed_in(name, board.scenes[name], roles))
+  prove every name, scene in board.scenes {
+    names.has(name) and every line in unplayed_in(name, scene, roles) { found.has(line) }
+  }
+
+  found
 }
 
 fn unplayed_in(name: Text, scene: Scene, roles: [Text]) -> List<(Text, Text)> {
