@@ -1,14 +1,16 @@
 # Notes
 
 ## Open questions
-- **Does a resend make a page's time count again after a reshoot?** Here it doesn't: a page counts
-  from when it was first sent. It matters only if a reshoot is called at the page's own time, and is
-  then put off. Those who hold that page hear of the new time as distant news, as do those who had
-  confirmed it, so they may turn up for the old one.
+- **Should a fresh copy say that the scene has changed since its reader last confirmed it?** Here it
+  doesn't: a copy is clean, at the latest draft. Somebody who learned draft 1, lost it and is sent
+  draft 2 has only the draft's number to warn them of new lines or a new time.
+- **Should somebody who has lost their pages be sent those of a shot scene?** Here they aren't, since
+  rule 10 forbids it. That copy waits for a reshoot, and has no row on the list until then.
 
 ## Rules that must always hold
 1. My changes are marked against the version that I last confirmed, however many drafts came between.
-2. If I'm cut from a scene that I was sent, I'm told, even if I never confirmed it.
+   Only a fresh copy has no marks.
+2. If I'm cut from a scene that I was sent, I'm told, even if I never confirmed it, or have lost it.
 3. I'm never sent a packet that a newer draft overtook while it was being formatted.
 4. If my pages of a scene that isn't shot may be out of date, I'm on the assistants' list, and I'm
    sent pages until I confirm.
@@ -23,7 +25,10 @@
     role in it. Then I'm still told.
 11. A shot scene whose latest draft is newer than the one filmed is always named on the list.
 12. A reshoot's pages are marked against what I last confirmed, whether before the scene was shot or
-    since.
+    since, unless I'm owed a fresh copy of them.
+13. If I've lost my pages, I'm sent them again, even those that I had confirmed. Those of a shot
+    scene wait for its reshoot.
+14. I stay on the assistants' list until I confirm the new ones, or their scene is shot.
 
 ## Other rules
 - Time passing never makes a scene shot. Until a `shot` line comes, one whose time has passed is taken
@@ -37,7 +42,20 @@
 - After a reshoot, everybody is owed what they would be had the scene never been shot. Gathering
   starts afresh, and a resend that fell due meanwhile goes at once.
 - Times on pages that were sent before a scene's last `reshoot` line don't count toward rushing, the
-  helpers' order or NEEDED BY, even if they're confirmed after it.
+  helpers' order or NEEDED BY, even if they're confirmed or resent after it. A page's time counts
+  from when it was first sent.
+- A `lost` line changes nothing about cuts. Somebody who is cut gets the `CUT` notice and no copy, and
+  one that they were already sent is resent, and can be confirmed, as before. If they come back to
+  the scene, they get a fresh copy, unless they've confirmed a cut notice that was sent after the
+  `lost` line, or had confirmed their cut before it.
+- A fresh copy has any `ROLE CUT` lines under its `Fresh copy` line. A shot scene's `ROLE CUT` notice
+  comes as a fresh copy if one is owed.
+- The times on lost pages still count toward rushing and NEEDED BY, since their reader may remember
+  them. CONFIRMED still shows the last draft that they confirmed.
+- Until a copy is confirmed, each change to its scene goes out as another fresh copy. A scene that
+  the person had never been sent is still "All new".
+- A `lost` line overtakes a packet that marks changes to a lost page. A copy that's being formatted
+  carries on, and counts as sent after the line. A packet with a lost page is never resent.
 - A new shooting time is a change, and is sent like any other.
 - Gathering counts from a person's first unsent change, and takes all their distant changes along.
   What an earlier run was gathering goes out as soon as the next one starts.
