@@ -60,6 +60,7 @@ pub table Refusal   | message: LogLine {
   no_such_draft     | "the scene has no draft with this number or a later one"
   already_shot      | "the scene is shot, so only a reshoot can change its time"
   not_shot          | "the scene isn't shot"
+  no_such_person    | "no person line has named this person"
 }
 
 const empty_holding = Holding.new()
@@ -207,6 +208,27 @@ pub fn Board.confirm(edit self, person: Str, packet: PacketNumber) {
   }
 }
 
+// The person no longer has anything that they were sent.
+pub fn Board.lose_pages(edit self, person: Str) {
+  claim succeeds == (old @people).has(person)
+  claim if fails { identical(self, old self) }
+  claim identical(self, Board { ..old self, holdings: @holdings })
+
+  // It reaches every scene that the person holds, and nobody else's.
+  claim every slot: Slot {
+    if succeeds and slot.person == person {
+      @holding(slot).is_after_losing((old self).holding(slot))
+    } else {
+      @holding(slot) == (old self).holding(slot)
+    }
+  }
+
+  if not @people.has(person) { fail Refusal.no_such_person }
+  for slot, edit held in @holdings {
+    if slot.person == person { held.lose() }
+  }
+}
+
 pub fn Board.holding(self, slot: Slot) -> read Holding { @holdings.get(slot) else empty_holding }
 
 spec fn holding_in(holdings: Map<Slot, Holding>, slot: Slot) -> Holding {
@@ -263,12 +285,14 @@ pub fn Board.sheet(self, slot: Slot) -> Sheet? {
   draft = try @scenes.get(slot.scene)?.draft
   if @standing(slot) is :settled { return none }
   page = @wanted(slot)
+  is_fresh_copy = @holding(slot).needs_copy(page)
   Sheet {
     scene: slot.scene,
     draft: draft.number,
-    against: @holding(slot).confirmed,
+    against: if is_fresh_copy { none } else { @holding(slot).confirmed },
     page,
     cut_roles: @holding(slot).cut_roles(page),
+    is_fresh_copy,
   }
 }
 
@@ -298,19 +322,21 @@ pub fn Board.skip_past(edit self, number: Size) {
   @next_packet = max(@next_packet, number + 1)
 }
 
-// The sheet has the latest draft, is marked against what the person last confirmed, and has the
-// roles that they've lost. If its scene is shot, it tells of a cut.
+// The sheet has the latest draft, and the roles that the person has lost. It's a fresh copy if they
+// have lost the page, and is otherwise marked against what they last confirmed. If its scene is
+// shot, it tells of a cut.
 pub spec fn Board.is_fit_to_send(self, person: Text, sheet: Sheet) -> Bool {
   slot = Slot { person, scene: sheet.scene }
   @scenes.get(sheet.scene)?.draft?.number == sheet.draft
     and sheet.page == @wanted(slot)
-    and sheet.against == @holding(slot).confirmed
+    and sheet.is_fresh_copy == (@holding(slot).is_lost and sheet.page is not none)
+    and sheet.against == (if sheet.is_fresh_copy { none } else { @holding(slot).confirmed })
     and sheet.cut_roles == @holding(slot).cut_roles(sheet.page)
     and (not @is_shot(sheet.scene) or sheet.page is none or not sheet.cut_roles.is_empty())
 }
 
-// False once a newer draft, a new time, a change of duties, a confirmation or the shooting of its
-// scene has overtaken it.
+// False once a newer draft, a new time, a change of duties, a confirmation, the loss of the
+// person's pages or the shooting of its scene has overtaken it.
 pub fn Board.is_sheet_current(self, person: Str, sheet: Sheet) -> Bool {
   @sheet(Slot { person, scene: sheet.scene }) == sheet
 }
@@ -468,12 +494,14 @@ pub fn Board.open_slots(self) -> List<Slot> {
   slots
 }
 
-// A packet may go out again as it is only if each of its sheets is what a new one would say.
+// A packet may go out again as it is only if each of its sheets is what a new one would say, and
+// confirming it would count for each.
 pub fn Board.can_resend(self, number: PacketNumber) -> Bool {
   claim if result {
     @dispatches.get(number) is some(record) and every scene in record.scenes {
       @holding(Slot { person: record.person, scene }).unconfirmed.last() is some(sent)
         and sent.packet == number
+        and (not sent.is_lost or sent.sheet.page is none)
         and @is_fit_to_send(record.person, sent.sheet)
     }
   }
@@ -482,6 +510,7 @@ pub fn Board.can_resend(self, number: PacketNumber) -> Bool {
   dispatch.scenes.all(scene => {
     @holding(Slot { person: dispatch.person, scene }).unconfirmed.last() is some(sent)
       and sent.packet == number
+      and not sent.is_lost_page()
       and @is_sheet_current(dispatch.person, sent.sheet)
   })
 }

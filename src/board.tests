@@ -245,3 +245,125 @@ test "a page that's made before a reshoot line, and sent after it, is a later pa
   board.schedule("7", none)
   expect board.needed_at(elif) == Moment.epoch()
 }
+
+test "a lost page is owed as a fresh copy, until a later packet is confirmed" {
+  var board = board_after_first_packet()
+  confirms = each("before", "after", "once it's sent", "never")
+  if confirms == "before" { board.confirm("Elif", 1) }
+  board.lose_pages("Elif")
+  if confirms == "after" { board.confirm("Elif", 1) }
+  expect board.standing(elif) == :owed and not board.can_resend(1)
+  expect board.send().sheets is [Sheet { is_fresh_copy: true, draft: 1, .. }]
+  if confirms == "once it's sent" { board.confirm("Elif", 1) }
+  expect board.standing(elif) == :unconfirmed(2) and board.can_resend(2)
+  board.confirm("Elif", 2)
+  expect board.standing(elif) == :settled
+
+  board.write(2, defne_says("Two."))
+  expect board.send().sheets is [sheet] and not sheet.is_fresh_copy and sheet.against?.draft == 1
+}
+
+test "a copy has the latest draft, and an earlier copy that's confirmed is marked against" {
+  var board = board_after_first_packet()
+  board.confirm("Elif", 1)
+  board.lose_pages("Elif")
+  for number in 2..=3 {
+    board.write(number, defne_says("Take {number}."))
+    expect board.send().sheets is [sheet] and sheet.is_fresh_copy and sheet.draft == number
+  }
+
+  board.confirm("Elif", 2)
+  expect board.standing(elif) == :unconfirmed(3)
+  expect board.sheet(elif) is some(sheet) and not sheet.is_fresh_copy and sheet.against?.draft == 2
+}
+
+test "a copy that's lost too isn't resent, and confirming it doesn't count" {
+  var board = board_after_first_packet()
+  board.lose_pages("Elif")
+  _ = board.send()
+  board.lose_pages("Elif")
+  expect board.standing(elif) == :owed and not board.can_resend(2)
+  board.confirm("Elif", 2)
+  expect board.standing(elif) == :owed and board.sheet(elif)?.is_fresh_copy == true
+}
+
+test "losing pages overtakes a marked packet, but not a copy that has yet to be sent" {
+  var board = board_after_first_packet()
+  board.write(2, defne_says("Two."))
+  marked = board.new_packet("Elif", ["7"])
+  board.lose_pages("Elif")
+  expect not board.is_current(marked)
+
+  fresh = board.new_packet("Elif", ["7"])
+  board.lose_pages("Elif")
+  board.confirm("Elif", 1)
+  expect board.is_current(fresh)
+  board.record_sent(fresh, "file", Moment.epoch())
+  board.confirm("Elif", fresh.number)
+  expect board.standing(elif) == :settled
+}
+
+test "only somebody who is known can lose pages, and only those that they were sent" {
+  var board = board_after_first_packet()
+  board.assign("Understudy", actor)
+  first = board.new_packet("Understudy", ["7"])
+  before = copy board.holdings
+  expect board.lose_pages("Zeynep") fails :no_such_person
+  board.lose_pages("Understudy")
+  expect board.holdings == before and board.is_current(first)
+
+  board.revise("8", Draft { number: 1, content: defne_says("Elsewhere.") })
+  board.lose_pages("Elif")
+  expect board.new_packet("Elif", ["7", "8"]).sheets.map(sheet => sheet.is_fresh_copy)
+    == [true, false]
+}
+
+test "somebody who loses their pages still hears of a cut, whichever came first" {
+  var board = board_after_first_packet()
+  if each(true, false) { board.confirm("Elif", 1) }
+  if each(true, false) { board.mark_shot("7", 1) }
+  loses = each("before the cut", "before the notice", "after the notice")
+  if loses == "before the cut" { board.lose_pages("Elif") }
+  board.write(2, without_defne())
+  if loses == "before the notice" { board.lose_pages("Elif") }
+  expect board.standing(elif) == :owed
+  expect board.send().sheets is [Sheet { page: none, is_fresh_copy: false, .. }]
+  if loses == "after the notice" { board.lose_pages("Elif") }
+  expect board.standing(elif) == :unconfirmed(2) and board.can_resend(2)
+  board.confirm("Elif", 2)
+  expect board.standing(elif) == :settled
+}
+
+test "a cut that's taken back brings a copy, unless it was confirmed before the pages were lost" {
+  var board = board_after_first_packet()
+  board.confirm("Elif", 1)
+  board.write(2, without_defne())
+  _ = board.send()
+  is_confirmed = each(true, false)
+  if is_confirmed { board.confirm("Elif", 2) }
+  board.lose_pages("Elif")
+  board.write(3, defne_says("One."))
+  board.confirm("Elif", 2)
+  expect board.send().sheets is [sheet] and sheet.is_fresh_copy != is_confirmed
+}
+
+test "a copy tells of a role that was on a lost page, even if the scene is shot" {
+  var board = board_after_first_packet()
+  if each(true, false) { board.mark_shot("7", 1) }
+  board.assign("Elif", Duties { plays: ["Ömer"] })
+  if each(true, false) { _ = board.send() }
+  board.lose_pages("Elif")
+  expect board.standing(elif) == :owed
+  expect board.send().sheets is [sheet] and sheet.is_fresh_copy and sheet.cut_roles == ["Defne"]
+}
+
+test "a shot scene's copy waits for its reshoot, whichever came first" {
+  var board = board_after_first_packet()
+  if each(true, false) { board.mark_shot("7", 1) }
+  board.lose_pages("Elif")
+  board.mark_shot("7", 1)
+  board.confirm("Elif", 1)
+  expect board.open_slots().is_empty()
+  board.reshoot("7", none)
+  expect board.standing(elif) == :owed and board.sheet(elif)?.is_fresh_copy == true
+}

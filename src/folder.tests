@@ -28,6 +28,11 @@ test "a board that an earlier build saved is still read, with all that was sent 
   state.confirm("Elif", 4)
   expect state.holding(elif).confirmed?.draft == 3
 
+  // Nothing in it is lost, until that's said.
+  expect state.standing(elif) == :settled
+  state.lose_pages("Elif")
+  expect state.sheet(elif)?.is_fresh_copy == true
+
   // The times on its pages count, until a reshoot.
   shoots_at = state.scenes["7"].shoots_at
   state.schedule("7", none)

@@ -6,17 +6,23 @@ pub type PacketNumber = Int where it >= 1
 
 // One scene of a packet: `page`, marked against `against`. A sheet with no page tells the person
 // that they're cut, and one with nothing to mark against is all new. Somebody with other work
-// in the scene keeps a page when their character is cut, and is told by `cut_roles`.
+// in the scene keeps a page when their character is cut, and is told by `cut_roles`. A fresh copy
+// replaces a page that they lost, and has no marks.
 pub data Sheet {
   scene: Text,
   draft: DraftNumber,
   against: Page?,
   page: Page?,
   cut_roles: List<Text> = [],
+  is_fresh_copy: Bool = false,
 }
 
-// `reshoots` is how many the scene had had when the sheet was first sent.
-pub data Sent { packet: PacketNumber, sheet: Sheet, reshoots: Int = 0 }
+// `reshoots` is how many the scene had had when the sheet was first sent. It `is_lost` if the
+// person has lost their pages since then.
+pub data Sent { packet: PacketNumber, sheet: Sheet, reshoots: Int = 0, is_lost: Bool = false }
+
+// A cut notice has no page to replace, so the old one still serves.
+pub fn Sent.is_lost_page(self) -> Bool { @is_lost and @sheet.page is not none }
 
 // The person may be working from the confirmed page, or from any that was sent after it. Those are
 // in `unconfirmed`, oldest first.
@@ -25,6 +31,8 @@ pub type Holding {
   pub readonly unconfirmed: List<Sent> = [],
   // The `reshoots` that the confirmed page was sent with.
   pub readonly confirmed_reshoots: Int = 0,
+  // They lost a page of the scene, and have confirmed nothing that was sent after that.
+  pub readonly is_lost: Bool = false,
 }
 
 pub Holding is Bytes
@@ -32,18 +40,23 @@ pub Holding is Bytes
 pub type Standing =
   | settled                    // They've confirmed the right page, and were sent no other since.
   | unconfirmed(PacketNumber)  // The right page is in this packet.
-  | owed                       // The last page that they were sent isn't the right one.
+  | owed                       // The last page that they were sent is wrong, or is lost.
 
 pub fn Holding.new() -> Holding { Holding {} }
 
 // `wanted` is the page that the person should have now.
+pub fn Holding.needs_copy(self, wanted: Page?) -> Bool { @is_lost and wanted is not none }
+
 pub fn Holding.standing(self, wanted: Page?) -> Standing {
-  // Somebody is left alone just if every page that they may be working from is right.
+  // Somebody is left alone just if every page that they may be working from is right, and they
+  // haven't lost one that they need.
   claim (result is :settled)
-    == (reads_the_same(@confirmed, wanted)
+    == ((not @is_lost or wanted is none)
+      and reads_the_same(@confirmed, wanted)
       and every sent in @unconfirmed { reads_the_same(sent.sheet.page, wanted) })
 
-  if reads_the_same(@confirmed, wanted)
+  if not @needs_copy(wanted)
+      and reads_the_same(@confirmed, wanted)
       and @unconfirmed.all(sent => reads_the_same(sent.sheet.page, wanted)) {
     return :settled
   }
@@ -51,20 +64,45 @@ pub fn Holding.standing(self, wanted: Page?) -> Standing {
   // This compares with the last page sent, and not the confirmed one, so that a change which is
   // taken back, or a cut from a scene that was never confirmed, is owed too.
   latest = @unconfirmed.last() else return :owed
+  if latest.is_lost_page() { return :owed }
   if reads_the_same(latest.sheet.page, wanted) { :unconfirmed(latest.packet) } else { :owed }
 }
 
 pub fn Holding.record_sent(edit self, packet: PacketNumber, sheet: Sheet, reshoots: Int) {
   claim @confirmed == old @confirmed and @confirmed_reshoots == old @confirmed_reshoots
   claim @unconfirmed == old @unconfirmed + [Sent { packet, sheet, reshoots }]
+  claim @is_lost == old @is_lost
 
   @unconfirmed.push(Sent { packet, sheet, reshoots })
+}
+
+// Whether the person may be working from any page of the scene.
+pub fn Holding.has_page(self) -> Bool {
+  @confirmed is not none or @unconfirmed.any(sent => sent.sheet.page is not none)
+}
+
+pub spec fn Holding.is_after_losing(self, before: Holding) -> Bool {
+  self == Holding {
+    ..before,
+    unconfirmed: before.unconfirmed.map(sent => Sent { ..sent, is_lost: true }),
+    is_lost: before.is_lost or before.has_page(),
+  }
+}
+
+// The pages stay on record. The person may remember their roles and times, and so still has to hear
+// of a cut, or of a scene that's put off.
+pub fn Holding.lose(edit self) {
+  claim @is_after_losing(old self)
+
+  if @has_page() { @is_lost = true }
+  for edit sent in @unconfirmed { sent.is_lost = true }
 }
 
 pub spec fn Holding.is_after_confirming(self, packet: PacketNumber, before: Holding) -> Bool {
   if before.unconfirmed.find_where(sent => sent.packet == packet) is some(at) {
     @confirmed == before.unconfirmed[at].sheet.page
       and @confirmed_reshoots == before.unconfirmed[at].reshoots
+      and @is_lost == (before.is_lost and before.unconfirmed[at].is_lost)
       and @unconfirmed == before.unconfirmed[at + 1..]
   } else {
     self == before
@@ -79,6 +117,7 @@ pub fn Holding.confirm(edit self, packet: PacketNumber) {
   position = @unconfirmed.find_where(sent => sent.packet == packet) else return
   @confirmed = @unconfirmed[position].sheet.page
   @confirmed_reshoots = @unconfirmed[position].reshoots
+  if not @unconfirmed[position].is_lost { @is_lost = false }
   @unconfirmed.remove_range(0, position + 1)
 }
 

@@ -310,3 +310,32 @@ test "a reshoot next month is distant, and doesn't affect another scene's old ti
   expect office.plan(0m) == "2 Elif 9" and office.plan(29m) == ""
   expect office.plan(30m) == "3 Elif 7"
 }
+
+test "a copy is gathered and resent like any change" {
+  var office = office_after_first_packet(shoots_in: 24h)
+  if each(true, false) { office.board.confirm("Elif", 1) }
+  office.board.lose_pages("Elif")
+  expect office.plan(110m) == "" and office.plan(139m) == ""
+  expect office.plan(140m) == "2 Elif 7+9" and office.finish(2)
+  office.board.confirm("Elif", 1)
+  expect office.plan(259m) == "" and office.plan(260m) == "2 again"
+  office.board.confirm("Elif", 2)
+  expect office.plan(24h) == "" and office.wake_at == never_needed
+}
+
+test "a copy is rushed for its scene's time, or for the old time on the page that was lost" {
+  var office = office_after_first_packet(shoots_in: 1h)
+  office.board.confirm("Elif", 1)
+  office.board.lose_pages("Elif")
+  office.board.schedule("9", start + 168h)
+  expect office.plan(1m) == "2 Elif 7+9"
+}
+
+test "a cut notice that was lost along with a copy gets a new packet when its resend is due" {
+  var office = office_after_first_packet(shoots_in: 24h)
+  office.board.revise("9", Draft { number: 2, content: none })
+  office.board.lose_pages("Elif")
+  expect office.plan(0m) == "" and office.plan(30m) == "2 Elif 7+9" and office.finish(2)
+  office.board.lose_pages("Elif")
+  expect office.plan(149m) == "" and office.plan(150m) == "3 Elif 7+9"
+}
