@@ -79,6 +79,8 @@ fn explanation(sheet: Sheet) -> Text {
     return "CUT: this scene no longer needs you. Throw away your pages of it."
   }
 
+  if sheet.is_fresh_copy { return "Fresh copy: this replaces the pages that you lost." }
+
   against = sheet.against else return "All new: you have no confirmed pages of this scene."
   if reads_the_same(sheet.page, against) {
     "Back to draft {against.draft}, as you confirmed it. Ignore the changes sent since."
@@ -93,7 +95,10 @@ fn role_cut_notice(role: Str) -> Text {
 
 fn sheet_text(sheet: Sheet) -> Text {
   notices = sheet.cut_roles.map(role => role_cut_notice(role)).join("")
-  pages = sheet.page.map(page => notices + marked_page(sheet.against, page)) else ""
+
+  // A page that's marked against itself is clean.
+  against = if sheet.is_fresh_copy { sheet.page } else { sheet.against }
+  pages = sheet.page.map(page => notices + marked_page(against, page)) else ""
   name = printf.replace_control_chars(sheet.scene)
   "SCENE {name}, draft {sheet.draft}\n{explanation(sheet)}\n{pages}"
 }

@@ -215,3 +215,41 @@ test "every kind of space is printed as a space or a line break" {
     }
   }
 }
+
+test "a fresh copy is the whole page with no marks, under any notice of a lost role" {
+  sheet = Sheet {
+    scene: "7",
+    draft: 3,
+    against: none,
+    page: page(3, defne_says("Yes.\n- Or no.")),
+    cut_roles: ["Leyla"],
+    is_fresh_copy: true,
+  }
+
+  expect sheet_text(sheet) == """
+    SCENE 7, draft 3
+    Fresh copy: this replaces the pages that you lost.
+    ROLE CUT: you no longer play Leyla in this scene.
+      Setting
+        INT. YALI - NIGHT
+      Shoots
+        Tue 2027-03-02 09:00
+      You play
+        Defne
+      Cast
+        DEFNE
+        ÖMER
+      Props
+        letter
+      Speeches
+        ÖMER: Well?
+        DEFNE: Yes.
+        - Or no.
+
+    """
+}
+
+test "every fresh copy reads back whole and clean, beside a marked scene" (words: PageOfWords) {
+  new = Sheet { scene: "7", draft: 2, against: none, page: words.page(2) }
+  expect_all_readable([Sheet { ..new, scene: "6", is_fresh_copy: true }, new])
+}

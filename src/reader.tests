@@ -9,6 +9,7 @@ import ./script { Page }
 pub data SceneRead {
   title: Text,
   is_cut: Bool = false,
+  is_fresh_copy: Bool = false,
   before: List<(Text, Text)> = [],
   after: List<(Text, Text)> = [],
 }
@@ -21,6 +22,8 @@ pub fn read_scenes(packet_text: Str) -> List<SceneRead> {
     edit scene = scenes[scenes.size - 1]
     if line.starts_with("CUT: ") {
       scene.is_cut = true
+    } else if line == "Fresh copy: this replaces the pages that you lost." {
+      scene.is_fresh_copy = true
     } else if ["    ", "+   ", "-   "].any(mark => line.starts_with(mark)) {
       if line[0] != '+' { scene.before.push((section, line[4..])) }
       if line[0] != '-' { scene.after.push((section, line[4..])) }
@@ -36,6 +39,15 @@ pub fn read_scenes(packet_text: Str) -> List<SceneRead> {
 pub fn expected_scene(sheet: Sheet) -> SceneRead {
   title = "SCENE {sheet.scene}, draft {sheet.draft}"
   page = sheet.page else return SceneRead { title, is_cut: true }
+  if sheet.is_fresh_copy {
+    return SceneRead {
+      title,
+      is_fresh_copy: true,
+      before: page_lines(page),
+      after: page_lines(page),
+    }
+  }
+
   SceneRead { title, before: sheet.against.map(page_lines) else [], after: page_lines(page) }
 }
 
