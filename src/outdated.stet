@@ -3,6 +3,7 @@
 import printf
 import unicode
 import ./board { Board, Slot, never_needed }
+import ./holding { Holding }
 import ./marks { shooting_time }
 import ./script { Page, Scene, is_played_as }
 
@@ -10,15 +11,19 @@ fn confirmed_text(confirmed: Page?) -> Text {
   if confirmed is some(page) { "draft {page.draft}" } else { "nothing" }
 }
 
-fn needs_text(confirmed: Page?, wanted: Page?) -> Text {
+fn needs_text(held: Holding, wanted: Page?) -> Text {
   page = wanted else return "cut notice"
-  has_moved = confirmed is some(held) and held.shoots_at != page.shoots_at
+  if held.is_lost { return "fresh copy" }
+  has_moved = held.confirmed is some(confirmed) and confirmed.shoots_at != page.shoots_at
   if has_moved { "draft {page.draft}, new time" } else { "draft {page.draft}" }
 }
 
 fn row(board: Board, slot: Slot) -> List<Text> {
   proved require board.standing(slot) is not :settled
   claim result is [_, scene, person, ..] and scene == slot.scene and person == slot.person
+  claim if board.holding(slot).is_lost and board.wanted(slot) is not none {
+    result is [_, _, _, _, needs, _] and needs == "fresh copy"
+  }
 
   status = match board.standing(slot) {
     :owed => "not sent yet"
@@ -31,7 +36,7 @@ fn row(board: Board, slot: Slot) -> List<Text> {
     slot.scene,
     slot.person,
     confirmed_text(board.holding(slot).confirmed),
-    needs_text(board.holding(slot).confirmed, board.wanted(slot)),
+    needs_text(board.holding(slot), board.wanted(slot)),
     status,
   ]
 }

@@ -197,3 +197,31 @@ test "late rewrites are named by scene, before the unplayed speakers of scenes t
   for (scene, filmed) in [("7", 5), ("10", 2), ("1", 2)] { state.mark_shot(scene, filmed) }
   expect report(state) == all_clear
 }
+
+test "a lost page is listed as a fresh copy until a later packet is confirmed, and a cut as a cut" {
+  var state = Board.new()
+  state.assign("Can", props_master)
+  for scene in ["6", "7", "8"] {
+    state.revise(scene, Draft { number: 1, content: content_with([]) })
+  }
+
+  state.record_sent(state.new_packet("Can", ["6", "7", "8"]), "file", Moment.epoch())
+  state.lose_pages("Can")
+  state.confirm("Can", 1)
+  state.mark_shot("6", 1)
+  state.schedule("7", Moment.epoch())
+  state.revise("8", Draft { number: 2, content: none })
+  state.revise("9", Draft { number: 1, content: content_with([]) })
+  expect report(state) == """
+    NEEDED BY             SCENE  PERSON  CONFIRMED  NEEDS       STATUS
+    Thu 1970-01-01 03:00  7      Can     draft 1    fresh copy  not sent yet
+    not scheduled         8      Can     draft 1    cut notice  not sent yet
+    not scheduled         9      Can     nothing    draft 1     not sent yet
+
+    """
+
+  state.record_sent(state.new_packet("Can", ["7", "8", "9"]), "file", Moment.epoch())
+  expect report(state).contains("7      Can     draft 1    fresh copy  packet 2 not confirmed")
+  state.confirm("Can", 2)
+  expect report(state) == all_clear
+}
