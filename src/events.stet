@@ -1,7 +1,7 @@
 // The lines that stream in, each of which is one JSON object.
 import json { Json }
 import unicode
-import ./board { Board }
+import ./board { Board, Slot }
 import ./holding { PacketNumber }
 import ./script { Content, Draft, DraftNumber, Duties, Part }
 
@@ -15,6 +15,7 @@ pub type Event =
   | reshoot(NewTime)
   | person(Assignment)
   | confirm(Confirmation)
+  | lost(Loss)
 
 // A draft is the whole scene. No list has a default, since leaving one out would cut people.
 pub data NewDraft {
@@ -32,6 +33,7 @@ pub data NewTime { scene: Name, at: TimeOrNull }
 pub data Filming { scene: Name, draft: DraftNumber }
 pub data Assignment { name: Name, plays: List<Name> = [], follows: List<Part> = [] }
 pub data Confirmation { person: Name, packet: PacketNumber }
+pub data Loss { person: Name }
 
 // A field of type `Moment?` could be left out. One of this type may be null, but has to be there.
 pub data TimeOrNull { moment: Moment? }
@@ -96,6 +98,11 @@ pub fn Event.apply_to(self, edit board: Board) {
         == Duties { plays: tidy_names(new.plays), follows: new.follows }
     :confirm(confirmed) =>
       succeeds == ((old board).dispatches.get(confirmed.packet)?.person == tidy(confirmed.person))
+    :lost(loss) => succeeds == (old board).people.has(tidy(loss.person)) and every slot: Slot {
+      if succeeds and slot.person == tidy(loss.person) {
+        board.holding(slot).is_after_losing((old board).holding(slot))
+      }
+    }
   }
 
   claim if fails { identical(board, old board) }
@@ -111,5 +118,6 @@ pub fn Event.apply_to(self, edit board: Board) {
     :person(new) =>
       board.assign(tidy(new.name), Duties { plays: tidy_names(new.plays), follows: new.follows })
     :confirm(confirmed) => board.confirm(tidy(confirmed.person), confirmed.packet)
+    :lost(loss) => board.lose_pages(tidy(loss.person))
   }
 }

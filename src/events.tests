@@ -1,5 +1,4 @@
 import time
-import ./board { Slot }
 
 fn board_from(lines: [Str]) -> Board {
   var result = Board.new()
@@ -75,13 +74,14 @@ fn lines_naming(name: Str) -> List<Text> {
     `{"type":"omit","scene":"@","draft":2}`,
     `{"type":"shot","scene":"@","draft":1}`,
     `{"type":"reshoot","scene":"@","at":null}`,
+    `{"type":"lost","person":"@"}`,
   ].map(line => line.replace("@", name))
 }
 
 test "in every kind of line, a name means the same however it's padded or encoded" {
   name: Text = "Barış"
   var lines = lines_naming(name)
-  odd_one = each(0..7)
+  odd_one = each(0..8)
   lines[odd_one] = lines_naming(each("Barış ", `\tBarış`, `Barış\u00a0`, `Barıs\u0327`))[odd_one]
 
   var state = board_from([lines[0], lines[1], lines[2]])
@@ -92,6 +92,8 @@ test "in every kind of line, a name means the same however it's padded or encode
   expect state.scenes[name].filmed == 1
   parse(lines[6]).apply_to(edit state)
   expect state.scenes[name].filmed is none and state.scenes[name].shoots_at is none
+  parse(lines[7]).apply_to(edit state)
+  expect state.holding(Slot { person: name, scene: name }).is_lost
   expect state.holding(Slot { person: name, scene: name }).confirmed == script.Page {
     draft: 1,
     shoots_at: Moment.epoch(),
@@ -131,6 +133,7 @@ test "a line that's incomplete or misspelled is refused" {
     `{"type":"shot","scene":"7","draft":null}`,
     `{"type":"schedule","scene":"7","at":"2027-03-02T09:00:00"}`,
     `{"type":"confirm","packet":1}`,
+    `{"type":"lost","person":"Elif","scene":"7"}`,
     `{"type":"lunch"}`,
     "hello",
   )
@@ -139,7 +142,7 @@ test "a line that's incomplete or misspelled is refused" {
 }
 
 test "every field of every kind of line is needed, but for a person's two lists" {
-  line = lines_naming("Ali")[each(0..7)]
+  line = lines_naming("Ali")[each(0..8)]
   whole = json.parse(line)
   for json.Member { name, .. } in whole.root().entries() {
     var fields = json.decode<json.Tree>(line)

@@ -9,8 +9,8 @@ import ./helpers { Formatter }
 import ./planner { Policy }
 import ./worker
 
-// Reads drafts, shooting times, what's been shot, people and confirmations as lines of JSON, and
-// prints a line for each packet that's ready to be passed on.
+// Reads drafts, shooting times, what's been shot, people, confirmations and lost pages as lines of
+// JSON, and prints a line for each packet that's ready to be passed on.
 data Options {
   folder: cli.File,              // where to keep the packets, the state and outdated.txt
   formatter: cli.Setting,        // a program that reads marked text and prints the packet

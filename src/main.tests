@@ -781,3 +781,96 @@ test "helpers that finish just as their scene is shot send only the other scenes
     expect sent(worker).sorted() == [4, 5, 6] and worker.stdout().count(`"scenes":["8"]`) == 3
   })
 }
+
+fn lost(person: Str) -> Text { `{"type":"lost","person":"` + person + "\"}\n" }
+
+test "lost pages are sent again, and listed until they're confirmed, with a new run at each step" {
+  on_set(() => {
+    morning = elif
+      + actor("Barış", "Ömer")
+      + schedule("7", long_past)
+      + schedule("8", far_ahead)
+      + letter_scene("7", 1, [("ÖMER", "Okudun mu?"), ("DEFNE", "Hayır.")])
+      + letter_scene("8", 1, [("DEFNE", "Gitti.")])
+    expect run_command(one_helper, input: morning) == CommandResult {
+      stdout: saved_line(6)
+        + new_packet_line(1, "Elif", ["7"], rush: true)
+        + new_packet_line(2, "Barış", ["7"], rush: true)
+        + new_packet_line(3, "Elif", ["8"], rush: false),
+    }
+
+    expect run_command(one_helper, input: confirm(1) + confirm(3) + lost("Elif")) == CommandResult {
+      stdout: saved_line(3)
+        + new_packet_line(4, "Elif", ["7"], rush: true)
+        + new_packet_line(5, "Elif", ["8"], rush: false),
+    }
+
+    expect run_command(one_helper, input: lost("Barış") + confirm(2).replace("Elif", "Barış"))
+      == CommandResult { stdout: saved_line(2) + new_packet_line(6, "Barış", ["7"], rush: true) }
+
+    noon = confirm(4) + confirm(5) + actor("Can", "Nihan") + lost("Can")
+    expect run_command(one_helper, input: noon) == CommandResult { stdout: saved_line(4) }
+    expect outdated_list() == """
+      NEEDED BY             SCENE  PERSON  CONFIRMED  NEEDS       STATUS
+      Mon 2020-01-06 14:00  7      Barış   draft 1    fresh copy  packet 6 not confirmed
+
+      """
+
+    expect run_command(one_helper, input: lost("Zeynep") + `{"type":"lost"}`) == CommandResult {
+      exit_code: 1,
+      stdout: saved_line(2),
+      stderr: "line 1: no person line has named this person\nline 2: \"person\": is needed\n",
+    }
+
+    expect run_command(one_helper, input: letter_scene("8", 2, [("DEFNE", "Dönmeyecek.")]))
+      == one_packet(1, 7, "Elif", "8")
+    expect run_command(one_helper, input: lost("Barış"))
+      == CommandResult { stdout: saved_line(1) + new_packet_line(8, "Barış", ["7"], rush: true) }
+    expect run_command(one_helper, input: confirm(7) + confirm(8).replace("Elif", "Barış"))
+      == CommandResult { stdout: saved_line(2) }
+    expect outdated_list() == "Everybody has confirmed their pages.\n"
+
+    expect Exec.stdin_of(6).contains("\nSCENE 8, draft 2\nMarked against draft 1, ")
+    for packet in [4, 5, 6, 8] {
+      text = Exec.stdin_of(packet - 1)
+      expect text.contains(", draft 1\nFresh copy: this replaces the pages that you lost.\n")
+      expect text.contains("\n    DEFNE: ")
+        and not text.contains("\n+")
+        and not text.contains("\n-")
+    }
+  })
+}
+
+test "helpers that finish just as one reader's pages are lost send that reader only a copy" {
+  on_set(() => {
+    _ = run_command(command, input: crew(3) + letter_scene("7", 1, []))
+    worker = start_command(command)
+    worker.type_text(shoots_soon)
+    simulate(only: [], () => {
+      wait(20s)
+      expect Exec.calls.size == 6
+      worker.type_text(lost("2"))
+      wait(1m)
+    })
+
+    expect sent(worker).sorted() == [4, 6, 7]
+    expect Exec.stdin_of(6).starts_with("PACKET 7 for 2\n")
+    expect Exec.stdin_of(6).contains("\nFresh copy: ")
+  })
+}
+
+test "whatever fails, a loss that was reported as saved brings a copy" {
+  on_set(() => {
+    Exec.register("format", Script { steps: [:read_to_end], code: 1 })
+    _ = run_command(command, input: elif + draft(1, "DEFNE", "No."))
+    first = simulate(() => run_command(command, input: confirm(1) + lost("Elif")))
+    second = run_command(command)
+    expect second.exit_code == 0
+    if first.stdout.contains(saved_line(2)) {
+      row = outdated_list().cut_text("fresh copy  packet ").1 else panic("no copy is listed")
+      number = row.cut(' ').0
+      expect (first.stdout + second.stdout).contains(`"packet":` + "{number},")
+      expect read_file("ep/packets/{number}.txt") is some(text) and text.contains("Fresh copy: ")
+    }
+  })
+}
