@@ -315,6 +315,35 @@ test "a scene is shot, recast, rewritten, reopened and put off, with a restart a
   })
 }
 
+test "pages are lost at any point as a scene is put off, recast, shot and reopened" {
+  both = Version { has_defne: true, has_omer: true, is_angry: false, has_gun: false }
+  var steps: List<Step> = [
+    :write(:yali, both),
+    :schedule(:yali, 1),
+    :pass_minutes(40),
+    :confirm(0),
+    :schedule(:yali, 8),
+    :write(:pier, none),
+    :pass_minutes(40),
+    :shoot(:yali, is_latest: true),
+    :swap_roles,
+    :pass_minutes(160),
+    :lose(:elif),
+    :confirm(3),
+    :restart(is_killed: true),
+    :reshoot(:yali, 2),
+    :pass_minutes(40),
+  ]
+
+  steps.insert(each(0..=steps.size), :lose(each(:elif, :can)))
+  on_set(() => {
+    Exec.register("format", Script { steps: [:read_to_end, :sleep(20s)], code: 1 })
+    var day = Production.start(command)
+    for step in steps { day.take_step(step) }
+    day.wrap()
+  })
+}
+
 test "a draft that's queued behind a lot of other input still overtakes its packet" {
   on_set(() => {
     worker = start_command(command)

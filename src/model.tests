@@ -17,6 +17,7 @@ type Step =
   | schedule(Where, hours: Hours)
   | shoot(Where)
   | reshoot(Where, hours: Hours)
+  | lose(Who)
   | confirm(choice: u8)
   | finish(choice: u8)
   | finish_all
@@ -77,6 +78,8 @@ type Day {
   scenes: Map<Text, ModelScene> = Map(),
   sent: List<Packet> = [],  // In the order that they first went out.
   confirmed: Set<Int> = Set(),
+  // For a person and a scene, how many packets had gone out when they last lost its pages.
+  losses: Map<(Text, Text), Int> = Map(),
 }
 
 const helpers = 2
@@ -102,7 +105,24 @@ fn Day.last_confirmed(self, person: Str, scene: Str) -> Gist? {
   @history(person, scene).last_where(entry => entry.1)?.0
 }
 
+// The packets with the scene that the person was first sent after losing it, if they ever did.
+fn Day.sent_since_loss(self, person: Text, scene: Text) -> List<Int>? {
+  later = @sent[try @losses.get((person, scene))..]
+  later
+    .filter(packet => packet.person == person and packet.sheets.any(sheet => sheet.scene == scene))
+    .map(packet => packet.number)
+}
+
+fn Day.is_lost(self, person: Str, scene: Str) -> Bool {
+  @sent_since_loss(person, scene) is some(later) and not later.any(number => @confirmed.has(number))
+}
+
+fn Day.is_owed_copy(self, person: Str, scene: Str) -> Bool {
+  @is_lost(person, scene) and @scenes[scene].gist_for(person) is not none
+}
+
 fn Day.is_up_to_date(self, person: Str, scene: Str) -> Bool {
+  if @is_owed_copy(person, scene) { return false }
   right = @scenes[scene].gist_for(person)
   for (gist, is_confirmed) in @history(person, scene).reversed() {
     if gist != right { return false }
@@ -119,8 +139,9 @@ fn Day.is_left_alone(self, person: Str, scene: Str) -> Bool {
 }
 
 fn Day.has_been_told(self, person: Str, scene: Str) -> Bool {
-  @is_left_alone(person, scene)
-    or @history(person, scene).last()?.0 == @scenes[scene].gist_for(person)
+  if @is_left_alone(person, scene) { return true }
+  if @is_owed_copy(person, scene) and @sent_since_loss(person, scene)?.size == 0 { return false }
+  @history(person, scene).last()?.0 == @scenes[scene].gist_for(person)
 }
 
 fn Day.judge(self, packet: Packet) {
@@ -128,7 +149,16 @@ fn Day.judge(self, packet: Packet) {
   for sheet in packet.sheets {
     expect sheet.draft == @scenes[sheet.scene].draft
     expect gist_of(sheet.page) == @scenes[sheet.scene].gist_for(packet.person)
-    expect gist_of(sheet.against) == @last_confirmed(packet.person, sheet.scene)
+    expect sheet.is_fresh_copy == @is_owed_copy(packet.person, sheet.scene)
+    if sheet.is_fresh_copy {
+      // It's new, or else was first sent after the loss.
+      expect @sent[..@losses[(packet.person, sheet.scene)]].all(
+        lost => lost.number != packet.number
+      )
+    } else {
+      expect gist_of(sheet.against) == @last_confirmed(packet.person, sheet.scene)
+    }
+
     expect not @is_left_alone(packet.person, sheet.scene)
   }
 }
@@ -178,6 +208,19 @@ fn Day.reshoot(edit self, name: Str, at: Moment) {
   @board.reshoot(name, at)
 }
 
+// They had nothing to lose of a scene if they've had no page of it since they confirmed a cut.
+fn Day.lose(edit self, person: Text) {
+  for scene in @scenes.keys() {
+    history = @history(person, scene)
+    held = history[(history.find_last_where(entry => entry.1) else 0)..]
+    if @is_lost(person, scene) or held.any(entry => entry.0 is not none) {
+      @losses[(person, scene)] = @sent.size
+    }
+  }
+
+  @board.lose_pages(person)
+}
+
 fn Day.finish(edit self, position: Int) {
   packet = @planner.finish(@board, @formatting.remove(position)) else return
   @judge(packet)
@@ -197,6 +240,7 @@ fn Day.take_step(edit self, step: Step) {
     :schedule(place, hours) => @schedule(place.name, @now + 1h * hours)
     :shoot(place) => @shoot(place.name)
     :reshoot(place, hours) => @reshoot(place.name, @now + 1h * hours)
+    :lose(who) => @lose(who.name)
     :confirm(choice) => if not @sent.is_empty() { @confirm(Int(choice) % @sent.size) }
     :finish(choice) => if not @formatting.is_empty() { @finish(Int(choice) % @formatting.size) }
     :finish_all => while not @formatting.is_empty() { @finish(0) }
@@ -220,6 +264,7 @@ fn Day.take_step(edit self, step: Step) {
       // No helper is idle while news of a scene that's about to shoot is unsent.
       if @formatting.is_empty() and not scene.is_shot and scene.at is some(at) and at <= @now + 3h {
         expect @history(who.name, name).last()?.0 == scene.gist_for(who.name)
+        expect @has_been_told(who.name, name)
       }
     }
   }

@@ -19,6 +19,7 @@ pub type Step =
   | shoot(Where, is_latest: Bool)  // It's filmed from the latest draft, or else from the first.
   | reshoot(Where, Hours?)
   | swap_roles
+  | lose(Who)
   | confirm(choice: u8)
   | pass_seconds(u8)
   | pass_minutes(u8)
@@ -42,7 +43,13 @@ data Written { draft: Int = 0, version: Version? = none, at: Moment? = none, fil
 data Received { packet: Int, page: Page?, time: Moment?, heard_at: Moment }
 
 // The last page that somebody confirmed of a scene, and those that they've been sent since.
-data Binder { confirmed: Page? = none, confirmed_time: Moment? = none, since: List<Received> = [] }
+data Binder {
+  confirmed: Page? = none,
+  confirmed_time: Moment? = none,
+  since: List<Received> = [],
+  // From when they lose it until they confirm a later packet, those that had gone out by then.
+  lost_with: List<Int>? = none,
+}
 
 pub type Production {
   command: Text,
@@ -115,15 +122,26 @@ fn Production.is_over_for(self, person: Text, scene: Text) -> Bool {
     and pages.all(page => page is none or page?.roles == right.roles)
 }
 
+fn Production.is_owed_copy(self, person: Text, scene: Text) -> Bool {
+  @binders[(person, scene)].lost_with is not none and @right_page(person, scene) is not none
+}
+
+fn Binder.has_lost(self, packet: Int) -> Bool { @lost_with is some(lost) and lost.has(packet) }
+
 fn Production.has_been_told(self, person: Text, scene: Text) -> Bool {
   if @is_over_for(person, scene) { return true }
   binder = @binders[(person, scene)]
+  if @is_owed_copy(person, scene) and binder.since.all(sent => binder.has_lost(sent.packet)) {
+    return false
+  }
+
   latest = if binder.since.last() is some(last) { last.page } else { binder.confirmed }
   unnumbered(latest) == unnumbered(@right_page(person, scene))
 }
 
 fn Production.is_up_to_date(self, person: Text, scene: Text) -> Bool {
   if @is_over_for(person, scene) { return true }
+  if @is_owed_copy(person, scene) { return false }
   binder = @binders[(person, scene)]
   right = unnumbered(@right_page(person, scene))
   unnumbered(binder.confirmed) == right and binder.since.all(sent => unnumbered(sent.page) == right)
@@ -142,13 +160,14 @@ fn Production.is_needed_by(self, person: Text, scene: Text, time: Moment) -> Boo
 }
 
 // The file has to have the latest of each scene that the line lists, marked against what its reader
-// last confirmed, and nothing else.
+// last confirmed or clean if they've lost it, and nothing else.
 fn Production.receive(edit self, line: Line) {
   sheets = line.scenes.map(scene => Sheet {
     scene,
     draft: @scenes[scene].draft,
     against: @binders[(line.person, scene)].confirmed,
     page: @right_page(line.person, scene),
+    is_fresh_copy: @is_owed_copy(line.person, scene),
   })
 
   text = read_file("ep/{line.file}") else panic("a packet has no file")
@@ -157,6 +176,7 @@ fn Production.receive(edit self, line: Line) {
   for sheet in sheets {
     expect not @is_up_to_date(line.person, sheet.scene)
     edit binder = @binders[(line.person, sheet.scene)]
+    if sheet.is_fresh_copy { expect not binder.has_lost(line.packet) }
     first = copy binder.since.first_where(sent => sent.packet == line.packet)
     time = if first is some(sent) { sent.time } else { sheet.page?.shoots_at }
     binder.since.retain(sent => sent.packet != line.packet)
@@ -271,6 +291,17 @@ fn Production.confirm(edit self, position: Int) {
     binder.confirmed = binder.since[at].page
     binder.confirmed_time = binder.since[at].time
     binder.since.remove_range(0, at + 1)
+    if not binder.has_lost(packet) { binder.lost_with = none }
+  }
+}
+
+fn Production.lose(edit self, person: Text) {
+  @tell(`{"type":"lost","person":"` + person + `"}`)
+  lost = @packets.map(packet => packet.0)
+  for place in Where.all {
+    edit binder = @binders[(person, place.name)]
+    had_page = binder.confirmed is not none or binder.since.any(sent => sent.page is not none)
+    if had_page or binder.lost_with is not none { binder.lost_with = lost }
   }
 }
 
@@ -306,13 +337,15 @@ fn Production.check_list(self) {
       copy words.first_where(word => Who.from_name(word) is not none) else "",
       copy words.first_where(word => Where.from_name(word) is not none) else "",
       copy row.cut_text("  ").0,
+      row.contains("  fresh copy  "),
     )
   })
 
   open = @binders.keys().filter(((person, scene)) => not @is_up_to_date(person, scene))
   expected = open.map(((person, scene)) => {
     is_shot = @scenes[scene].filmed is not none
-    (person, scene, if is_shot { "shot" } else { shooting_time(@needed_at(person, scene)) })
+    needed_by: Text = if is_shot { "shot" } else { shooting_time(@needed_at(person, scene)) }
+    (person, scene, needed_by, @is_owed_copy(person, scene))
   })
 
   expect listed.sorted() == expected.sorted()
@@ -340,6 +373,7 @@ pub fn Production.take_step(edit self, step: Step) {
       @tell(role_lines(not @is_swapped))
       @is_swapped = not @is_swapped
     }
+    :lose(who) => @lose(who.name)
     :confirm(choice) => if not @packets.is_empty() { @confirm(Int(choice) % @packets.size) }
     :pass_seconds(seconds) => wait(1s * Int(seconds))
     :pass_minutes(minutes) => @pass(Int(minutes))
