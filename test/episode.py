@@ -28,6 +28,7 @@ watchdog.start()
 lines_fed = 0
 unsaved = []  # The events that the worker has yet to say that it has dealt with.
 duties, latest, confirmed, sent = {}, {}, {}, {}  # By person, by scene, by both, and by packet.
+lost = set()  # The people and scenes whose pages are lost. Nobody here confirms after that.
 
 
 def take_in(event):
@@ -37,6 +38,9 @@ def take_in(event):
         latest[event["scene"]] = event
     elif event["type"] == "confirm":
         confirmed.update(sent[event["packet"]])
+    elif event["type"] == "lost":
+        lost.update(slot for pages in sent.values() for slot in pages
+                    if slot[0] == event["person"] and page(*slot))
 
 
 def page(person, scene):
@@ -67,12 +71,13 @@ def check_packet(notice, text):
         assert [line[4:] for line in lines if line[:4] in ("    ", "+   ")] == right, slot
         if right:
             before = [line[4:] for line in lines if line[:4] in ("    ", "-   ")]
-            assert before == confirmed.get(slot, []), slot
+            assert before == (right if slot in lost else confirmed.get(slot, [])), slot
+        assert lines[1].startswith("Fresh copy: ") == (slot in lost), slot
 
 
 def outdated():
     return sorted((person, scene) for person in duties for scene in latest
-                  if confirmed.get((person, scene), []) != page(person, scene))
+                  if confirmed.get((person, scene), []) != page(person, scene) or (person, scene) in lost)
 
 
 def listed():
@@ -158,3 +163,9 @@ assert open("ep/outdated.txt").read().split("\n\n")[1].splitlines() == [
 told = run_again([{"type": "reshoot", "scene": scene, "at": None} for scene in latest])
 assert told == sorted(set(outdated()) - set(cut[0] + cut[1]))
 assert listed() == outdated()
+
+# Everybody loses everything. They're all sent their scenes again, and the cuts stay listed.
+told = run_again([{"type": "lost", "person": person} for person in duties])
+assert told == sorted((person, scene) for person in duties for scene in latest if page(person, scene))
+assert listed() == outdated() == sorted(told + cut[0] + cut[1])
+assert open("ep/outdated.txt").read().count("  fresh copy  ") == len(told)
