@@ -46,6 +46,11 @@ pub type Board {
     }
   }
 
+  // Only the person's word makes a page lost, and only a confirmation ends that.
+  claim every method except [confirm, lose_pages] {
+    every slot: Slot { @holding(slot).is_lost == (old self).holding(slot).is_lost }
+  }
+
   // Only the assistants' word makes a scene shot, or reopens it.
   claim every method except [mark_shot, reshoot] {
     every name: Text { @scenes.get(name)?.filmed == (old @scenes).get(name)?.filmed }
@@ -223,8 +228,27 @@ pub fn Board.lose_pages(edit self, person: Str) {
     }
   }
 
+  // Each page that they had and still need is owed again, and no cut is forgotten.
+  claim every slot: Slot {
+    if succeeds and slot.person == person and (old self).holding(slot).has_page() {
+      if @wanted(slot) is none {
+        @standing(slot) == (old self).standing(slot)
+      } else {
+        @is_shot(slot.scene) or @standing(slot) is :owed
+      }
+    }
+  }
+
   if not @people.has(person) { fail Refusal.no_such_person }
   for slot, edit held in @holdings {
+    invariant every other: Slot {
+      if other.person == person and not _rest.has(other) {
+        holding_in(@holdings, other).is_after_losing(holding_in(old @holdings, other))
+      } else {
+        @holdings.get(other) == (old @holdings).get(other)
+      }
+    }
+
     if slot.person == person { held.lose() }
   }
 }
@@ -270,6 +294,11 @@ pub fn Board.standing(self, slot: Slot) -> Standing {
     if @holding(slot).has_page_with(role) and result is :settled {
       @wanted(slot) is some(page) and page.has_role(role)
     }
+  }
+
+  // Nor while they've lost a page that they need, unless its scene is shot.
+  claim if @holding(slot).is_lost and @wanted(slot) is not none and not @is_shot(slot.scene) {
+    result is not :settled
   }
 
   wanted = @wanted(slot)

@@ -55,6 +55,15 @@ pub fn Holding.standing(self, wanted: Page?) -> Standing {
       and reads_the_same(@confirmed, wanted)
       and every sent in @unconfirmed { reads_the_same(sent.sheet.page, wanted) })
 
+  // A packet that they're waiting to confirm is the last that they were sent, and is right. It
+  // never has a page that they've lost.
+  claim if result is :unconfirmed(packet) {
+    @unconfirmed.last() is some(sent)
+      and sent.packet == packet
+      and reads_the_same(sent.sheet.page, wanted)
+      and (not sent.is_lost or wanted is none)
+  }
+
   if not @needs_copy(wanted)
       and reads_the_same(@confirmed, wanted)
       and @unconfirmed.all(sent => reads_the_same(sent.sheet.page, wanted)) {
@@ -119,6 +128,20 @@ pub fn Holding.confirm(edit self, packet: PacketNumber) {
   @confirmed_reshoots = @unconfirmed[position].reshoots
   if not @unconfirmed[position].is_lost { @is_lost = false }
   @unconfirmed.remove_range(0, position + 1)
+}
+
+// Somebody who loses a page is owed it, even if they then confirm any packet from before.
+pub proof fn lost_page_stays_owed(
+  before: Holding,
+  lost: Holding,
+  after: Holding,
+  packet: PacketNumber,
+  page: Page,
+) {
+  require before.confirmed is not none
+    or any sent in before.unconfirmed { sent.sheet.page is not none }
+  require lost.is_after_losing(before) and after.is_after_confirming(packet, lost)
+  claim after.is_lost and after.standing(page) is :owed
 }
 
 // The shooting times on the pages that the person may be working from, but for those that were sent
