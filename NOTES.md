@@ -28,7 +28,8 @@
     since, unless I'm owed a fresh copy of them.
 13. If I've lost my pages, I'm sent them again, even those that I had confirmed. Those of a shot
     scene wait for its reshoot.
-14. I stay on the assistants' list until I confirm the new ones, or their scene is shot.
+14. I stay on the assistants' list until I confirm the new ones. Only the shooting of their scene, or
+    a cut from it that I've confirmed, takes me off sooner.
 
 ## Other rules
 - Time passing never makes a scene shot. Until a `shot` line comes, one whose time has passed is taken
@@ -54,8 +55,8 @@
   them. CONFIRMED still shows the last draft that they confirmed.
 - Until a copy is confirmed, each change to its scene goes out as another fresh copy. A scene that
   the person had never been sent is still "All new".
-- A `lost` line overtakes a packet that marks changes to a lost page. A copy that's being formatted
-  carries on, and counts as sent after the line. A packet with a lost page is never resent.
+- A `lost` line overtakes a packet that has a page of a lost scene, unless that's already a fresh
+  copy, which then counts as sent after the line. A packet with a lost page is never resent.
 - A new shooting time is a change, and is sent like any other.
 - Gathering counts from a person's first unsent change, and takes all their distant changes along.
   What an earlier run was gathering goes out as soon as the next one starts.
