@@ -86,3 +86,108 @@ Each of these was tried, and is allowed by README.md or NOTES.md, but could hurt
   speeches, 60 actors with Turkish roles and 60 crew took 49 s for its first 214 packets, with `cat`
   as the formatter. One rushed rewrite then took 13 s to reach all 54 of its readers. In a simpler
   episode, Turkish letters in the roles' names alone doubled the time.
+
+## 2027-01-07, a second review, at 44ee82d
+The code hasn't changed since the review above, so its bugs and gaps still stand.
+
+### What was tried
+All on the built program, and mostly on timing, which the review above didn't judge.
+- 100 random live feeds, with 5,399 packets and resends and helpers to spare, judged by the clock.
+  Gathering, rushing and resends were on time, and no overtaken packet went out.
+- More work than helpers: 60 to 100 readers and a slow formatter, with rewrites and confirmations
+  arriving meanwhile, and with packets' files taken away.
+- Feeding lines again after a crash, a kill with a formatter still running, a stalled reader of the
+  output, a paused worker, and limits on file size and open files.
+- 160 folders made by four earlier versions, carried on by this one. They matched folders made by this
+  one alone, but for one that already differed before the upgrade.
+- 500,000 lines at once, lines split at random bytes, a byte order mark, CRLF, invisible characters,
+  speeches that look like marks, one folder inside another, and the output fed back in.
+
+### Bugs
+**1. If packets are moved away as they're passed on, some people are never sent theirs, even a cut.**
+
+Input: the options are the defaults, and the formatter is `sleep 20; cat`. Whatever reads the output
+takes each file out of packets/, which README.md allows.
+1. Name 100 crew who follow `speeches`, and then Elif, who plays Defne. All confirm draft 1 of scene
+   7, in which DEFNE speaks, and which shoots in two hours.
+2. Start a run with one line, a draft 2 without DEFNE, and end its input.
+
+Right answer: all 101 get a packet in about 12 minutes, and the worker exits. README.md says that
+once the input ends, "it sends all that's owed and exits". SPEC.md says that a cut is always told.
+
+What it did: it was still running when stopped after 25 minutes. It had sent the same 93 people two or
+three packets each, and the other 8 nothing. Elif's row still said "cut notice" and "not sent yet".
+
+For a quick case, use 12 crew, `sleep 1; cat` and `--rush-resend 3s`. After 40 s each of the crew had
+9 or 10 packets, and Elif had none. With the files left in place, she was told, and it exited in 5 s.
+
+**2. Feeding lines again after a crash, as README.md says to, can lose a reshoot's time.**
+
+Input: Elif has confirmed scene 7, which has the time below and is shot. Feed these together:
+
+    {"type":"schedule","scene":"7","at":"2027-01-06T14:00:00+03:00"}
+    {"type":"reshoot","scene":"7","at":"2027-01-12T09:00:00+03:00"}
+
+Both are allowed, since the first repeats the scene's time. Make the run die before its `saved` line,
+by sending its output to /dev/full, or by `kill -9` just as "board" is replaced (20 times out of 20).
+No line was reported as saved, so feed both to the next run.
+
+Right answer: as with no crash. Elif is sent the new time, 12 January, and is listed until she
+confirms. README.md says "after a crash, feed in the rest again".
+
+What it did: the scene was reopened at its old time, and Elif was sent nothing. The list said
+"Everybody has confirmed their pages." The only sign was "line 2: the scene isn't shot" and exit code
+1, which is also what a harmless repeat of a `reshoot` line gives.
+
+**3. Confirming three old packets sends somebody's most urgent scene to the back of the queue, or
+splits their packet into one for each scene.**
+
+Input: the formatter is `sleep 2; cat`. Elif's scene 1 shoots in five minutes, and she has three
+unconfirmed packets of it, with drafts 2, 3 and 4. Sixty crew follow `props`, and have confirmed scene
+2, which shoots in 2 h 50 min. Feed a change to scene 2's props together with draft 5 of scene 1. Elif
+then confirms her three packets in order, half a second apart.
+
+Right answer: her packet goes out about 2 s after her last confirmation, as it does if she confirms
+only two. NOTES.md says that a helper takes rushed packets "soonest first". Its one exception is for
+a scene that has itself overtaken three packets, and this one wasn't rewritten meanwhile.
+
+What it did: hers was the last of 61 packets, after 42 s. After two confirmations it took 3 s.
+
+With Elif alone in 40 distant scenes and `--gather 0s`, three such confirmations turned one packet of
+the next drafts into 40, each to be confirmed. That took 31 s. After two, it was one packet in 4 s.
+
+**4. An invisible character in a speaker's name cuts their actor.**
+
+Input: Elif plays Defne and confirms draft 1. Draft 2 has the speaker `"DEFNE\u200b"`, which ends in a
+zero-width space, as pasted text may. A soft hyphen, U+200E or U+FEFF also stops a name from matching.
+
+Right answer: a marked page. The name looks just the same, and NOTES.md says that characters match
+with any kind of space.
+
+What it did: it sent her "CUT: this scene no longer needs you." The list said "nobody plays DEFNE",
+which gives the assistants no way to see what's wrong.
+
+### For the owner to decide
+Each of these was tried, and is allowed by README.md or NOTES.md, but could hurt somebody.
+- **Three quick rewrites make the most urgent scene wait for all other rushed ones,** even once the
+  rewrites have stopped. In bug 3's setting, rewrites in place of confirmations took 42 s, and two
+  took 5 s. NOTES.md says "after other packets that are as urgent", and five minutes counts as no
+  more urgent than 2 h 50 min.
+- **While rewrites keep coming, those who were named last hear nothing.** With 61 readers, a 1 s
+  formatter and a draft every 10.5 s, the first 30 were sent all six drafts, and the rest only the
+  last. An actor who was cut by the first draft was told after 73 s.
+- **A person's rushed scenes share a packet.** Three rewrites of one that was 2 h 50 min off held up
+  one that was five minutes off for 6.5 s, with a 2 s formatter.
+- **A time for a misspelt scene is taken with no warning.** Moving "7a" to ten minutes from now leaves
+  "7A" where it was, and the list says that everybody has confirmed.
+- **A misspelt character who doesn't speak is cut,** and the list doesn't name the misspelling.
+- **Crew who follow `cast` aren't told of a new speaker** whom the cast list leaves out, though that
+  character counts as in the scene.
+- **A mistyped draft number can't be undone.** After 22 for 2, draft 3 is refused on standard error,
+  and the list says that everybody has confirmed.
+- **Nothing names the episode.** Each folder's packets start at 1, so a late confirmation of last
+  week's packet 1 confirms this week's, if that went to the same person.
+- **Feeding an old file again moves scenes back to their old times,** and sends those out as changes.
+- **Somebody who stops following the props is sent them all marked as gone,** like a rewrite.
+- **A formatter that prints without end fills the memory.** `yes` took 1.5 GB in 2 s, and the default
+  time limit is two minutes.
