@@ -903,3 +903,62 @@ test "whatever fails, a loss that was reported as saved brings a copy" {
     }
   })
 }
+
+const shoot_day = far_ahead + 72h  // This is 14:00 on 2040-01-09 in Istanbul.
+
+// Elif confirms scenes 7 and 8, and loses them after scene 7 is rewritten and moved to 09:00.
+fn lose_changed_pages() {
+  first = elif
+    + schedule("7", shoot_day)
+    + letter_scene("7", 1, [("DEFNE", "Evet.")])
+    + letter_scene("8", 1, [("DEFNE", "Gitti.")])
+  expect run_command(one_helper, input: first)
+    == CommandResult { stdout: saved_line(4) + new_packet_line(1, "Elif", ["7", "8"], rush: false) }
+
+  second = confirm(1)
+    + letter_scene("7", 2, [("DEFNE", "Hayır.")])
+    + schedule("7", shoot_day - 5h)
+    + lost("Elif")
+  expect run_command(one_helper, input: second)
+    == CommandResult { stdout: saved_line(4) + new_packet_line(2, "Elif", ["7", "8"], rush: false) }
+}
+
+test "a fresh copy marks what has changed since its reader confirmed it, and is otherwise clean" {
+  on_set(() => {
+    lose_changed_pages()
+    expect Exec.stdin_of(1).cut_text("\n\n").1 == """
+      SCENE 7, draft 2
+      Fresh copy: this replaces the pages that you lost.
+      Marked against draft 1, which you confirmed.
+        Setting
+          INT. YALI - NIGHT
+        Shoots
+      -   Mon 2040-01-09 14:00
+      +   Mon 2040-01-09 09:00
+        You play
+          Defne
+        Speeches
+      -   DEFNE: Evet.
+      +   DEFNE: Hayır.
+
+      SCENE 8, draft 1
+      Fresh copy: this replaces the pages that you lost.
+        Setting
+          INT. YALI - NIGHT
+        Shoots
+          not scheduled
+        You play
+          Defne
+        Speeches
+          DEFNE: Gitti.
+
+      """
+
+    expect outdated_list() == """
+      NEEDED BY             SCENE  PERSON  CONFIRMED  NEEDS                 STATUS
+      Mon 2040-01-09 09:00  7      Elif    draft 1    fresh copy, new time  packet 2 not confirmed
+      not scheduled         8      Elif    draft 1    fresh copy            packet 2 not confirmed
+
+      """
+  })
+}
