@@ -351,15 +351,15 @@ pub fn Board.skip_past(edit self, number: Size) {
   @next_packet = max(@next_packet, number + 1)
 }
 
-// The sheet has the latest draft, and the roles that the person has lost. It's a fresh copy if they
-// have lost the page, and is otherwise marked against what they last confirmed. If its scene is
-// shot, it tells of a cut.
+// The sheet has the latest draft, is marked against what the person last confirmed, and has the
+// roles that they've lost. It's a fresh copy if they have lost the page. If its scene is shot, it
+// tells of a cut.
 pub spec fn Board.is_fit_to_send(self, person: Text, sheet: Sheet) -> Bool {
   slot = Slot { person, scene: sheet.scene }
   @scenes.get(sheet.scene)?.draft?.number == sheet.draft
     and sheet.page == @wanted(slot)
     and sheet.is_fresh_copy == (@holding(slot).is_lost and sheet.page is not none)
-    and sheet.against == (if sheet.is_fresh_copy { none } else { @holding(slot).confirmed })
+    and sheet.against == @holding(slot).confirmed
     and sheet.cut_roles == @holding(slot).cut_roles(sheet.page)
     and (not @is_shot(sheet.scene) or sheet.page is none or not sheet.cut_roles.is_empty())
 }

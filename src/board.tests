@@ -209,6 +209,7 @@ test "a reshoot's pages are marked against what was confirmed, before the shot l
   board.write(3, defne_says("Three."))
   last_confirmed = each(1, 2)
   board.confirm("Elif", last_confirmed)
+  if each(true, false) { board.lose_pages("Elif") }
   board.reshoot("7", Moment.epoch())
   expect board.send().sheets is [sheet] and sheet.against?.draft == last_confirmed
   expect board.sheet(elif)?.page?.content == as_elif_sees("Three.")

@@ -249,7 +249,11 @@ test "a fresh copy is the whole page with no marks, under any notice of a lost r
     """
 }
 
-test "every fresh copy reads back whole and clean, beside a marked scene" (words: PageOfWords) {
-  new = Sheet { scene: "7", draft: 2, against: none, page: words.page(2) }
+test "every fresh copy reads back whole, with its changes, beside a scene that isn't one" (
+  words: PageOfWords,
+  other_words: PageOfWords,
+) {
+  against = each(none, some(words.page(1)), some(other_words.page(1)))
+  new = Sheet { scene: "7", draft: 2, against, page: words.page(2) }
   expect_all_readable([Sheet { ..new, scene: "6", is_fresh_copy: true }, new])
 }

@@ -149,14 +149,13 @@ fn Day.judge(self, packet: Packet) {
   for sheet in packet.sheets {
     expect sheet.draft == @scenes[sheet.scene].draft
     expect gist_of(sheet.page) == @scenes[sheet.scene].gist_for(packet.person)
+    expect gist_of(sheet.against) == @last_confirmed(packet.person, sheet.scene)
     expect sheet.is_fresh_copy == @is_owed_copy(packet.person, sheet.scene)
     if sheet.is_fresh_copy {
       // It's new, or else was first sent after the loss.
       expect @sent[..@losses[(packet.person, sheet.scene)]].all(
         lost => lost.number != packet.number
       )
-    } else {
-      expect gist_of(sheet.against) == @last_confirmed(packet.person, sheet.scene)
     }
 
     expect not @is_left_alone(packet.person, sheet.scene)

@@ -21,8 +21,13 @@ fn needs_text(held: Holding, wanted: Page?) -> Text {
 fn row(board: Board, slot: Slot) -> List<Text> {
   proved require board.standing(slot) is not :settled
   claim result is [_, scene, person, ..] and scene == slot.scene and person == slot.person
-  claim if board.holding(slot).is_lost and board.wanted(slot) is not none {
-    result is [_, _, _, _, needs, _] and needs == "fresh copy"
+  claim if board.holding(slot).is_lost and board.wanted(slot) is some(page) {
+    result is [_, _, _, _, needs, _]
+      and if board.holding(slot).confirmed is some(had) and had.shoots_at != page.shoots_at {
+        needs == "fresh copy, new time"
+      } else {
+        needs == "fresh copy"
+      }
   }
 
   status = match board.standing(slot) {

@@ -160,7 +160,7 @@ fn Production.is_needed_by(self, person: Text, scene: Text, time: Moment) -> Boo
 }
 
 // The file has to have the latest of each scene that the line lists, marked against what its reader
-// last confirmed or clean if they've lost it, and nothing else.
+// last confirmed, and nothing else.
 fn Production.receive(edit self, line: Line) {
   sheets = line.scenes.map(scene => Sheet {
     scene,
@@ -337,7 +337,8 @@ fn Production.check_list(self) {
       copy words.first_where(word => Who.from_name(word) is not none) else "",
       copy words.first_where(word => Where.from_name(word) is not none) else "",
       copy row.cut_text("  ").0,
-      row.contains("  fresh copy  "),
+      row.contains("  fresh copy"),
+      row.contains(", new time  "),
     )
   })
 
@@ -345,7 +346,10 @@ fn Production.check_list(self) {
   expected = open.map(((person, scene)) => {
     is_shot = @scenes[scene].filmed is not none
     needed_by: Text = if is_shot { "shot" } else { shooting_time(@needed_at(person, scene)) }
-    (person, scene, needed_by, @is_owed_copy(person, scene))
+    has_moved = @binders[(person, scene)].confirmed is some(page)
+      and @right_page(person, scene) is some(right)
+      and page.shoots_at != right.shoots_at
+    (person, scene, needed_by, @is_owed_copy(person, scene), has_moved)
   })
 
   expect listed.sorted() == expected.sorted()

@@ -10,6 +10,7 @@ pub data SceneRead {
   title: Text,
   is_cut: Bool = false,
   is_fresh_copy: Bool = false,
+  marked_against: Int? = none,
   before: List<(Text, Text)> = [],
   after: List<(Text, Text)> = [],
 }
@@ -24,6 +25,8 @@ pub fn read_scenes(packet_text: Str) -> List<SceneRead> {
       scene.is_cut = true
     } else if line == "Fresh copy: this replaces the pages that you lost." {
       scene.is_fresh_copy = true
+    } else if line.strip_prefix("Marked against draft ") is some(rest) {
+      scene.marked_against = rest.cut(',').0.to_int()
     } else if ["    ", "+   ", "-   "].any(mark => line.starts_with(mark)) {
       if line[0] != '+' { scene.before.push((section, line[4..])) }
       if line[0] != '-' { scene.after.push((section, line[4..])) }
@@ -39,16 +42,19 @@ pub fn read_scenes(packet_text: Str) -> List<SceneRead> {
 pub fn expected_scene(sheet: Sheet) -> SceneRead {
   title = "SCENE {sheet.scene}, draft {sheet.draft}"
   page = sheet.page else return SceneRead { title, is_cut: true }
-  if sheet.is_fresh_copy {
-    return SceneRead {
-      title,
-      is_fresh_copy: true,
-      before: page_lines(page),
-      after: page_lines(page),
-    }
+  read = SceneRead { title, is_fresh_copy: sheet.is_fresh_copy, after: page_lines(page) }
+
+  // With no confirmed page, a copy is clean, and any other sheet is all new.
+  confirmed = sheet.against else {
+    return if sheet.is_fresh_copy { SceneRead { ..read, before: read.after } } else { read }
   }
 
-  SceneRead { title, before: sheet.against.map(page_lines) else [], after: page_lines(page) }
+  has_changed = Page { ..confirmed, draft: page.draft } != page
+  SceneRead {
+    ..read,
+    marked_against: if has_changed { confirmed.draft } else { none },
+    before: page_lines(confirmed),
+  }
 }
 
 fn page_lines(page: Page) -> List<(Text, Text)> {

@@ -71,7 +71,7 @@ def check_packet(notice, text):
         assert [line[4:] for line in lines if line[:4] in ("    ", "+   ")] == right, slot
         if right:
             before = [line[4:] for line in lines if line[:4] in ("    ", "-   ")]
-            assert before == (right if slot in lost else confirmed.get(slot, [])), slot
+            assert before == (confirmed.get(slot) or (right if slot in lost else [])), slot
         assert lines[1].startswith("Fresh copy: ") == (slot in lost), slot
 
 
