@@ -1,15 +1,10 @@
 # Notes
 
 ## Open questions
-- **Should a fresh copy say that the scene has changed since its reader last confirmed it?** Here it
-  doesn't: a copy is clean, at the latest draft. Somebody who learned draft 1, lost it and is sent
-  draft 2 has only the draft's number to warn them of new lines or a new time.
-- **Should somebody who has lost their pages be sent those of a shot scene?** Here they aren't, since
-  rule 10 forbids it. That copy waits for a reshoot, and has no row on the list until then.
+There are none.
 
 ## Rules that must always hold
 1. My changes are marked against the version that I last confirmed, however many drafts came between.
-   Only a fresh copy has no marks.
 2. If I'm cut from a scene that I was sent, I'm told, even if I never confirmed it, or have lost it.
 3. I'm never sent a packet that a newer draft overtook while it was being formatted.
 4. If my pages of a scene that isn't shot may be out of date, I'm on the assistants' list, and I'm
@@ -25,7 +20,7 @@
     role in it. Then I'm still told.
 11. A shot scene whose latest draft is newer than the one filmed is always named on the list.
 12. A reshoot's pages are marked against what I last confirmed, whether before the scene was shot or
-    since, unless I'm owed a fresh copy of them.
+    since.
 13. If I've lost my pages, I'm sent them again, even those that I had confirmed. Those of a shot
     scene wait for its reshoot.
 14. I stay on the assistants' list until I confirm the new ones. Only the shooting of their scene, or
@@ -49,8 +44,8 @@
   one that they were already sent is resent, and can be confirmed, as before. If they come back to
   the scene, they get a fresh copy, unless they've confirmed a cut notice that was sent after the
   `lost` line, or had confirmed their cut before it.
-- A fresh copy has any `ROLE CUT` lines under its `Fresh copy` line. A shot scene's `ROLE CUT` notice
-  comes as a fresh copy if one is owed.
+- A fresh copy has any `ROLE CUT` lines under its `Fresh copy` and `Marked against` lines. A shot
+  scene's `ROLE CUT` notice comes as a fresh copy if one is owed.
 - The times on lost pages still count toward rushing and NEEDED BY, since their reader may remember
   them. CONFIRMED still shows the last draft that they confirmed.
 - Until a copy is confirmed, each change to its scene goes out as another fresh copy. A scene that

@@ -314,14 +314,13 @@ pub fn Board.sheet(self, slot: Slot) -> Sheet? {
   draft = try @scenes.get(slot.scene)?.draft
   if @standing(slot) is :settled { return none }
   page = @wanted(slot)
-  is_fresh_copy = @holding(slot).needs_copy(page)
   Sheet {
     scene: slot.scene,
     draft: draft.number,
-    against: if is_fresh_copy { none } else { @holding(slot).confirmed },
+    against: @holding(slot).confirmed,
     page,
     cut_roles: @holding(slot).cut_roles(page),
-    is_fresh_copy,
+    is_fresh_copy: @holding(slot).needs_copy(page),
   }
 }
 

@@ -256,7 +256,8 @@ test "a lost page is owed as a fresh copy, until a later packet is confirmed" {
   expect board.standing(elif) == :owed and not board.can_resend(1)
   expect board.send().sheets is [Sheet { is_fresh_copy: true, draft: 1, .. }]
   if confirms == "once it's sent" { board.confirm("Elif", 1) }
-  expect board.standing(elif) == :unconfirmed(2) and board.can_resend(2)
+  expect board.standing(elif) == :unconfirmed(2)
+  expect board.can_resend(2) == (confirms != "once it's sent")
   board.confirm("Elif", 2)
   expect board.standing(elif) == :settled
 
@@ -297,11 +298,20 @@ test "losing pages overtakes a marked packet, but not a copy that has yet to be 
 
   fresh = board.new_packet("Elif", ["7"])
   board.lose_pages("Elif")
-  board.confirm("Elif", 1)
   expect board.is_current(fresh)
   board.record_sent(fresh, "file", Moment.epoch())
   board.confirm("Elif", fresh.number)
   expect board.standing(elif) == :settled
+}
+
+test "confirming an earlier page overtakes a copy, and the next is marked against that page" {
+  var board = board_after_first_packet()
+  board.write(2, defne_says("Two."))
+  board.lose_pages("Elif")
+  clean = board.new_packet("Elif", ["7"])
+  board.confirm("Elif", 1)
+  expect not board.is_current(clean)
+  expect board.send().sheets is [sheet] and sheet.is_fresh_copy and sheet.against?.draft == 1
 }
 
 test "only somebody who is known can lose pages, and only those that they were sent" {

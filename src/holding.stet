@@ -7,7 +7,7 @@ pub type PacketNumber = Int where it >= 1
 // One scene of a packet: `page`, marked against `against`. A sheet with no page tells the person
 // that they're cut, and one with nothing to mark against is all new. Somebody with other work
 // in the scene keeps a page when their character is cut, and is told by `cut_roles`. A fresh copy
-// replaces a page that they lost, and has no marks.
+// replaces a page that they lost, and is clean if it has nothing to mark against.
 pub data Sheet {
   scene: Text,
   draft: DraftNumber,

@@ -74,18 +74,29 @@ fn marked_page(against: Page?, page: Page) -> Text {
   text
 }
 
+fn marked_against(confirmed: Page) -> Text {
+  "Marked against draft {confirmed.draft}, which you confirmed."
+}
+
 fn explanation(sheet: Sheet) -> Text {
   if sheet.page is none {
     return "CUT: this scene no longer needs you. Throw away your pages of it."
   }
 
-  if sheet.is_fresh_copy { return "Fresh copy: this replaces the pages that you lost." }
+  if sheet.is_fresh_copy {
+    notice = "Fresh copy: this replaces the pages that you lost."
+    if sheet.against is some(confirmed) and not reads_the_same(sheet.page, confirmed) {
+      return "{notice}\n{marked_against(confirmed)}"
+    }
+
+    return notice
+  }
 
   against = sheet.against else return "All new: you have no confirmed pages of this scene."
   if reads_the_same(sheet.page, against) {
     "Back to draft {against.draft}, as you confirmed it. Ignore the changes sent since."
   } else {
-    "Marked against draft {against.draft}, which you confirmed."
+    marked_against(against)
   }
 }
 
@@ -97,7 +108,7 @@ fn sheet_text(sheet: Sheet) -> Text {
   notices = sheet.cut_roles.map(role => role_cut_notice(role)).join("")
 
   // A page that's marked against itself is clean.
-  against = if sheet.is_fresh_copy { sheet.page } else { sheet.against }
+  against = if sheet.is_fresh_copy and sheet.against is none { sheet.page } else { sheet.against }
   pages = sheet.page.map(page => notices + marked_page(against, page)) else ""
   name = printf.replace_control_chars(sheet.scene)
   "SCENE {name}, draft {sheet.draft}\n{explanation(sheet)}\n{pages}"

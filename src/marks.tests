@@ -216,7 +216,7 @@ test "every kind of space is printed as a space or a line break" {
   }
 }
 
-test "a fresh copy is the whole page with no marks, under any notice of a lost role" {
+test "a fresh copy with no confirmed page is whole and clean, under any notice of a lost role" {
   sheet = Sheet {
     scene: "7",
     draft: 3,
@@ -247,6 +247,23 @@ test "a fresh copy is the whole page with no marks, under any notice of a lost r
         - Or no.
 
     """
+}
+
+test "a marked copy says so before any notice of a lost role" {
+  sheet = Sheet {
+    scene: "7",
+    draft: 3,
+    against: page(1, defne_says("No.")),
+    page: page(3, defne_says("Yes.")),
+    cut_roles: ["Leyla"],
+    is_fresh_copy: true,
+  }
+
+  expect sheet_text(sheet).lines()[1..4] == [
+    "Fresh copy: this replaces the pages that you lost.",
+    "Marked against draft 1, which you confirmed.",
+    "ROLE CUT: you no longer play Leyla in this scene.",
+  ]
 }
 
 test "every fresh copy reads back whole, with its changes, beside a scene that isn't one" (

@@ -13,9 +13,9 @@ fn confirmed_text(confirmed: Page?) -> Text {
 
 fn needs_text(held: Holding, wanted: Page?) -> Text {
   page = wanted else return "cut notice"
-  if held.is_lost { return "fresh copy" }
+  needs: Text = if held.is_lost { "fresh copy" } else { "draft {page.draft}" }
   has_moved = held.confirmed is some(confirmed) and confirmed.shoots_at != page.shoots_at
-  if has_moved { "draft {page.draft}, new time" } else { "draft {page.draft}" }
+  if has_moved { "{needs}, new time" } else { needs }
 }
 
 fn row(board: Board, slot: Slot) -> List<Text> {

@@ -213,15 +213,16 @@ test "a lost page is listed as a fresh copy until a later packet is confirmed, a
   state.revise("8", Draft { number: 2, content: none })
   state.revise("9", Draft { number: 1, content: content_with([]) })
   expect report(state) == """
-    NEEDED BY             SCENE  PERSON  CONFIRMED  NEEDS       STATUS
-    Thu 1970-01-01 03:00  7      Can     draft 1    fresh copy  not sent yet
-    not scheduled         8      Can     draft 1    cut notice  not sent yet
-    not scheduled         9      Can     nothing    draft 1     not sent yet
+    NEEDED BY             SCENE  PERSON  CONFIRMED  NEEDS                 STATUS
+    Thu 1970-01-01 03:00  7      Can     draft 1    fresh copy, new time  not sent yet
+    not scheduled         8      Can     draft 1    cut notice            not sent yet
+    not scheduled         9      Can     nothing    draft 1               not sent yet
 
     """
 
   state.record_sent(state.new_packet("Can", ["7", "8", "9"]), "file", Moment.epoch())
-  expect report(state).contains("7      Can     draft 1    fresh copy  packet 2 not confirmed")
+  expect report(state)
+    .contains("7      Can     draft 1    fresh copy, new time  packet 2 not confirmed")
   state.confirm("Can", 2)
   expect report(state) == all_clear
 }

@@ -313,12 +313,14 @@ test "a reshoot next month is distant, and doesn't affect another scene's old ti
 
 test "a copy is gathered and resent like any change" {
   var office = office_after_first_packet(shoots_in: 24h)
-  if each(true, false) { office.board.confirm("Elif", 1) }
+  is_confirmed = each(true, false)
+  if is_confirmed { office.board.confirm("Elif", 1) }
   office.board.lose_pages("Elif")
   expect office.plan(110m) == "" and office.plan(139m) == ""
   expect office.plan(140m) == "2 Elif 7+9" and office.finish(2)
   office.board.confirm("Elif", 1)
-  expect office.plan(259m) == "" and office.plan(260m) == "2 again"
+  expect office.plan(259m) == ""
+  expect office.plan(260m) == if is_confirmed { "2 again" } else { "3 Elif 7+9" }
   office.board.confirm("Elif", 2)
   expect office.plan(24h) == "" and office.wake_at == never_needed
 }
