@@ -962,3 +962,38 @@ test "a fresh copy marks what has changed since its reader confirmed it, and is 
       """
   })
 }
+
+// The people whom packets have gone to, in order.
+fn readers(worker: HostProcess) -> List<Text> {
+  worker.stdout().lines().filter_map(line => copy line.cut_text(`"person":"`).1?.cut('"').0)
+}
+
+// Lets the time pass, and takes each packet's file away soon after it's announced.
+fn pass_packets_on(worker: HostProcess, seconds: Int) {
+  for _ in 0..seconds {
+    wait(1s)
+    for packet in sent(worker) {
+      file = "ep/packets/{packet}.pdf"
+      if read_file(file) is not none { remove_file(file) }
+    }
+  }
+}
+
+test "a cut is told, and the worker exits, though packets are moved away as they're announced" {
+  on_set(() => {
+    Exec.register("format", Script { steps: [:read_to_end, :sleep(1s), :stdout("PDF")] })
+    company = crew(12).replace("props", "speeches") + elif
+    scene = schedule("7", Clock.now() + 2h) + draft(1, "DEFNE", "No.")
+    _ = run_command(command, input: company + scene)
+    crew_names = List.filled_by(12, n => "{n + 1}")
+    confirmations = List.filled_by(12, n => confirm(n + 1).replace("Elif", crew_names[n]))
+    expect run_command(command, input: confirmations.join("") + confirm(13)).exit_code == 0
+
+    worker = start_command("{command} --rush-resend 3s")
+    worker.type_text(draft(2, "ÖMER", "Alone at last."))
+    worker.close_input()
+    pass_packets_on(worker, seconds: 6)
+    expect readers(worker).sorted() == (crew_names + ["Elif"]).sorted()
+    expect Exec.stdin_of(25).contains("\nCUT: ") and worker.wait_for_exit(1s) == 0
+  })
+}
