@@ -997,3 +997,61 @@ test "a cut is told, and the worker exits, though packets are moved away as they
     expect Exec.stdin_of(25).contains("\nCUT: ") and worker.wait_for_exit(1s) == 0
   })
 }
+
+type CrowdSize = Int where 1 <= it <= 9
+type Few = Int where 1 <= it <= 3
+type Seconds = Int where 0 <= it <= 9
+
+// Extras who never confirm scene 7, with helpers that take a second and may not keep up with them.
+data Crowd { size: CrowdSize, helpers: Few, resend_seconds: Few, is_rushed: Bool }
+
+// How long the helpers take to make one packet for each, with a second to spare.
+fn Crowd.round_seconds(self) -> Int { @size.ceil_div(@helpers) + 1 }
+
+fn Crowd.start(self) -> HostProcess {
+  Exec.register("format", Script { steps: [:read_to_end, :sleep(1s), :stdout("PDF")] })
+  resends = "--resend {@resend_seconds}s --rush-resend {@resend_seconds}s"
+  worker = start_command("{command} --gather 0s --helpers {@helpers} {resends}")
+  extras = List.filled_by(@size, n => actor("extra {n}", "Garson")).join("")
+  shoots_at = Clock.now() + (if @is_rushed { 1h } else { 24h })
+  worker.type_text(extras + schedule("7", shoots_at) + draft(1, "GARSON", "Çay?"))
+  worker
+}
+
+test "however many repeats there are, a cut is told, and the worker exits when its input ends" (
+  crowd: Crowd,
+  head_start: Seconds,
+  shoots_in: production.Hours,
+  is_shot: Bool,
+  is_last_line: Bool,
+) {
+  set_time_limit(120s)
+  on_set(() => {
+    scene = schedule("8", Clock.now() + 1h * shoots_in) + letter_scene("8", 1, [("DEFNE", "Git.")])
+    _ = run_command(command, input: elif + scene)
+    _ = run_command(command, input: confirm(1) + (if is_shot { shot("8", 1) } else { "" }))
+    worker = crowd.start()
+    pass_packets_on(worker, head_start)
+
+    // She may wait for the others' first packets, and for one repeat of each, but no longer.
+    worker.type_text(letter_scene("8", 2, []))
+    if is_last_line { worker.close_input() }
+    pass_packets_on(worker, 2 * crowd.round_seconds() + 1)
+    expect readers(worker).has("Elif") and Set.of(readers(worker)).size == crowd.size + 1
+
+    // Only the packets that the helpers have begun are still to come.
+    if not is_last_line { worker.close_input() }
+    pass_packets_on(worker, seconds: 2)
+    expect worker.wait_for_exit(0s) == 0
+  })
+}
+
+test "however many repeats there are, everybody who hasn't confirmed gets them" (crowd: Crowd) {
+  set_time_limit(120s)
+  on_set(() => {
+    worker = crowd.start()
+    pass_packets_on(worker, 2 * crowd.round_seconds() + crowd.resend_seconds)
+    names = readers(worker)
+    for n in 0..crowd.size { expect names.count(name => name == "extra {n}") >= 2 }
+  })
+}
