@@ -1,15 +1,19 @@
 # Notes
 
 ## Open questions
-There are none.
+- **Should a rushed repeat go before somebody else's distant news?** Rule 5 says so, but then repeats
+  could keep the helpers from that news for good, against rules 2 and 15. Here each goes first once,
+  and then waits for it. So distant news can wait for one round of rushed repeats.
 
 ## Rules that must always hold
 1. My changes are marked against the version that I last confirmed, however many drafts came between.
-2. If I'm cut from a scene that I was sent, I'm told, even if I never confirmed it, or have lost it.
+2. If I'm cut from a scene that I was sent, I'm told, even if I never confirmed it, or have lost it,
+   and wherever the packets' files go.
 3. I'm never sent a packet that a newer draft overtook while it was being formatted.
 4. If my pages of a scene that isn't shot may be out of date, I'm on the assistants' list, and I'm
    sent pages until I confirm.
 5. A scene that's about to shoot doesn't wait for distant ones, except those that a helper has begun.
+   A repeat of it waits only as far as rule 15 needs.
 6. A restart forgets nothing that I was sent, and no confirmation that the worker said it had saved.
 7. A note in brackets after my character's name never cuts me from a scene.
 8. Every speaker in the latest draft of a scene that isn't shot has an actor who gets that scene, or
@@ -25,6 +29,7 @@ There are none.
     scene wait for its reshoot.
 14. I stay on the assistants' list until I confirm the new ones. Only the shooting of their scene, or
     a cut from it that I've confirmed, takes me off sooner.
+15. Repeats never keep me from my first packet of a change, or keep the worker from exiting.
 
 ## Other rules
 - Time passing never makes a scene shot. Until a `shot` line comes, one whose time has passed is taken
@@ -57,7 +62,12 @@ There are none.
   What an earlier run was gathering goes out as soon as the next one starts.
 - A scene with no time is distant. One that's put off stays rushed for those whose pages have the
   old time. Once that has passed, it goes after the scenes that are about to shoot.
-- A free helper takes rushed packets first, soonest first. It finishes a distant one that it has begun.
+- A *repeat* is a new packet with only pages that its reader was already sent. Any other is *news*,
+  and so is one that replaces a packet which a crash may have kept from being announced.
+- A free helper takes rushed news, then rushed repeats, then distant news, and then distant repeats.
+  In each, the soonest goes first, and repeats that tie take turns. It finishes what it has begun.
+- A rushed repeat goes after all distant news if it has gone out since any of that fell due, or if its
+  scene has overtaken three packets in a row.
 - Any newer draft of one of its scenes overtakes a packet, even if that person's parts didn't change.
   So does a new time, a change to their page from new duties, a confirmation of an earlier page, or
   a `shot` line, unless the packet has that scene as a cut. Its number is never used.

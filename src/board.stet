@@ -75,7 +75,7 @@ const empty_holding = Holding.new()
 pub const never_needed = Moment.from_seconds(500_000_000_000)
 
 // A packet that was last sent at this time is due for a resend, whatever the interval.
-const long_ago = Moment.from_seconds(-500_000_000_000)
+pub const long_ago = Moment.from_seconds(-500_000_000_000)
 
 fn has_no_repeats(scenes: [Text]) -> Bool {
   every i in 0..scenes.size {

@@ -1,6 +1,6 @@
 // Decides when packets are made, and which scenes travel together. It uses no ports, and nothing in
 // it has to outlast a restart.
-import ./board { Board, Packet, Slot, never_needed }
+import ./board { Board, Packet, Slot, long_ago, never_needed }
 import ./holding { PacketNumber }
 
 pub data Policy {
@@ -30,8 +30,9 @@ fn Policy.resend_at(self, last_sent: Moment, needed_at: Moment?) -> Moment {
 }
 
 // A slot that needs a packet. More changes don't put `gather_until` off. `setbacks` counts the
-// packets that it has spoiled since it was last sent.
-data Wait { gather_until: Moment, setbacks: Int = 0 }
+// packets that it has spoiled since it was last sent. `last_sent` is when the right page last went
+// out, or `long_ago` if it hasn't, or if a crash may have kept it from being announced.
+data Wait { gather_until: Moment, setbacks: Int = 0, last_sent: Moment = long_ago }
 
 // A scene that's rewritten faster than it can be formatted would hold up the rest of its packet,
 // and the helpers, for as long as that went on. So it travels alone, and lets others go first.
@@ -40,12 +41,33 @@ fn Wait.is_restless(self) -> Bool { @setbacks >= 3 }
 // Scenes that would go in one packet, which starts as soon as any of them is due. Rushed scenes
 // travel apart from distant ones, whose rewrites could otherwise overtake their packet.
 data Group { person: Text, is_rush: Bool, restless_scene: Text? }
-data Batch { scenes: List<Text> = [], due: Moment = never_needed, call_time: Moment = never_needed }
+
+data Batch {
+  scenes: List<Text> = [],
+  due: Moment = never_needed,
+  call_time: Moment = never_needed,
+  last_sent: Moment = never_needed,
+}
+
+// A repeat has only pages that its reader was already sent. Any other batch has news.
+fn Batch.is_repeat(self) -> Bool { @last_sent > long_ago }
+
+// The order in which the helpers take batches. A rushed repeat goes before distant news, unless it
+// has already `had_turn` while that news was due. Otherwise repeats could fill the helpers for
+// good.
+table rank(is_rush: Bool, is_repeat: Bool, had_turn: Bool) -> Int {
+  true  | false | _     => 0
+  true  | true  | false => 1
+  false | false | _     => 2
+  true  | true  | true  => 3
+  false | true  | _     => 4
+}
 
 pub type Planner {
   pub readonly policy: Policy,
   waits: Map<Slot, Wait> = Map(),
   formatting: Map<PacketNumber, Packet> = Map(),
+  repeats_end: Moment = never_needed,  // A resend that falls due after this gets no new packet.
 }
 
 pub data Plan {
@@ -63,6 +85,10 @@ pub fn Planner.hurry(edit self, board: Board, now: Moment) {
     @waits.get_or_insert(slot, Wait { gather_until: now }).gather_until = now
   }
 }
+
+// Leaves the repeats that fall due after this time to the next run, so that the helpers run out of
+// work. A packet that can be resent as it is needs no helper, and still goes out.
+pub fn Planner.end_repeats(edit self, after: Moment) { @repeats_end = after }
 
 fn Planner.slots_in_formatting(self) -> Set<Slot> {
   var slots = Set<Slot>()
@@ -102,11 +128,18 @@ fn Planner.resend(
 
 // Brings `waits` into line with the board, and returns when the next resend is due.
 fn Planner.note_waits(edit self, board: Board, open: [Slot], now: Moment) -> Moment {
-  // No open slot is forgotten: it waits for a packet, or its resend has a time to wake for.
+  // No open slot is forgotten: it waits for a packet, or its resend has a time to wake for, or is
+  // left to the next run.
   claim every slot in open {
     @waits.has(slot)
       or (board.standing(slot) is :unconfirmed(packet)
-        and result <= @resend_at(board, slot, packet))
+        and (result <= @resend_at(board, slot, packet)
+          or @resend_at(board, slot, packet) > @repeats_end))
+  }
+
+  // What somebody hasn't been sent is never taken for a repeat.
+  claim every slot, wait in @waits {
+    if board.standing(slot) is :owed { wait.last_sent == long_ago }
   }
 
   var waits = Map<Slot, Wait>(), next_resend = never_needed
@@ -114,13 +147,15 @@ fn Planner.note_waits(edit self, board: Board, open: [Slot], now: Moment) -> Mom
     if board.standing(slot) is :unconfirmed(packet) {
       // A packet that's still due couldn't go out as it was, so this scene needs a new one.
       due = @resend_at(board, slot, packet)
-      if due <= now {
-        waits[slot] = @waits.get(slot) else Wait { gather_until: now }
-      } else {
+      if due > now {
         next_resend = min(next_resend, due)
+      } else if due <= @repeats_end {
+        wait = @waits.get(slot) else Wait { gather_until: now }
+        waits[slot] = Wait { ..wait, last_sent: board.dispatches[packet].last_sent }
       }
     } else {
-      waits[slot] = @waits.get(slot) else Wait { gather_until: now + @policy.gather }
+      wait = @waits.get(slot) else Wait { gather_until: now + @policy.gather }
+      waits[slot] = Wait { ..wait, last_sent: long_ago }
     }
   }
 
@@ -130,7 +165,7 @@ fn Planner.note_waits(edit self, board: Board, open: [Slot], now: Moment) -> Mom
 
 // The packets that could be made, with the most pressing first.
 fn Planner.batches(self, board: Board, now: Moment) -> List<(Group, Batch)> {
-  // Rushed scenes travel apart from distant ones, are due at once, and go first.
+  // Rushed scenes travel apart from distant ones, and are due at once.
   claim every (group, batch) in result {
     every scene in batch.scenes {
       group.is_rush == @policy.is_rush(board.needed_at(Slot { person: group.person, scene }), now)
@@ -141,16 +176,34 @@ fn Planner.batches(self, board: Board, now: Moment) -> List<(Group, Batch)> {
     if group.is_rush { batch.due <= now }
   }
 
+  // They go first, but for a repeat that's restless, or has gone out since distant news fell due.
   claim every i in 0..result.size {
     every j in 0..i {
-      if result[i].0.is_rush { result[j].0.is_rush }
+      if result[i].0.is_rush and not result[j].0.is_rush {
+        result[i].1.is_repeat()
+          and not result[j].1.is_repeat()
+          and (result[i].0.restless_scene is not none or any (group, news) in result {
+            not group.is_rush and not news.is_repeat() and news.due <= result[i].1.last_sent
+          })
+      }
     }
   }
 
-  // Every waiting slot is in one, unless a helper has it.
-  claim every slot, _ in @waits {
+  // A repeat goes before news only if it's the more urgent, and only once while that news is due.
+  claim every i in 0..result.size {
+    every j in 0..i {
+      if result[j].1.is_repeat() and not result[i].1.is_repeat() {
+        result[j].0.is_rush and not result[i].0.is_rush and result[j].1.last_sent < result[i].1.due
+      }
+    }
+  }
+
+  // Every waiting slot is in one, unless a helper has it. One slot's news makes it no repeat.
+  claim every slot, wait in @waits {
     @slots_in_formatting().has(slot) or any (group, batch) in result {
-      group.person == slot.person and batch.scenes.has(slot.scene)
+      group.person == slot.person
+        and batch.scenes.has(slot.scene)
+        and batch.last_sent <= wait.last_sent
     }
   }
 
@@ -163,9 +216,11 @@ fn Planner.batches(self, board: Board, now: Moment) -> List<(Group, Batch)> {
       }
     }
 
-    invariant every done, _ in @waits {
+    invariant every done, its_wait in @waits {
       _rest.has(done) or busy.has(done) or any group, batch in batches {
-        group.person == done.person and batch.scenes.has(done.scene)
+        group.person == done.person
+          and batch.scenes.has(done.scene)
+          and batch.last_sent <= its_wait.last_sent
       }
     }
 
@@ -181,13 +236,37 @@ fn Planner.batches(self, board: Board, now: Moment) -> List<(Group, Batch)> {
     batch.scenes.push(slot.scene)
     batch.due = min(batch.due, min(wait.gather_until, @policy.rush_from(needed_at)))
     batch.call_time = min(batch.call_time, board.call_time(slot, now) else never_needed)
+    batch.last_sent = min(batch.last_sent, wait.last_sent)
   }
 
-  batches.map((group, batch) => (group, batch)).sorted_by(((group, batch)) => {
+  unsorted = batches.map((group, batch) => (group, batch))
+  news_due = distant_news_due(unsorted)
+  unsorted.sorted_by(((group, batch)) => {
+    // A restless repeat might never go out, so its spoiled packets count as its turn.
+    is_restless = group.restless_scene is not none
+    had_turn = is_restless or (news_due is some(due) and due <= batch.last_sent)
+
     // A scene that's rushed only for an old time that has passed isn't about to shoot.
     is_about_to_shoot = @policy.is_rush(batch.call_time, now)
-    (not group.is_rush, not is_about_to_shoot, group.restless_scene is not none, batch.call_time)
+    (
+      rank(group.is_rush, batch.is_repeat(), had_turn),
+      not is_about_to_shoot,
+      is_restless,
+      batch.call_time,
+      batch.last_sent,  // Repeats that are as urgent take turns.
+    )
   })
+}
+
+// When the first of the distant batches that have news is due.
+fn distant_news_due(batches: [(Group, Batch)]) -> Moment? {
+  batches
+    .filter_map(((group, batch)) => if group.is_rush or batch.is_repeat() {
+      none
+    } else {
+      batch.due
+    })
+    .min()
 }
 
 // `has_file` says whether a packet's file is still there to be resent.

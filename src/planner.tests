@@ -341,3 +341,61 @@ test "a cut notice that was lost along with a copy gets a new packet when its re
   office.board.lose_pages("Elif")
   expect office.plan(149m) == "" and office.plan(150m) == "3 Elif 7+9"
 }
+
+// Elif's rushed packet is gone, and is due again after ten minutes. Can has confirmed his scene.
+fn office_with_repeat(can_shoots_in: Duration) -> Office {
+  var office = office_after_first_packet(shoots_in: 1h)
+  office.has_files = false
+  office.add_solo("Can", can_shoots_in)
+  office
+}
+
+test "rushed news goes before a repeat, even of a sooner scene" {
+  var office = office_with_repeat(can_shoots_in: 2h)
+  office.board.revise("Can", Draft { number: 2, content: none })
+  expect office.plan(10m) == "3 Can Can, 4 Elif 7+9"
+}
+
+test "a rushed repeat goes before distant news, but only once" {
+  var office = office_with_repeat(can_shoots_in: 24h)
+  office.board.revise("Can", Draft { number: 2, content: none })
+  office.planner.hurry(office.board, start + 10m)
+  expect office.plan(10m, free_helpers: 1) == "3 Elif 7+9" and office.finish(3)
+  expect office.plan(20m) == "4 Can Can, 5 Elif 7+9"
+}
+
+test "a rushed repeat that keeps being overtaken lets distant news go first" {
+  var office = office_with_repeat(can_shoots_in: 24h)
+  office.board.mark_shot("9", 1)
+  office.board.revise("Can", Draft { number: 2, content: none })
+  office.planner.hurry(office.board, start + 10m)
+  for number in 3..=5 {
+    expect office.plan(10m, free_helpers: 1) == "{number} Elif 7"
+    office.board.revise("7", Draft { number, content: defne_says("Take 1.") })
+    expect office.planner.drop_overtaken(office.board) == [number]
+  }
+
+  expect office.plan(10m) == "6 Can Can, 7 Elif 7"
+}
+
+test "a packet that may never have been announced is news, and is made even as the run ends" {
+  var office = office_after_first_packet(shoots_in: 2h)
+  office.has_files = false
+  office.board.make_unannounced_due()
+  office.add_solo("Can", shoots_in: 24h)
+  office.board.revise("Can", Draft { number: 2, content: none })
+  office.board.schedule("Can", start + 150m)
+  office.planner.end_repeats(after: start)
+  expect office.plan(1m) == "3 Elif 7+9, 4 Can Can"
+}
+
+test "once repeats have ended, later ones get no new packet, but can be resent as they are" {
+  var office = office_after_first_packet(shoots_in: 1h)
+  office.has_files = false
+  office.planner.end_repeats(after: start + 10m)
+  expect office.plan(11m) == "2 Elif 7+9" and office.finish(2)
+  expect office.plan(20m) == "" and office.wake_at == start + 21m
+  expect office.plan(21m) == "" and office.wake_at == never_needed
+  office.has_files = true
+  expect office.plan(22m) == "2 again"
+}

@@ -40,6 +40,7 @@ type Worker {
   planner: Planner,
   helpers: Helpers,
   input: Input,
+  began: Moment,
   refused_lines: Int = 0,
 }
 
@@ -68,6 +69,7 @@ pub fn run(take folder: Folder, settings: Settings) -> Int {
     planner: Planner.new(settings.policy),
     helpers: Helpers.new(settings.formatter),
     input: Input.new(),
+    began: Clock.now(),
   }
 
   // After a crash, or if an older board was put back, there are packets that it doesn't know of.
@@ -75,7 +77,7 @@ pub fn run(take folder: Folder, settings: Settings) -> Int {
 
   // What an earlier run left unsent has waited for an unknown time, so it waits no longer.
   worker.board.make_unannounced_due()
-  worker.planner.hurry(worker.board, Clock.now())
+  worker.planner.hurry(worker.board, worker.began)
   loop {
     // A signal doesn't cut a round short.
     wake_at = tasks.uncanceled(forever, () => worker.round())
@@ -120,7 +122,13 @@ fn Worker.round(edit self) -> Moment {
     notices.push(@delivery(number, now, resend: false))
   }
 
-  if @input.has_ended { @planner.hurry(@board, now) }
+  if @input.has_ended {
+    @planner.hurry(@board, now)
+
+    // The repeats that were due at the start still go, or short runs would never make any.
+    @planner.end_repeats(after: @began)
+  }
+
   plan = @planner.plan(edit @board, now, @helpers.free(), file => @folder.has_packet(file))
   for packet in plan.started { @helpers.start(packet.number, marks.packet_text(packet)) }
   for number in plan.resent { notices.push(@delivery(number, now, resend: true)) }
