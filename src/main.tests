@@ -1055,3 +1055,30 @@ test "however many repeats there are, everybody who hasn't confirmed gets them" 
     for n in 0..crowd.size { expect names.count(name => name == "extra {n}") >= 2 }
   })
 }
+
+test "a reshoot's time is kept and sent when its lines are fed again after a crash" {
+  on_set(() => {
+    lose_changed_pages()
+    _ = run_command(command, input: confirm(2) + shot("7", 2))
+    lines = schedule("7", shoot_day - 5h) + reshoot("7", shoot_day + 67h)
+    first = start_command(command)
+    first.close_output()
+    first.type_text(lines)
+    expect first.wait_for_exit(1s) == 3 and first.stdout() == ""
+
+    second = run_command(command, input: lines)
+    expect second.exit_code == 0 and second.stdout.contains(`"person":"Elif"`)
+    expect Exec.stdin_of(Exec.calls.size - 1).contains("\n+   Thu 2040-01-12 09:00\n")
+    expect outdated_list().contains("draft 2, new time")
+  })
+}
+
+test "a reshoot of a scene that's already reopened sets its time" {
+  on_set(() => {
+    lose_changed_pages()
+    lines = schedule("7", shoot_day - 5h) + reshoot("7", shoot_day + 67h)
+    expect run_command(one_helper, input: confirm(2) + shot("7", 2) + lines + lines)
+      == one_packet(6, 3, "Elif", "7")
+    expect Exec.stdin_of(2).contains("\n-   Mon 2040-01-09 09:00\n+   Thu 2040-01-12 09:00\n")
+  })
+}
