@@ -154,3 +154,58 @@ test "every field of every kind of line is needed, but for a person's two lists"
     }
   }
 }
+
+// Each is about scene 7, which is at draft 1 and has no time to begin with.
+const scene_lines: List<Text> = [
+  `{"type":"omit","scene":"7","draft":2}`,
+  `{"type":"shot","scene":"7","draft":1}`,
+  `{"type":"shot","scene":"7","draft":2}`,
+  `{"type":"schedule","scene":"7","at":null}`,
+  `{"type":"schedule","scene":"7","at":"2040-01-09T09:00:00Z"}`,
+  `{"type":"reshoot","scene":"7","at":null}`,
+  `{"type":"reshoot","scene":"7","at":"2040-01-09T09:00:00Z"}`,
+  `{"type":"reshoot","scene":"7","at":"2040-01-12T09:00:00Z"}`,
+]
+
+// Returns the events that were refused.
+fn feed(events: [Event], edit state: Board) -> List<Event> {
+  var refused = List<Event>()
+  for event in events {
+    event.apply_to(edit state) catch _ { refused.push(event) }
+  }
+
+  refused
+}
+
+// Tries a crash after each of the events, and then feeds them all again.
+fn expect_replays(saved: Board, unsaved: [Event]) {
+  var once = copy saved
+  refused = feed(unsaved, edit once)
+  for taken_in in 1..=unsaved.size {
+    var again = copy saved
+    _ = feed(unsaved[..taken_in], edit again)
+    _ = feed(unsaved, edit again)
+    (right, scene) = (once.scenes["7"], again.scenes["7"])
+    expect scene.draft == right.draft
+
+    // A line that was refused for coming too early can't be told from a second try, and so counts.
+    if refused.any(event => event is :shot(_)) { continue }
+    expect scene.filmed == right.filmed
+    if right.filmed is not none and refused.any(event => event is :reshoot(_)) { continue }
+    expect scene.shoots_at == right.shoots_at
+  }
+}
+
+test "any four lines that are fed again leave a scene as it would have been with no crash" {
+  events = scene_lines.map(line => parse(line))
+  var saved = board_from([draft_line("[]", "Gel.")])
+  is_shot = each(false, true)
+  if is_shot { events[1].apply_to(edit saved) }
+  if is_shot and each(false, true) { events[6].apply_to(edit saved) }
+  for choices in 0..events.size.pow(4) {
+    expect_replays(
+      saved,
+      List.filled_by(4, at => copy events[choices / events.size.pow(at) % events.size]),
+    )
+  }
+}

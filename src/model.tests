@@ -31,6 +31,7 @@ data ModelScene {
   version: Version? = none,
   at: Moment? = none,
   is_shot: Bool = false,
+  was_ever_shot: Bool = false,
 }
 
 // All of a page that matters to its reader.
@@ -193,11 +194,12 @@ fn Day.shoot(edit self, name: Str) {
   }
 
   @scenes[name].is_shot = true
+  @scenes[name].was_ever_shot = true
   @board.mark_shot(name, @scenes[name].draft)
 }
 
 fn Day.reshoot(edit self, name: Str, at: Moment) {
-  if not @scenes[name].is_shot {
+  if not @scenes[name].was_ever_shot {
     expect @board.reshoot(name, at) fails :not_shot
     return
   }

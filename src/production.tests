@@ -37,7 +37,13 @@ data Line {
 
 Line is Json
 
-data Written { draft: Int = 0, version: Version? = none, at: Moment? = none, filmed: Int? = none }
+data Written {
+  draft: Int = 0,
+  version: Version? = none,
+  at: Moment? = none,
+  filmed: Int? = none,
+  was_ever_shot: Bool = false,
+}
 
 // One scene of a packet that somebody was sent. `time` is the page's, until a reshoot is called.
 data Received { packet: Int, page: Page?, time: Moment?, heard_at: Moment }
@@ -265,17 +271,20 @@ fn Production.schedule(edit self, scene: Str, hours: Hours?) {
 fn Production.shoot(edit self, scene: Str, filmed: Int) {
   @tell(`{"type":"shot","scene":"` + scene + `","draft":` + "{filmed}}")
   @scenes[scene].filmed = filmed
+  @scenes[scene].was_ever_shot = true
 }
 
 fn Production.reshoot(edit self, scene: Str, hours: Hours?) {
   at = @tell_time("reshoot", scene, hours)
-  if @scenes[scene].filmed is none {
+  if not @scenes[scene].was_ever_shot {
     @exit_code = 1
     return
   }
 
+  was_shot = @scenes[scene].filmed is not none
   @scenes[scene].filmed = none
   @scenes[scene].at = at
+  if not was_shot { return }
   for who in Who.all {
     edit binder = @binders[(who.name, scene)]
     binder.confirmed_time = none
