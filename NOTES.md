@@ -4,6 +4,10 @@
 - **Should a rushed repeat go before somebody else's distant news?** Rule 5 says so, but then repeats
   could keep the helpers from that news for good, against rules 2 and 15. Here each goes first once,
   and then waits for it. So distant news can wait for one round of rushed repeats.
+- **Should a line that was refused stay refused when it's fed again after a crash?** Here it's judged
+  afresh, since it can't be told from a second try. So a `shot` that came before its draft, or a
+  `reshoot` before its `shot`, can count the second time. The scene may then be left shot at another
+  time than it had, and a `schedule` line that's now refused is reported.
 
 ## Rules that must always hold
 1. My changes are marked against the version that I last confirmed, however many drafts came between.
@@ -30,6 +34,8 @@
 14. I stay on the assistants' list until I confirm the new ones. Only the shooting of their scene, or
     a cut from it that I've confirmed, takes me off sooner.
 15. Repeats never keep me from my first packet of a change, or keep the worker from exiting.
+16. Feeding unsaved lines again after a crash never loses an accepted time. The second open question
+    has the one limit.
 
 ## Other rules
 - Time passing never makes a scene shot. Until a `shot` line comes, one whose time has passed is taken

@@ -39,6 +39,8 @@ pub type Board {
     number < @next_packet and has_no_repeats(record.scenes)
   }
 
+  claim every _, scene in @scenes { scene.reshoots >= 0 }
+
   // Only a confirmation moves the version that changes are marked against.
   claim every method except [confirm] {
     every slot: Slot {
@@ -49,6 +51,11 @@ pub type Board {
   // Only the person's word makes a page lost, and only a confirmation ends that.
   claim every method except [confirm, lose_pages] {
     every slot: Slot { @holding(slot).is_lost == (old self).holding(slot).is_lost }
+  }
+
+  // A scene that was ever shot stays so, and so a reshoot line can always be fed again.
+  claim every method except [mark_shot] {
+    every name: Text { @was_ever_shot(name) == (old self).was_ever_shot(name) }
   }
 
   // Only the assistants' word makes a scene shot, or reopens it.
@@ -144,29 +151,39 @@ pub fn Board.mark_shot(edit self, name: Str, filmed: DraftNumber) {
 }
 
 // Reopens a shot scene. Who holds what was kept up all along, so everybody is then owed what they
-// would be had it never been shot. But the times on the pages sent so far stop counting.
+// would be had it never been shot. But the times on the pages sent so far stop counting. If it's
+// already reopened, as when the line is fed again after a crash, this only sets its time.
 pub fn Board.reshoot(edit self, name: Str, shoots_at: Moment?) {
-  claim succeeds == (old self).is_shot(name)
+  claim succeeds == (old self).was_ever_shot(name)
   claim if succeeds {
     (old @scenes).get(name) is some(had)
-      and @scenes.get(name) == Scene { ..had, filmed: none, shoots_at, reshoots: had.reshoots + 1 }
+      and @scenes.get(name)
+        == if had.filmed is none {
+          Scene { ..had, shoots_at }
+        } else {
+          Scene { ..had, filmed: none, shoots_at, reshoots: had.reshoots + 1 }
+        }
   } else {
     identical(self, old self)
   }
 
   claim @only_scene_differs(name, old self)
 
-  if not @is_shot(name) { fail Refusal.not_shot }
+  if not @was_ever_shot(name) { fail Refusal.not_shot }
   edit scene = @scenes[name]
+  if scene.filmed is not none { scene.reshoots += 1 }
   scene.filmed = none
   scene.shoots_at = shoots_at
-  scene.reshoots += 1
 }
 
 pub fn Board.is_shot(self, scene: Str) -> Bool {
   claim result == (@scenes.get(scene) is some(known) and known.filmed is not none)
 
   @scenes.get(scene)?.filmed is not none
+}
+
+pub fn Board.was_ever_shot(self, scene: Str) -> Bool {
+  @scenes.get(scene) is some(known) and (known.filmed is not none or known.reshoots > 0)
 }
 
 fn reshoots_in(scenes: Map<Text, Scene>, scene: Str) -> Int { scenes.get(scene)?.reshoots else 0 }

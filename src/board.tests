@@ -189,15 +189,26 @@ test "a cut that's taken back while the scene is shot isn't sent again" {
   expect board.standing(elif) == :settled and not board.can_resend(2)
 }
 
-test "only a shot scene can be reopened, and that any number of times" {
+test "only a scene that was shot can be reopened, and that any number of times" {
   var board = board_after_first_packet()
   expect board.reshoot("9", none) fails :not_shot
+  expect board.reshoot("7", Moment.epoch()) fails :not_shot
   for _ in 0..3 {
-    expect board.reshoot("7", Moment.epoch()) fails :not_shot
     board.mark_shot("7", 1)
     board.reshoot("7", none)
     expect board.scenes.keys() == ["7"] and board.standing(elif) == :unconfirmed(1)
   }
+}
+
+test "a reshoot of a reopened scene does just what a schedule line would" {
+  var board = board_after_first_packet()
+  board.mark_shot("7", 1)
+  board.reshoot("7", each(none, some(Moment.epoch())))
+  var scheduled = copy board
+  at = each(none, some(Moment.epoch()), some(Moment.epoch() + 24h))
+  board.reshoot("7", at)
+  scheduled.schedule("7", at)
+  expect board.scenes == scheduled.scenes and board.holdings == scheduled.holdings
 }
 
 test "a reshoot's pages are marked against what was confirmed, before the shot line or since" {

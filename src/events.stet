@@ -91,7 +91,7 @@ pub fn Event.apply_to(self, edit board: Board) {
         and scene.filmed is none
         and scene.shoots_at == new.at.moment
     } else {
-      not board.is_shot(tidy(new.scene))
+      not board.was_ever_shot(tidy(new.scene))
     }
     :person(new) => succeeds
       and board.people.get(tidy(new.name))
