@@ -1082,3 +1082,30 @@ test "a reshoot of a scene that's already reopened sets its time" {
     expect Exec.stdin_of(2).contains("\n-   Mon 2040-01-09 09:00\n+   Thu 2040-01-12 09:00\n")
   })
 }
+
+test "a scene that's put off after a mistaken shot line is undone is still rushed" {
+  on_set(() => {
+    shoots_at = Clock.now() + 20m
+    _ = run_command(command, input: elif + schedule("7", shoots_at) + draft(1, "DEFNE", "Evet."))
+    worker = start_command(command)
+    worker.type_text(confirm(1) + shot("7", 1) + reshoot("7", shoots_at))
+    wait(1s)
+    worker.type_text(schedule("7", shoots_at + 168h))
+    wait(30s)
+    expect worker.stdout().ends_with(new_packet_line(2, "Elif", ["7"], rush: true))
+  })
+}
+
+test "a late scene that's shot, reopened and put off is rushed, even if the lines are fed again" {
+  on_set(() => {
+    first = elif + schedule("7", long_past) + letter_scene("7", 1, [("DEFNE", "Evet.")])
+    expect run_command(one_helper, input: first)
+      == CommandResult { stdout: saved_line(3) + new_packet_line(1, "Elif", ["7"], rush: true) }
+
+    lines = confirm(1) + shot("7", 1) + reshoot("7", long_past) + schedule("7", far_ahead + 168h)
+    times = each(1, 2)
+    expect run_command(one_helper, input: lines.repeat(times)) == CommandResult {
+      stdout: saved_line(4 * times) + new_packet_line(2, "Elif", ["7"], rush: true),
+    }
+  })
+}
