@@ -155,7 +155,7 @@ test "every field of every kind of line is needed, but for a person's two lists"
   }
 }
 
-// Each is about scene 7, which is at draft 1 and has no time to begin with.
+// Each is about scene 7, which is at draft 1 to begin with.
 const scene_lines: List<Text> = [
   `{"type":"omit","scene":"7","draft":2}`,
   `{"type":"shot","scene":"7","draft":1}`,
@@ -193,12 +193,14 @@ fn expect_replays(saved: Board, unsaved: [Event]) {
     expect scene.filmed == right.filmed
     if right.filmed is not none and refused.any(event => event is :reshoot(_)) { continue }
     expect scene.shoots_at == right.shoots_at
+    if taken_in == unsaved.size { expect again.needed_at(slot) == once.needed_at(slot) }
   }
 }
 
 test "any four lines that are fed again leave a scene as it would have been with no crash" {
   events = scene_lines.map(line => parse(line))
-  var saved = board_from([draft_line("[]", "Gel.")])
+  var saved = board_from([director, draft_line("[]", "Gel."), scene_lines[4]])
+  saved.record_sent(saved.new_packet(slot.person, ["7"]), "file", Moment.epoch())
   is_shot = each(false, true)
   if is_shot { events[1].apply_to(edit saved) }
   if is_shot and each(false, true) { events[6].apply_to(edit saved) }

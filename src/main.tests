@@ -295,6 +295,9 @@ test "a scene is shot, recast, rewritten, reopened and put off, with a restart a
     :pass_minutes(40),
     :confirm(0),
     :shoot(:yali, is_latest: true),
+    :undo_shot(:yali),
+    :schedule(:yali, 4),
+    :shoot(:yali, is_latest: true),
     :swap_roles,
     :pass_minutes(160),
     :write(:yali, Version { ..both, has_omer: false, has_gun: true }),

@@ -288,3 +288,24 @@ test "all that goes out is right, and everybody is told in the end" (steps: Step
   for position in reverse 0..day.sent.size { day.confirm(position) }
   expect day.board.open_slots().is_empty()
 }
+
+test "a shot line that's undone leaves everybody owed the same, by the same time" (steps: Steps) {
+  var day = Day.new()
+  for step in steps { day.take_step(step) }
+  for name, scene in day.scenes {
+    if scene.is_shot or scene.draft == 0 { continue }
+    var undone = copy day.board, never_shot = copy day.board
+    undone.mark_shot(name, 1)
+    undone.reshoot(name, scene.at)
+
+    // With no time of its own, only the times on people's pages are left to count.
+    undone.schedule(name, none)
+    never_shot.schedule(name, none)
+    for who in Who.all {
+      slot = Slot { person: who.name, scene: name }
+      expect undone.standing(slot) == never_shot.standing(slot)
+      expect undone.needed_at(slot) == never_shot.needed_at(slot)
+      expect undone.call_time(slot, day.now) == never_shot.call_time(slot, day.now)
+    }
+  }
+}

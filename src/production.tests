@@ -18,6 +18,7 @@ pub type Step =
   | schedule(Where, Hours?)
   | shoot(Where, is_latest: Bool)  // It's filmed from the latest draft, or else from the first.
   | reshoot(Where, Hours?)
+  | undo_shot(Where)  // This is a reshoot at the scene's own time.
   | swap_roles
   | lose(Who)
   | confirm(choice: u8)
@@ -43,9 +44,11 @@ data Written {
   at: Moment? = none,
   filmed: Int? = none,
   was_ever_shot: Bool = false,
+  undone_at: List<Moment?> = [],
 }
 
-// One scene of a packet that somebody was sent. `time` is the page's, until a reshoot is called.
+// One scene of a packet that somebody was sent. `time` is the page's, until a reshoot at another
+// time.
 data Received { packet: Int, page: Page?, time: Moment?, heard_at: Moment }
 
 // The last page that somebody confirmed of a scene, and those that they've been sent since.
@@ -251,16 +254,16 @@ fn Production.write(edit self, scene: Str, version: Version?) {
   @scenes[scene].version = version
 }
 
-// `kind` is "schedule" or "reshoot". Returns the time that the line gave.
-fn Production.tell_time(edit self, kind: Str, scene: Str, hours: Hours?) -> Moment? {
-  at = hours.map(ahead => Clock.now() + 1h * ahead)
+fn from_now(hours: Hours?) -> Moment? { hours.map(ahead => Clock.now() + 1h * ahead) }
+
+// `kind` is "schedule" or "reshoot".
+fn Production.tell_time(edit self, kind: Str, scene: Str, at: Moment?) {
   time = at.map(moment => "\"{moment}\"") else "null"
   @tell(`{"type":"` + kind + `","scene":"` + scene + `","at":` + "{time}}")
-  at
 }
 
-fn Production.schedule(edit self, scene: Str, hours: Hours?) {
-  at = @tell_time("schedule", scene, hours)
+fn Production.schedule(edit self, scene: Str, at: Moment?) {
+  @tell_time("schedule", scene, at)
   if @scenes[scene].filmed is not none and @scenes[scene].at != at {
     @exit_code = 1
   } else {
@@ -274,17 +277,19 @@ fn Production.shoot(edit self, scene: Str, filmed: Int) {
   @scenes[scene].was_ever_shot = true
 }
 
-fn Production.reshoot(edit self, scene: Str, hours: Hours?) {
-  at = @tell_time("reshoot", scene, hours)
+fn Production.reshoot(edit self, scene: Str, at: Moment?) {
+  @tell_time("reshoot", scene, at)
   if not @scenes[scene].was_ever_shot {
     @exit_code = 1
     return
   }
 
   was_shot = @scenes[scene].filmed is not none
+  if was_shot and @scenes[scene].at == at { @scenes[scene].undone_at.push(at) }
   @scenes[scene].filmed = none
   @scenes[scene].at = at
-  if not was_shot { return }
+  if not was_shot or @scenes[scene].undone_at.has(at) { return }
+  @scenes[scene].undone_at = []
   for who in Who.all {
     edit binder = @binders[(who.name, scene)]
     binder.confirmed_time = none
@@ -378,10 +383,11 @@ fn Production.check_list(self) {
 pub fn Production.take_step(edit self, step: Step) {
   match step {
     :write(place, version) => @write(place.name, version)
-    :schedule(place, hours) => @schedule(place.name, hours)
+    :schedule(place, hours) => @schedule(place.name, from_now(hours))
     :shoot(place, is_latest) =>
       @shoot(place.name, if is_latest { @scenes[place.name].draft } else { 1 })
-    :reshoot(place, hours) => @reshoot(place.name, hours)
+    :reshoot(place, hours) => @reshoot(place.name, from_now(hours))
+    :undo_shot(place) => @reshoot(place.name, @scenes[place.name].at)
     :swap_roles => {
       @tell(role_lines(not @is_swapped))
       @is_swapped = not @is_swapped
