@@ -48,9 +48,11 @@
 - A shot scene's old packets can still be confirmed, and that counts for the shot scene too.
 - After a reshoot, everybody is owed what they would be had the scene never been shot. Gathering
   starts afresh, and a resend that fell due meanwhile goes at once.
-- Times on pages that were sent before a scene's last `reshoot` line don't count toward rushing, the
-  helpers' order or NEEDED BY, even if they're confirmed or resent after it. A page's time counts
-  from when it was first sent.
+- Times on pages that were sent before a scene was last reopened for a new time don't count toward
+  rushing, the helpers' order or NEEDED BY, even if they're confirmed or resent after that. A page's
+  time counts from when it was first sent.
+- A `reshoot` isn't for a new time if it repeats the scene's own. Nor is it if one has undone a `shot`
+  at that time since the last that was, for it may be that line fed again after a crash.
 - A `lost` line changes nothing about cuts. Somebody who is cut gets the `CUT` notice and no copy, and
   one that they were already sent is resent, and can be confirmed, as before. If they come back to
   the scene, they get a fresh copy, unless they've confirmed a cut notice that was sent after the

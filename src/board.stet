@@ -151,8 +151,9 @@ pub fn Board.mark_shot(edit self, name: Str, filmed: DraftNumber) {
 }
 
 // Reopens a shot scene. Who holds what was kept up all along, so everybody is then owed what they
-// would be had it never been shot. But the times on the pages sent so far stop counting. If it's
-// already reopened, as when the line is fed again after a crash, this only sets its time.
+// would be had it never been shot. If it's for a new time, the times on the pages sent so far stop
+// counting. If the scene is already reopened, as when the line is fed again, this only sets its
+// time.
 pub fn Board.reshoot(edit self, name: Str, shoots_at: Moment?) {
   claim succeeds == (old self).was_ever_shot(name)
   claim if succeeds {
@@ -160,8 +161,12 @@ pub fn Board.reshoot(edit self, name: Str, shoots_at: Moment?) {
       and @scenes.get(name)
         == if had.filmed is none {
           Scene { ..had, shoots_at }
+        } else if had.shoots_at == shoots_at {
+          Scene { ..had, filmed: none, undone_at: had.undone_at + [shoots_at] }
+        } else if had.undone_at.has(shoots_at) {
+          Scene { ..had, filmed: none, shoots_at }
         } else {
-          Scene { ..had, filmed: none, shoots_at, reshoots: had.reshoots + 1 }
+          Scene { ..had, filmed: none, shoots_at, reshoots: had.reshoots + 1, undone_at: [] }
         }
   } else {
     identical(self, old self)
@@ -171,7 +176,15 @@ pub fn Board.reshoot(edit self, name: Str, shoots_at: Moment?) {
 
   if not @was_ever_shot(name) { fail Refusal.not_shot }
   edit scene = @scenes[name]
-  if scene.filmed is not none { scene.reshoots += 1 }
+  if scene.filmed is not none {
+    // An undoing is remembered, since it may be fed again after later lines have moved the scene.
+    if scene.shoots_at == shoots_at { scene.undone_at.push(shoots_at) }
+    if not scene.undone_at.has(shoots_at) {
+      scene.reshoots += 1
+      scene.undone_at = []
+    }
+  }
+
   scene.filmed = none
   scene.shoots_at = shoots_at
 }
@@ -183,7 +196,8 @@ pub fn Board.is_shot(self, scene: Str) -> Bool {
 }
 
 pub fn Board.was_ever_shot(self, scene: Str) -> Bool {
-  @scenes.get(scene) is some(known) and (known.filmed is not none or known.reshoots > 0)
+  @scenes.get(scene) is some(known)
+    and (known.filmed is not none or known.reshoots > 0 or not known.undone_at.is_empty())
 }
 
 fn reshoots_in(scenes: Map<Text, Scene>, scene: Str) -> Int { scenes.get(scene)?.reshoots else 0 }
@@ -449,8 +463,8 @@ pub fn Board.record_sent(edit self, packet: Packet, file: Str, now: Moment) {
   @unannounced.add(packet.number)
 }
 
-// The scene shoots at this time, or a page that the person was sent since its last reshoot says
-// that it does. A shot scene has no such time, and so is distant.
+// The scene shoots at this time, or a page that the person was sent since its last reshoot for a
+// new time says that it does. A shot scene has no such time, and so is distant.
 spec fn Board.is_time_for(self, slot: Slot, at: Moment) -> Bool {
   held = @holding(slot)
   reshoots = reshoots_in(@scenes, slot.scene)

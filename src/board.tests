@@ -251,7 +251,8 @@ test "a page that's made before a reshoot line, and sent after it, is a later pa
   board.assign("Elif", Duties { plays: ["Ömer"] })
   board.mark_shot("7", 1)
   packet = board.new_packet("Elif", ["7"])
-  board.reshoot("7", Moment.epoch())
+  board.reshoot("7", Moment.epoch() + 1h)
+  board.schedule("7", Moment.epoch())
   expect board.is_current(packet)
   board.record_sent(packet, "file", Moment.epoch())
   board.schedule("7", none)

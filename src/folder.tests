@@ -33,11 +33,15 @@ test "a board that an earlier build saved is still read, with all that was sent 
   state.lose_pages("Elif")
   expect state.sheet(elif)?.is_fresh_copy == true
 
-  // The times on its pages count, until a reshoot.
+  // The times on its pages count, until a reshoot for a new time.
   shoots_at = state.scenes["7"].shoots_at
   state.schedule("7", none)
   expect shoots_at is not none and state.needed_at(elif) == shoots_at
   state.mark_shot("7", 3)
   state.reshoot("7", none)
+  expect state.needed_at(elif) == shoots_at
+  state.mark_shot("7", 3)
+  state.reshoot("7", board.never_needed)
+  state.schedule("7", none)
   expect state.needed_at(elif) is none
 }
