@@ -1112,3 +1112,21 @@ test "a late scene that's shot, reopened and put off is rushed, even if the line
     }
   })
 }
+
+test "a worker whose folder is renamed leaves the next episode alone, whose cuts are then told" {
+  on_set(() => {
+    first = start_command(command)
+    first.type_text(elif + shoots_soon + draft(1, "DEFNE", "No."))
+    wait(1m)
+    scenarios.main_host().run_function(() => io.rename("ep", "ep12"))
+    next_episode = actor("Barış", "Ömer") + draft(1, "ÖMER", "Alo?")
+    expect run_command(command, input: next_episode) == one_packet(2, 1, "Barış", "7")
+    list = outdated_list()
+    wait(10m)
+    expect outdated_list() == list
+    expect first.wait_for_exit(1s) == 3 and sent(first) == [1]
+    expect first.stderr() == "sides: the folder has been moved or replaced\n"
+    expect run_command(command, input: draft(2, "GARSON", "Çay?")) == one_packet(1, 2, "Barış", "7")
+    expect Exec.stdin_of(2).contains("\nCUT: ")
+  })
+}
