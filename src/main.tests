@@ -1,6 +1,7 @@
 // These tests run the real main on a simulated machine, whose clock starts at 09:00 UTC on
 // 2027-03-01. Its formatter takes 20 seconds.
 import exec { Script }
+import file_details
 import json
 import sim
 import server/scenarios {
@@ -1128,5 +1129,50 @@ test "a worker whose folder is renamed leaves the next episode alone, whose cuts
     expect first.stderr() == "sides: the folder has been moved or replaced\n"
     expect run_command(command, input: draft(2, "GARSON", "Çay?")) == one_packet(1, 2, "Barış", "7")
     expect Exec.stdin_of(2).contains("\nCUT: ")
+  })
+}
+
+// Gives the name "ep" to the folder "next".
+fn replace_folder(is_link: Bool) {
+  scenarios.main_host().run_function(() => {
+    if is_link {
+      io.remove("ep")
+      file_details.make_symlink("next", "ep")
+    } else {
+      io.rename("ep", "this")
+      io.rename("next", "ep")
+    }
+  })
+}
+
+test "whenever a folder is replaced, the other is untouched, and its own episode can carry on" {
+  is_link = each(false, true)
+  head_start = each(10s, 1m)  // Its packet is being formatted, or is waiting to be confirmed.
+  next = each("nothing", "a line", "the end of the input", "a signal")
+  on_set(() => {
+    _ = run_command(command.replace("ep", "next"), input: crew(1) + draft(1, "ÖMER", "Alo?"))
+    if is_link {
+      _ = run_command(command.replace("ep", "this"))
+      scenarios.main_host().run_function(() => file_details.make_symlink("this", "ep"))
+    }
+
+    worker = start_command(command)
+    worker.type_text(elif + shoots_soon + draft(1, "DEFNE", "No."))
+    wait(head_start)
+    replace_folder(is_link)
+    others = all_files().filter((name, _) => not name.starts_with("this/"))
+    output = worker.stdout()
+    match next {
+      "a line" => worker.type_text(draft(2, "DEFNE", "Yes."))
+      "the end of the input" => worker.close_input()
+      "a signal" => worker.signal(:term)
+      else => {}
+    }
+
+    expect worker.wait_for_exit(11m) == if next == "a signal" { 143 } else { 3 }
+    expect worker.stdout() == output
+    expect all_files().filter((name, _) => not name.starts_with("this/")) == others
+    last = run_command(command.replace("ep", "this"), input: draft(2, "DEFNE", "Yes."))
+    expect last.exit_code == 0 and last.stdout.contains(`"person":"Elif"`)
   })
 }

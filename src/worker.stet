@@ -60,6 +60,15 @@ pub fn run(take folder: Folder, settings: Settings) -> Int {
     Helpers.start,
   ]
 
+  // It writes only through a folder that's open, and never by a path, which could lead to another.
+  claim never uses files except [
+    files.read,
+    io.Folder.save,
+    io.Folder.save_new,
+    io.Folder.make_folders,
+    Helpers.start,
+  ]
+
   saved = folder.load_board()
   folder.save_outdated(outdated.report(saved))
   var worker = Worker {
