@@ -36,6 +36,7 @@
 15. Repeats never keep me from my first packet of a change, or keep the worker from exiting.
 16. Feeding unsaved lines again after a crash never loses an accepted time. The second open question
     has the one limit.
+17. A worker never writes in any folder but the one that it opened.
 
 ## Other rules
 - Time passing never makes a scene shot. Until a `shot` line comes, one whose time has passed is taken

@@ -7,16 +7,29 @@ import io
 import ./board { Board }
 import ./holding { PacketNumber }
 
-// The lock keeps out a second worker, which would give its packets the same numbers.
-pub type Folder { top: Path, lock: io.Lock }
+// `top` stays the folder that was opened, wherever `path` comes to lead. The lock keeps out a
+// second worker, which would give its packets the same numbers.
+pub type Folder { path: Path, top: io.Folder, lock: io.Lock }
 
-pub fn Folder.open(top: Path) -> Folder {
-  io.make_folders("{top}/packets")
-  lock = io.lock("{top}/", 0s) catch io.Error { reason: :busy, .. } {
+pub fn Folder.open(path: Path) -> Folder {
+  top = io.Folder.open_or_create(path)
+  lock = top.lock(0s) catch io.Error { reason: :busy, .. } {
     fail error.other("another worker is using the folder")
   }
 
-  Folder { top, lock }
+  folder = Folder { path, top, lock }
+  folder.top.make_folders(folder.locate("packets"))
+  folder
+}
+
+// Follows any links in the name, which `top` wouldn't. It fails if the folder is no longer at its
+// path, since whatever reads the output would look there, and pass on another episode's packets.
+fn Folder.locate(self, name: Str) -> Text {
+  if not (io.stat(@path) is some(there) and @top.stat() is some(own) and there.is_same_file(own)) {
+    fail error.other("the folder has been moved or replaced")
+  }
+
+  file_details.resolve_inside_text(@path, name, :follow)
 }
 
 // The board's file begins with a checksum, since a damaged board may still decode.
@@ -41,17 +54,18 @@ fn packet_number(name: Str) -> Size? {
 
 // The highest number that a packet's file has.
 pub fn Folder.last_packet(self) -> Size? {
-  io.list_names("{@top}/packets").filter_map(name => packet_number(name)).max()
+  @top.list_names(@locate("packets")).filter_map(name => packet_number(name)).max()
 }
 
 pub fn Folder.load_board(self) -> Board {
   // A board that can't be read is never taken for an empty one, and nor is one that's been lost.
   claim if succeeds {
-    (io.read failed io.Error { reason: :missing, .. } and Folder.last_packet returned none)
-      or any io.read(_, _) returned contents { decode(contents) == result }
+    (io.Folder.read failed io.Error { reason: :missing, .. } and Folder.last_packet returned none)
+      or any io.Folder.read(_, _, _) returned contents { decode(contents) == result }
   }
 
-  saved = io.read("{@top}/board") catch io.Error { reason: :missing, .. } {
+  name = @locate("board")
+  saved = @top.read(name) catch io.Error { reason: :missing, .. } {
     // No crash leaves packets alone, since news is saved before any packet that's made from it.
     if @last_packet() is not none {
       fail error.other("the folder has packets, but its file \"board\" is missing")
@@ -65,37 +79,38 @@ pub fn Folder.load_board(self) -> Board {
 
 pub fn Folder.save_board(self, state: Board) {
   claim if succeeds {
-    any io.save(_, saved, _) returned _ { saved == encode(state) }
+    any io.Folder.save(_, _, saved, _, _) returned _ { saved == encode(state) }
   }
 
-  io.save("{@top}/board", encode(state))
+  @top.save(@locate("board"), encode(state))
 }
 
 // Returns the file's name inside the folder.
 pub fn Folder.save_packet(self, number: PacketNumber, extension: Str, pages: [u8]) -> Text {
   claim if succeeds {
-    any io.save_new(_, saved, _) returned _ { saved == pages }
+    any io.Folder.save_new(_, _, saved, _, _) returned _ { saved == pages }
   }
 
   // Somebody may have moved all the packets away, folder and all.
-  if not io.exists("{@top}/packets") { file_details.make_folder("{@top}/packets", 0o777) }
+  packets = @locate("packets")
+  if not @top.exists(packets) { @top.make_folders(packets) }
 
   name = "{number}.{extension}"
-  io.save_new("{@top}/packets/{name}", pages)
+  @top.save_new("{packets}/{name}", pages)
   "packets/{name}"
 }
 
 // `file` is a name that `save_packet` returned. One that can't be reached is as good as gone, and
 // if the whole folder is at fault, saving the new packet will say so.
 pub fn Folder.has_packet(self, file: Str) -> Bool {
-  found = io.stat("{@top}/packets/{file.trim_prefix("packets/")}") catch _ { return false }
+  found = @top.stat(@locate(file)) catch _ { return false }
   found?.kind == :file
 }
 
 pub fn Folder.save_outdated(self, report: Str) {
   claim if succeeds {
-    any io.save(_, saved, _) returned _ { saved == report.bytes }
+    any io.Folder.save(_, _, saved, _, _) returned _ { saved == report.bytes }
   }
 
-  io.save("{@top}/outdated.txt", report)
+  @top.save(@locate("outdated.txt"), report)
 }

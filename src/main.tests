@@ -1128,7 +1128,7 @@ test "a worker whose folder is renamed leaves the next episode alone, whose cuts
     expect first.wait_for_exit(1s) == 3 and sent(first) == [1]
     expect first.stderr() == "sides: the folder has been moved or replaced\n"
     expect run_command(command, input: draft(2, "GARSON", "Çay?")) == one_packet(1, 2, "Barış", "7")
-    expect Exec.stdin_of(2).contains("\nCUT: ")
+    expect Exec.stdin_of(Exec.calls.size - 1).contains("\nCUT: ")
   })
 }
 

@@ -1,6 +1,5 @@
 // The event loop. It waits for input, for the helpers and for the clock, all at once.
 import clock
-import file_details
 import io
 import json { Json }
 import tasks
@@ -53,8 +52,8 @@ pub fn run(take folder: Folder, settings: Settings) -> Int {
   // The worker removes no file, and writes over none but the board and the list.
   claim never uses files except [
     files.read,
-    io.save_new,
-    file_details.make_folder,
+    io.Folder.save_new,
+    io.Folder.make_folders,
     Folder.save_board,
     Folder.save_outdated,
     Helpers.start,

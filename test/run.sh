@@ -81,3 +81,28 @@ exec 3>&-
 wait $worker
 trap - EXIT
 test "$(ls race/packets)" = 2.txt
+
+# A worker whose folder is put away stops, and leaves the next episode's alone. Its own has links.
+mkdir -p week/outbox week/wall
+touch week/wall/list
+ln -s outbox week/packets
+ln -s wall/list week/outdated.txt
+"$PROGRAM" --folder week --formatter cat --gather 0s < feed > out 2> errors &
+worker=$!
+trap 'kill $worker 2> /dev/null || true' EXIT
+exec 3> feed
+echo '{"type":"person","name":"Elif","plays":["Defne"]}' >&3
+draft 1 DEFNE "Hayır." >&3
+wait_for grep -q '"packet":1' out
+mv week last-week
+draft 1 ÖMER "Alo?" | "$PROGRAM" --folder week --formatter cat > /dev/null 3>&-
+before=$(cat week/board week/outdated.txt | cksum)
+draft 2 DEFNE "Evet." >&3
+status=0
+wait $worker || status=$?
+trap - EXIT
+test $status = 3
+grep -q 'moved or replaced' errors
+test "$(cat week/board week/outdated.txt | cksum)" = "$before"
+test -s last-week/outbox/1.txt
+grep -q 'packet 1 not confirmed' last-week/wall/list
