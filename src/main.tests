@@ -1176,3 +1176,37 @@ test "whenever a folder is replaced, the other is untouched, and its own episode
     expect last.exit_code == 0 and last.stdout.contains(`"person":"Elif"`)
   })
 }
+
+test "a name that's retyped with another apostrophe, a hidden character or no space cuts nobody" {
+  on_set(() => {
+    company =
+      actor("Elif", "Ali'nin annesi") + actor("Barış", "Ömer") + actor("Su", "Defne (çocuk)")
+    speakers: List<Text> = [
+      "ALİ´NİN ANNESİ",
+      "ALİ`NİN ANNESİ",
+      "ALİ＇NİN ANNESİ",
+      "ÖMER\u{200b}",
+      "\u{feff}Ö\u{ad}MER\u{200e} (DIŞ SES)",
+      "DEFNE(ÇOCUK)",
+      "DEFNE",
+    ]
+
+    scenes = List.filled_by(7, n => letter_scene("{n + 1}", 1, [(speakers[n], "Gel.")]))
+    expect run_command(one_helper, input: company + scenes.join("")) == CommandResult {
+      stdout: saved_line(10)
+        + new_packet_line(1, "Elif", ["1", "2", "3"], rush: false)
+        + new_packet_line(2, "Barış", ["4", "5"], rush: false)
+        + new_packet_line(3, "Su", ["6"], rush: false),
+    }
+
+    expect outdated_list().cut_text("\n\n").1 == "Scene 7: nobody plays DEFNE\n"
+    pages = Exec.stdin_of(0) + Exec.stdin_of(1) + Exec.stdin_of(2)
+    for speaker in speakers[..6] { expect pages.contains("\n+   {speaker}: Gel.\n") }
+
+    expect run_command(one_helper, input: reshoot("1", long_past)) == CommandResult {
+      exit_code: 1,
+      stdout: saved_line(1),
+      stderr: "line 1: the scene isn't shot\n",
+    }
+  })
+}
