@@ -84,7 +84,8 @@ table Sign   | spellings: Str {
   o          | "o|O"
   o_umlaut   | "ö|Ö|o\u{308}|O\u{308}"
   o_hat      | "ô|Ô|o\u{302}|O\u{302}"
-  apostrophe | "'|’|‘|ʼ"
+  apostrophe | "'|’|‘|ʼ|´|`|＇"
+  note       | "K(K)|K (K)|K  (K)|K\u{a0}(K)|K \u{200b} (K)"
   gap        | "A A|A  A|A\u{a0}A|A\tA|A \u{202f}A"
 }
 
@@ -143,5 +144,25 @@ test "a name is a part for just the roles that are all of it, or all before a br
 
     // A role isn't shortened.
     expect is_cast(role, written, is_speaker) == (next is none)
+  }
+}
+
+test "no invisible character, anywhere in a name or a role, cuts its actor or loses their role" {
+  ranges = unicode.property_ranges(each("Cf", "Default_Ignorable_Code_Point"))
+    else panic("Unicode has that property")
+
+  // These have an accent that's apart from its letter, and a space on each side of a word.
+  name = each("DEFNE", "O\u{308}MER'I\u{307}N (A) B")
+  for range in ranges.chunks(2) {
+    for code in range[0]..=min(range[1], range[0] + 127) {
+      hidden = Char.of(u32(code)) else panic("it's a character")
+      for at in unicode.char_indices(name).map(found => found.0) + [name.size] {
+        retyped = "{name[..at]}{hidden}{name[at..]}"
+        expect is_cast(retyped, name, is_speaker: true)
+          and is_cast(name, retyped, is_speaker: false)
+        page = Page { draft: 1, shoots_at: none, roles: [retyped], content: without_defne() }
+        expect page.has_role(name)
+      }
+    }
   }
 }
