@@ -97,12 +97,13 @@
 - A `person` line with neither `plays` nor `follows` means that they've left, and they're sent cut
   notices. An assistant can confirm for them.
 - A character who speaks is in the scene, even if the cast list leaves them out. Characters match in
-  any case, with i, ı, İ and I as one letter, and with any kind of apostrophe or space. â, î and û
-  match a, i and u, but other accents count. For people and scenes, case counts.
+  any case, with i, ı, İ and I as one letter, and with any kind of space, and with ' ’ ‘ ʼ ´ ` and ＇ as
+  one apostrophe. Format characters, other invisible ones and any space before "(" are ignored. â, î
+  and û match a, i and u, but other accents count. For people and scenes, all of these count.
 - The order of a cast list or of props, spaces at the ends of a text, and how an accent is encoded
   aren't changes.
 - On a page, a tab is printed as a space, and any kind of line break starts a new line. Other control
-  characters are printed as U+FFFD.
+  characters are printed as U+FFFD, and so are direction marks, but for U+200E.
 - Times are shown in Istanbul time (UTC+3), to the minute. A move of a few seconds is still sent,
   with nothing marked.
 - The list also has those who haven't been sent a scene yet.

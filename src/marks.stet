@@ -45,12 +45,16 @@ fn with_plain_spacing(item: Str) -> Text {
   plain
 }
 
+// A left-to-right mark comes in with pasted names, and disguises nothing, so it's left as it is.
+fn printable(line: Str) -> Text {
+  line.split_text("\u{200e}").map(part => printf.replace_control_chars(part)).join("\u{200e}")
+}
+
 // Every line of the item gets the mark, so that nothing in a script can pass for one.
 fn marked(mark: Str, item: Str) -> Text {
-  with_plain_spacing(item)
-    .lines()
-    .map(line => "{mark}   {printf.replace_control_chars(line)}\n")
-    .join("")
+  // Without an empty line before it, a name would lose a U+FEFF that it begins with.
+  text = "\n{with_plain_spacing(item)}"
+  text.lines()[1..].map(line => "{mark}   {printable(line)}\n").join("")
 }
 
 fn marked_items(before: [Text], after: [Text]) -> Text {
@@ -101,7 +105,7 @@ fn explanation(sheet: Sheet) -> Text {
 }
 
 fn role_cut_notice(role: Str) -> Text {
-  "ROLE CUT: you no longer play {printf.replace_control_chars(role)} in this scene.\n"
+  "ROLE CUT: you no longer play {printable(role)} in this scene.\n"
 }
 
 fn sheet_text(sheet: Sheet) -> Text {

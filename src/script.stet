@@ -30,23 +30,42 @@ pub data Duties { plays: List<Text> = [], follows: List<Part> = [] }
 // to those can't make it outdated. `roles` are the characters that they play in it.
 pub data Page { draft: DraftNumber, shoots_at: Moment?, roles: List<Text>, content: Content }
 
+fn is_invisible(sign: Char) -> Bool {
+  Int(sign) > 127 and (unicode.category(sign) is :format or unicode.is_default_ignorable(sign))
+}
+
+// The name with plain spaces and apostrophes, nothing invisible, and no space before a "(".
+fn plain_name(name: Str) -> Text {
+  var plain = "", has_gap = false
+  for sign in name.chars {
+    if sign.is_space() {
+      has_gap = true
+    } else if not is_invisible(sign) {
+      if has_gap and sign != '(' and not plain.is_empty() { plain.push(' ') }
+      plain.push_char(if sign is '’' | '‘' | 'ʼ' | '´' | '`' | '＇' { '\'' } else { sign })
+      has_gap = false
+    }
+  }
+
+  plain
+}
+
 // Scripts write characters in capitals, and keyboards disagree on which i goes with which I. Taking
 // all four for one letter may send an actor a spare scene, but never loses one. The same goes for
 // the apostrophes and spaces that editors put in, and for Turkish's optional circumflex.
 fn character_key(name: Str) -> Text {
-  key = unicode.name_key(unicode.words(name).join(" "))
+  key = unicode.name_key(plain_name(name))
   if key.is_ascii() { return key }
 
   // In a key, İ is an i and a dot, and a circumflex on İ or ı is a separate mark.
   one_i = key.replace("i\u{307}", "i").replace("ı", "i").replace("i\u{302}", "i")
-  letters = one_i.replace("â", "a").replace("î", "i").replace("û", "u")
-  letters.replace("’", "'").replace("‘", "'").replace("ʼ", "'")
+  one_i.replace("â", "a").replace("î", "i").replace("û", "u")
 }
 
 // A name in a script also counts as the text before any "(" in it. A role is never shortened.
 fn is_part_for(name_key: Str, role_key: Str) -> Bool {
   rest = name_key.strip_prefix(role_key) else return false
-  rest.is_empty() or rest.trim_start().starts_with("(")
+  rest.is_empty() or rest.starts_with("(")
 }
 
 pub spec fn is_played_as(name: Str, role: Str) -> Bool {
