@@ -52,8 +52,8 @@
 - Times on pages that were sent before a scene was last reopened for a new time don't count toward
   rushing, the helpers' order or NEEDED BY, even if they're confirmed or resent after that. A page's
   time counts from when it was first sent.
-- A `reshoot` isn't for a new time if it repeats the scene's own. Nor is it if one has undone a `shot`
-  at that time since the last that was, for it may be that line fed again after a crash.
+- A `reshoot` that repeats an earlier undoing's time is an undoing too, since it may be that line fed
+  again after a crash. Those times are forgotten once the scene is reopened for a new one.
 - A `lost` line changes nothing about cuts. Somebody who is cut gets the `CUT` notice and no copy, and
   one that they were already sent is resent, and can be confirmed, as before. If they come back to
   the scene, they get a fresh copy, unless they've confirmed a cut notice that was sent after the
@@ -97,9 +97,10 @@
 - A `person` line with neither `plays` nor `follows` means that they've left, and they're sent cut
   notices. An assistant can confirm for them.
 - A character who speaks is in the scene, even if the cast list leaves them out. Characters match in
-  any case, with i, ı, İ and I as one letter, and with any kind of space, and with ' ’ ‘ ʼ ´ ` and ＇ as
-  one apostrophe. Format characters, other invisible ones and any space before "(" are ignored. â, î
-  and û match a, i and u, but other accents count. For people and scenes, all of these count.
+  any case, with i, ı, İ and I as one letter, with any kind of space, and with U+2018, U+2019, U+02BC,
+  U+00B4, U+0060 and U+FF07 as apostrophes. Format characters, other invisible ones and any space
+  before "(" are ignored. â, î and û match a, i and u, but other accents count. None of this applies
+  to the names of people and scenes.
 - The order of a cast list or of props, spaces at the ends of a text, and how an accent is encoded
   aren't changes.
 - On a page, a tab is printed as a space, and any kind of line break starts a new line. Other control

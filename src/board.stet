@@ -152,8 +152,7 @@ pub fn Board.mark_shot(edit self, name: Str, filmed: DraftNumber) {
 
 // Reopens a shot scene. Who holds what was kept up all along, so everybody is then owed what they
 // would be had it never been shot. If it's for a new time, the times on the pages sent so far stop
-// counting. If the scene is already reopened, as when the line is fed again, this only sets its
-// time.
+// counting. A scene that's already reopened, as when the line is fed again, just gets the time.
 pub fn Board.reshoot(edit self, name: Str, shoots_at: Moment?) {
   claim succeeds == (old self).was_ever_shot(name)
   claim if succeeds {

@@ -53,8 +53,7 @@ data Batch {
 fn Batch.is_repeat(self) -> Bool { @last_sent > long_ago }
 
 // The order in which the helpers take batches. A rushed repeat goes before distant news, unless it
-// has already `had_turn` while that news was due. Otherwise repeats could fill the helpers for
-// good.
+// `had_turn` while that news was due. Otherwise repeats could fill the helpers for good.
 table rank(is_rush: Bool, is_repeat: Bool, had_turn: Bool) -> Int {
   true  | false | _     => 0
   true  | true  | false => 1
@@ -260,13 +259,8 @@ fn Planner.batches(self, board: Board, now: Moment) -> List<(Group, Batch)> {
 
 // When the first of the distant batches that have news is due.
 fn distant_news_due(batches: [(Group, Batch)]) -> Moment? {
-  batches
-    .filter_map(((group, batch)) => if group.is_rush or batch.is_repeat() {
-      none
-    } else {
-      batch.due
-    })
-    .min()
+  news = batches.filter(((group, batch)) => not group.is_rush and not batch.is_repeat())
+  news.map(((_, batch)) => batch.due).min()
 }
 
 // `has_file` says whether a packet's file is still there to be resent.

@@ -15,10 +15,9 @@ pub data Draft { number: DraftNumber, content: Content? }
 pub data Scene {
   draft: Draft? = none,
   shoots_at: Moment? = none,
-  filmed: DraftNumber? = none,  // While the scene is shot, the draft that it was shot from.
-  reshoots: Int = 0,            // How many times it has been reopened for a new time.
-  // The times at which it has been reopened since then, just to undo a mistaken shot line.
-  undone_at: List<Moment?> = [],
+  filmed: DraftNumber? = none,    // While the scene is shot, the draft that it was shot from.
+  reshoots: Int = 0,              // How many times it has been reopened for a new time.
+  undone_at: List<Moment?> = [],  // The scene's time at each undoing of a shot line since then.
 }
 
 pub type Part = cast | speeches | props
