@@ -7,6 +7,10 @@ import sim
 import server/scenarios {
   CommandResult, HostProcess, read_file, remove_file, run_command, start_command, wait, write_file,
 }
+import ./end_to_end/lines {
+  baris, confirm, crew, draft, draft_without_defne, elif, far_ahead, first_draft, long_past, lost,
+  packet_line, person, reshoot, saved_line, schedule, second_draft, shoots_soon, shot,
+}
 import ./production { Production, Step, Version }
 
 with scenarios
@@ -16,35 +20,6 @@ const command = "--folder ep --formatter format --extension pdf"
 fn on_set(scene: fn()) {
   Exec.register("format", Script { steps: [:read_to_end, :sleep(20s), :stdout("PDF")] })
   scenarios.run(main, autostart: false, scene)
-}
-
-const elif = `{"type":"person","name":"Elif","plays":["Defne"]}` + "\n"
-const shoots_soon = `{"type":"schedule","scene":"7","at":"2027-03-01T10:00:00Z"}` + "\n"
-
-// A draft of scene 7, with one speech.
-fn draft(number: Int, speaker: Str, text: Str) -> Text {
-  `{"type":"draft","scene":"7","heading":"PIER","cast":[],"props":[],"draft":`
-    + "{number}"
-    + `,"speeches":[{"speaker":"`
-    + speaker
-    + `","text":"`
-    + text
-    + `"}]}`
-    + "\n"
-}
-
-fn confirm(packet: Int) -> Text {
-  `{"type":"confirm","person":"Elif","packet":` + "{packet}}\n"
-}
-
-fn schedule(scene: Str, at: Moment) -> Text {
-  `{"type":"schedule","scene":"` + scene + `","at":"` + "{at}\"}\n"
-}
-
-fn crew(count: Size) -> Text {
-  List
-    .filled_by(count, n => `{"type":"person","follows":["props"],"name":"` + "{n + 1}\"}\n")
-    .join("")
 }
 
 // The numbers of the packets that have gone out.
@@ -59,7 +34,7 @@ fn outdated_list() -> Text { read_file("ep/outdated.txt") else panic("there's no
 test "a rewrite is formatted, sent, resent, and listed until it's confirmed" {
   on_set(() => {
     worker = start_command(command)
-    worker.type_text(elif + shoots_soon + draft(1, "DEFNE", "No."))
+    worker.type_text(elif + shoots_soon + first_draft)
     wait(10s)
     expect sent(worker) == [] and outdated_list().contains("not sent yet")
     wait(20s)
@@ -68,7 +43,7 @@ test "a rewrite is formatted, sent, resent, and listed until it's confirmed" {
     expect read_file("ep/packets/1.pdf") == "PDF"
     wait(11m)
     expect sent(worker) == [1, 1] and outdated_list().contains("packet 1 not confirmed")
-    worker.type_text(confirm(1))
+    worker.type_text(confirm("Elif", 1))
     wait(1h)
     expect sent(worker) == [1, 1] and outdated_list() == "Everybody has confirmed their pages.\n"
   })
@@ -77,9 +52,9 @@ test "a rewrite is formatted, sent, resent, and listed until it's confirmed" {
 test "a packet that's overtaken during formatting is never sent or saved" {
   on_set(() => {
     worker = start_command(command)
-    worker.type_text(elif + shoots_soon + draft(1, "DEFNE", "No."))
+    worker.type_text(elif + shoots_soon + first_draft)
     wait(19s)
-    worker.type_text(draft(2, "DEFNE", "Yes."))
+    worker.type_text(second_draft)
     wait(1m)
     expect sent(worker) == [2] and read_file("ep/packets/1.pdf") is none
     expect Exec.stdin_of(1).contains("+   DEFNE: Yes.") and not Exec.signals.is_empty()
@@ -89,11 +64,11 @@ test "a packet that's overtaken during formatting is never sent or saved" {
 test "distant changes are gathered, until the input ends" {
   on_set(() => {
     worker = start_command(command)
-    worker.type_text(elif + draft(1, "DEFNE", "No."))
+    worker.type_text(elif + first_draft)
     wait(29m)
     expect sent(worker) == []
     wait(2m)
-    worker.type_text(draft(2, "ÖMER", "Alone at last.").trim())
+    worker.type_text(draft_without_defne.trim())
     worker.close_input()
     expect worker.wait_for_exit(1m) == 0 and sent(worker) == [1, 2]
     expect Exec.stdin_of(1).contains("CUT: ")
@@ -103,7 +78,7 @@ test "distant changes are gathered, until the input ends" {
 test "if the formatter fails, the packet goes as plain text" {
   on_set(() => {
     Exec.register("format", Script { steps: [:stdout("half")], code: 9 })
-    result = run_command(command, input: elif + draft(1, "DEFNE", "No."))
+    result = run_command(command, input: elif + first_draft)
     expect result.exit_code == 0 and result.stdout.contains(`"file":"packets/1.txt"`)
     expect result.stderr == "packet 1 goes as plain text, because the formatter exited with 9\n"
     expect read_file("ep/packets/1.txt") is some(text) and text.contains("+   DEFNE: No.")
@@ -112,7 +87,7 @@ test "if the formatter fails, the packet goes as plain text" {
 
 test "bad lines are reported, and the others still count" {
   on_set(() => {
-    result = run_command(command, input: "\{\n\n" + confirm(4) + elif + draft(1, "DEFNE", "No."))
+    result = run_command(command, input: "\{\n\n" + confirm("Elif", 4) + elif + first_draft)
     expect result.exit_code == 1 and result.stdout.contains(`"packet":1`)
     expect result.stderr.lines() is [first, "line 3: this person wasn't sent that packet"]
       and first.starts_with("line 1: ")
@@ -129,11 +104,11 @@ test "bad options are refused" {
 
 test "a restart remembers what was confirmed, and sends what was being gathered" {
   on_set(() => {
-    _ = run_command(command, input: elif + draft(1, "DEFNE", "No."))
+    _ = run_command(command, input: elif + first_draft)
     first = start_command(command)
-    first.type_text(confirm(1) + draft(2, "DEFNE", "Yes."))
+    first.type_text(confirm("Elif", 1) + second_draft)
     wait(1s)
-    expect first.stdout() == `{"type":"saved","lines":2}` + "\n"
+    expect first.stdout() == saved_line(2)
     first.signal(each(:kill, :term))
     wait(1s)
 
@@ -148,8 +123,8 @@ test "whatever fails, an actor who was sent a scene hears that they're cut" {
   on_set(() => {
     // This formatter always fails, so that the packets can be read as plain text.
     Exec.register("format", Script { steps: [:read_to_end], code: 1 })
-    first = simulate(() => run_command(command, input: elif + draft(1, "DEFNE", "No.")))
-    second = run_command(command, input: draft(2, "ÖMER", "Alone at last."))
+    first = simulate(() => run_command(command, input: elif + first_draft))
+    second = run_command(command, input: draft_without_defne)
     expect second.exit_code == 0
     if first.stdout.contains(`"packet":1`) {
       expect second.stdout.contains(`"packet":2`)
@@ -161,8 +136,8 @@ test "whatever fails, an actor who was sent a scene hears that they're cut" {
 
 test "whatever fails, a confirmation that was reported as saved is kept" {
   on_set(() => {
-    _ = run_command(command, input: elif + draft(1, "DEFNE", "No."))
-    result = simulate(() => run_command(command, input: confirm(1)))
+    _ = run_command(command, input: elif + first_draft)
+    result = simulate(() => run_command(command, input: confirm("Elif", 1)))
     expect run_command(command).exit_code == 0
     if result.stdout.contains("saved") { expect outdated_list().starts_with("Everybody") }
   })
@@ -185,7 +160,7 @@ test "a second worker, or a damaged board, stops the run and changes nothing" {
 test "a packet that nobody was listening for is resent by the next run" {
   on_set(() => {
     first = start_command(command)
-    first.type_text(elif + shoots_soon + draft(1, "DEFNE", "No."))
+    first.type_text(elif + shoots_soon + first_draft)
     wait(1s)
     first.close_output()
     expect first.wait_for_exit(1m) == 3
@@ -200,11 +175,11 @@ test "a packet that nobody was listening for is resent by the next run" {
 test "helpers that finish just as a new draft arrives send nothing" {
   on_set(() => {
     worker = start_command(command)
-    worker.type_text(crew(4) + elif + shoots_soon + draft(1, "DEFNE", "No."))
+    worker.type_text(crew(4) + elif + shoots_soon + first_draft)
     simulate(only: [], () => {
       wait(20s)
       expect Exec.calls.size == 3
-      worker.type_text(draft(2, "DEFNE", "Yes."))
+      worker.type_text(second_draft)
       wait(1m)
     })
 
@@ -231,7 +206,7 @@ test "each timing is kept to the second, whether it's given or left at its defau
 
     // It's rushed from half an hour after its first resend.
     shoots_at = Clock.now() + gather + 20s + resend + 30m + rush
-    worker.type_text(elif + schedule("7", shoots_at) + draft(1, "DEFNE", "No."))
+    worker.type_text(elif + schedule("7", shoots_at) + first_draft)
     expect_sent_in(gather + 20s, worker, [], [1])
     expect_sent_in(resend - 1s, worker, [1], [1, 1])
     expect_sent_in(30m - 1s, worker, [1, 1], [1, 1, 1])
@@ -244,7 +219,7 @@ test "a formatter is stopped when its time is up, and the packet goes as plain t
   on_set(() => {
     Exec.register("format", Script { steps: [:read_to_end, :sleep(1h), :stdout("PDF")] })
     worker = start_command("{command} {options}")
-    worker.type_text(elif + shoots_soon + draft(1, "DEFNE", "No."))
+    worker.type_text(elif + shoots_soon + first_draft)
     expect_sent_in(timeout, worker, [], [1])
     expect worker.stderr() == "packet 1 goes as plain text, because the formatter took too long\n"
     expect read_file("ep/packets/1.txt") == Exec.stdin_of(0)
@@ -255,7 +230,7 @@ test "as many formatters run at once as --helpers says" {
   (options, helpers) = each(("", 3), ("--helpers 1", 1), ("--helpers 5", 5))
   on_set(() => {
     worker = start_command("{command} {options}")
-    worker.type_text(crew(10) + shoots_soon + draft(1, "DEFNE", "No."))
+    worker.type_text(crew(10) + shoots_soon + first_draft)
     wait(30s)
     expect sent(worker).size == helpers and Exec.calls.size == 2 * helpers
   })
@@ -264,13 +239,13 @@ test "as many formatters run at once as --helpers says" {
 test "a packet is a rush as soon as any one of its scenes is" {
   on_set(() => {
     worker = start_command("{command} --gather 0s")
-    scenes = ["7", "8", "9"].map(name => draft(1, "DEFNE", "No.").replace(`"7"`, "\"{name}\""))
+    scenes = ["7", "8", "9"].map(name => draft(name, 1, [("DEFNE", "No.")]))
     worker.type_text(elif + scenes.join("") + schedule(each("7", "8", "9"), Clock.now() + 4h))
     wait(61m)
-    line =
-      `{"type":"packet","packet":1,"person":"Elif","file":"packets/1.pdf","scenes":["7","8","9"],`
-    expect worker.stdout().lines()[1..].map(copied => copy copied)
-      == [line + `"rush":false,"resend":false}`, line + `"rush":true,"resend":true}`]
+    expect worker.stdout()
+      == saved_line(5)
+        + packet_line(1, "Elif", ["7", "8", "9"])
+        + packet_line(1, "Elif", ["7", "8", "9"], rush: true, resend: true)
   })
 }
 
@@ -351,10 +326,10 @@ test "pages are lost at any point as a scene is put off, recast, shot and reopen
 test "a draft that's queued behind a lot of other input still overtakes its packet" {
   on_set(() => {
     worker = start_command(command)
-    worker.type_text(elif + shoots_soon + draft(1, "DEFNE", "No."))
+    worker.type_text(elif + shoots_soon + first_draft)
     simulate(only: [], () => {
       wait(20s)
-      worker.type_text((" ".repeat(50_000) + "\n").repeat(4) + draft(2, "DEFNE", "Yes."))
+      worker.type_text((" ".repeat(50_000) + "\n").repeat(4) + second_draft)
       wait(1m)
     })
 
@@ -366,7 +341,7 @@ test "input that never falls silent doesn't hold up a packet" {
   on_set(() => {
     Exec.register("format", Script { steps: [:read_to_end, :stdout("PDF")] })
     worker = start_command(command)
-    worker.type_text(elif + shoots_soon + draft(1, "DEFNE", "No."))
+    worker.type_text(elif + shoots_soon + first_draft)
     for _ in 0..1000 {
       worker.type_text(shoots_soon)
       wait(5ms)
@@ -379,10 +354,10 @@ test "input that never falls silent doesn't hold up a packet" {
 test "whatever fails as it starts, the worker doesn't forget what was confirmed" {
   on_set(() => {
     Exec.register("format", Script { steps: [:read_to_end], code: 1 })
-    _ = run_command(command, input: elif + draft(1, "DEFNE", "No."))
-    _ = run_command(command, input: confirm(1))
+    _ = run_command(command, input: elif + first_draft)
+    _ = run_command(command, input: confirm("Elif", 1))
     _ = simulate(() => run_command(command, input: elif))
-    expect run_command(command, input: draft(2, "DEFNE", "Yes.")).exit_code == 0
+    expect run_command(command, input: second_draft).exit_code == 0
     expect read_file("ep/packets/2.txt") is some(pages)
       and pages.contains("-   DEFNE: No.\n+   DEFNE: Yes.\n")
   })
@@ -390,7 +365,7 @@ test "whatever fails as it starts, the worker doesn't forget what was confirmed"
 
 test "a run with no news still brings the list up to date" {
   on_set(() => {
-    _ = run_command(command, input: elif + draft(1, "DEFNE", "No."))
+    _ = run_command(command, input: elif + first_draft)
     list = outdated_list()
     write_file("ep/outdated.txt", "Everybody has confirmed their pages.\n")
     expect run_command(command) == CommandResult {}
@@ -400,9 +375,9 @@ test "a run with no news still brings the list up to date" {
 
 test "a cut notice that nobody was listening for goes out before the next run exits" {
   on_set(() => {
-    _ = run_command(command, input: elif + shoots_soon + draft(1, "DEFNE", "No."))
+    _ = run_command(command, input: elif + shoots_soon + first_draft)
     first = start_command(command)
-    first.type_text(confirm(1) + draft(2, "ÖMER", "Alone at last."))
+    first.type_text(confirm("Elif", 1) + draft_without_defne)
     wait(1s)
     first.close_output()
     expect first.wait_for_exit(1m) == 3
@@ -416,10 +391,10 @@ test "whatever fails, the next run announces every packet that the list says was
   is_rewritten = each(false, true)
   on_set(() => {
     _ = run_command(command, input: crew(2) + elif)
-    first = simulate(() => run_command(command, input: draft(1, "DEFNE", "No.")))
+    first = simulate(() => run_command(command, input: first_draft))
 
     // The crew's pages don't change, but their packets can't be resent as they are.
-    second = run_command(command, input: if is_rewritten { draft(2, "DEFNE", "Yes.") } else { "" })
+    second = run_command(command, input: if is_rewritten { second_draft } else { "" })
     expect second.exit_code == 0
     for row in outdated_list().lines()[1..] {
       number = row.cut_text("packet ").1?.cut(' ').0 else panic("something owed wasn't sent")
@@ -431,7 +406,7 @@ test "whatever fails, the next run announces every packet that the list says was
 test "a run that's stopped by a signal leaves nothing to announce again" {
   on_set(() => {
     first = start_command(command)
-    first.type_text(elif + shoots_soon + draft(1, "DEFNE", "No."))
+    first.type_text(elif + shoots_soon + first_draft)
     wait(1m)
     first.signal(:term)
     wait(1s)
@@ -442,7 +417,7 @@ test "a run that's stopped by a signal leaves nothing to announce again" {
 test "a resend that nobody was listening for is made by the next run" {
   on_set(() => {
     first = start_command(command)
-    first.type_text(elif + shoots_soon + draft(1, "DEFNE", "No."))
+    first.type_text(elif + shoots_soon + first_draft)
     wait(1m)
     first.close_output()
     expect first.wait_for_exit(10m) == 3 and run_command(command).stdout.contains(`"packet":1`)
@@ -451,9 +426,9 @@ test "a resend that nobody was listening for is made by the next run" {
 
 test "an actor who also follows the props is told when their character is cut" {
   on_set(() => {
-    with_props = `{"type":"person","name":"Elif","plays":["Defne"],"follows":["props"]}` + "\n"
-    _ = run_command(command, input: with_props + draft(1, "DEFNE", "No."))
-    _ = run_command(command, input: draft(2, "ÖMER", "Alone at last."))
+    with_props = person("Elif", plays: ["Defne"], follows: ["props"])
+    _ = run_command(command, input: with_props + first_draft)
+    _ = run_command(command, input: draft_without_defne)
     expect Exec.stdin_of(1).contains("ROLE CUT: you no longer play Defne in this scene.\n")
   })
 }
@@ -461,13 +436,13 @@ test "an actor who also follows the props is told when their character is cut" {
 test "somebody who confirms the right pages is left alone, though they were sent them twice" {
   on_set(() => {
     worker = start_command(command)
-    worker.type_text(crew(1) + shoots_soon + draft(1, "DEFNE", "No."))
+    worker.type_text(crew(1) + shoots_soon + first_draft)
     wait(1m)
 
     // The props don't change, but packet 1 can't be resent with an old draft's number.
-    worker.type_text(draft(2, "DEFNE", "Yes."))
+    worker.type_text(second_draft)
     wait(11m)
-    worker.type_text(confirm(1).replace("Elif", "1"))
+    worker.type_text(confirm("1", 1))
     wait(1h)
     expect sent(worker) == [1, 2]
     expect outdated_list()
@@ -475,54 +450,44 @@ test "somebody who confirms the right pages is left alone, though they were sent
   })
 }
 
-fn actor(name: Str, role: Str) -> Text {
-  `{"type":"person","name":"` + name + `","plays":["` + role + `"]}` + "\n"
-}
-
-// What a run prints if it saves its lines, and then sends one new packet of a distant scene.
-fn one_packet(lines: Int, packet: Int, person: Str, scene: Str) -> CommandResult {
-  stdout = """
-    \{"type":"saved","lines":{lines}}
-    \{"type":"packet","packet":{packet},"person":"{person}","file":"packets/{packet}.pdf","scenes":["{scene}"],"rush":false,"resend":false}
-
-    """
-
-  CommandResult { stdout }
-}
-
 test "an actor whose speech becomes a voice-over gets the marked page" {
   on_set(() => {
-    set_up = actor("Barış", "Ömer") + schedule("7", Clock.now() + 24h)
-    expect run_command(command, input: set_up + draft(1, "ÖMER", "Alo?"))
-      == one_packet(3, 1, "Barış", "7")
+    set_up = baris + schedule("7", Clock.now() + 24h)
+    expect run_command(command, input: set_up + draft("7", 1, [("ÖMER", "Alo?")]))
+      == CommandResult { stdout: saved_line(3) + packet_line(1, "Barış", ["7"]) }
 
-    second = confirm(1).replace("Elif", "Barış") + draft(2, "ÖMER (DIŞ SES)", "Alo?")
-    expect run_command(command, input: second) == one_packet(2, 2, "Barış", "7")
+    second = confirm("Barış", 1) + draft("7", 2, [("ÖMER (DIŞ SES)", "Alo?")])
+    expect run_command(command, input: second)
+      == CommandResult { stdout: saved_line(2) + packet_line(2, "Barış", ["7"]) }
     expect not Exec.stdin_of(1).contains("CUT")
     expect Exec.stdin_of(1).contains("-   ÖMER: Alo?\n+   ÖMER (DIŞ SES): Alo?\n")
 
-    third = confirm(2).replace("Elif", "Barış") + draft(3, "ÖMER(DIŞ SES)", "Defne, sen misin?")
-    expect run_command(command, input: third) == one_packet(2, 3, "Barış", "7")
+    third = confirm("Barış", 2) + draft("7", 3, [("ÖMER(DIŞ SES)", "Defne, sen misin?")])
+    expect run_command(command, input: third)
+      == CommandResult { stdout: saved_line(2) + packet_line(3, "Barış", ["7"]) }
   })
 }
 
 test "a role with a note of its own gets only the scenes that have that note" {
   on_set(() => {
-    as_child = `{"type":"draft","scene":"8","draft":1,"heading":"PIER","props":[],"speeches":[],`
-      + `"cast":["DEFNE (ÇOCUK) (DIŞ SES)"]}`
-    input = actor("Ada", "Defne (çocuk)") + draft(1, "DEFNE (DIŞ SES)", "O yaz.") + as_child
-    expect run_command(command, input) == one_packet(3, 1, "Ada", "8")
+    as_child = draft("8", 1, [], cast: ["DEFNE (ÇOCUK) (DIŞ SES)"])
+    input = person("Ada", plays: ["Defne (çocuk)"])
+      + draft("7", 1, [("DEFNE (DIŞ SES)", "O yaz.")])
+      + as_child
+    expect run_command(command, input)
+      == CommandResult { stdout: saved_line(3) + packet_line(1, "Ada", ["8"]) }
   })
 }
 
 test "the list names each speaker whom nobody plays, until somebody does" {
   on_set(() => {
-    company = actor("Ali", "Kâmil") + actor("Barış", "Omer") + actor("Ada", "Defne (çocuk)")
-    scene = `{"type":"draft","scene":"7","draft":1,"heading":"PIER","cast":["KAMİL","GARSON"],`
-      + `"props":[],"speeches":[{"speaker":"ÖMER","text":"Okudun mu?"},`
-      + `{"speaker":"DEFNE","text":"Hayır."},{"speaker":"ÖMER","text":"Oku."},`
-      + `{"speaker":"KAMİL","text":"Yeter."}]}`
-    expect run_command(command, input: company + scene) == one_packet(4, 1, "Ali", "7")
+    company = person("Ali", plays: ["Kâmil"])
+      + person("Barış", plays: ["Omer"])
+      + person("Ada", plays: ["Defne (çocuk)"])
+    speeches = [("ÖMER", "Okudun mu?"), ("DEFNE", "Hayır."), ("ÖMER", "Oku."), ("KAMİL", "Yeter.")]
+    scene = draft("7", 1, speeches, cast: ["KAMİL", "GARSON"])
+    expect run_command(command, input: company + scene)
+      == CommandResult { stdout: saved_line(4) + packet_line(1, "Ali", ["7"]) }
     unplayed = "\nScene 7: nobody plays ÖMER\nScene 7: nobody plays DEFNE\n"
     expect outdated_list() == """
       NEEDED BY      SCENE  PERSON  CONFIRMED  NEEDS    STATUS
@@ -530,9 +495,9 @@ test "the list names each speaker whom nobody plays, until somebody does" {
       {unplayed}
       """
 
-    _ = run_command(command, input: confirm(1).replace("Elif", "Ali"))
+    _ = run_command(command, input: confirm("Ali", 1))
     expect outdated_list() == "Everybody has confirmed their pages.\n{unplayed}"
-    _ = run_command(command, input: actor("Barış", "Ömer"))
+    _ = run_command(command, input: baris)
     expect outdated_list().ends_with("not confirmed\n\nScene 7: nobody plays DEFNE\n")
   })
 }
@@ -543,14 +508,14 @@ fn all_files() -> Map<Text, List<u8>> { scenarios.main_host().edit_disk(disk => 
 test "packets with no saved state stop the run, which changes nothing" {
   on_set(() => {
     if each(true, false) {
-      _ = run_command(command, input: elif + draft(1, "DEFNE", "No."))
+      _ = run_command(command, input: elif + first_draft)
       remove_file("ep/board")
     } else {
       write_file("ep/packets/1.txt", "PACKET 1 for Elif\n")
     }
 
     before = all_files()
-    result = run_command(command, input: actor("Barış", "Ömer") + draft(1, "ÖMER", "Alo?"))
+    result = run_command(command, input: baris + draft("7", 1, [("ÖMER", "Alo?")]))
     expect result.exit_code == 3 and result.stdout == "" and result.stderr.contains(`"board"`)
     expect all_files() == before
   })
@@ -559,8 +524,8 @@ test "packets with no saved state stop the run, which changes nothing" {
 test "a folder with neither packets nor saved state starts afresh" {
   on_set(() => {
     write_file(each("ep/call-sheet.txt", "ep/packets/.DS_Store", "ep/packets/notes.txt"), "Day 1\n")
-    expect run_command(command, input: actor("Barış", "Ömer") + draft(1, "ÖMER", "Alo?"))
-      == one_packet(2, 1, "Barış", "7")
+    expect run_command(command, input: baris + draft("7", 1, [("ÖMER", "Alo?")]))
+      == CommandResult { stdout: saved_line(2) + packet_line(1, "Barış", ["7"]) }
   })
 }
 
@@ -576,7 +541,7 @@ test "whatever is done to the board, no announced packet is written over" (chore
       match chore {
         :rewrite => {
           is_lost = not announced.is_empty() and not all_files().has("ep/board")
-          result = run_command(command, input: elif + draft(at + 1, "DEFNE", "Take {at}."))
+          result = run_command(command, input: elif + draft("7", at + 1, [("DEFNE", "Take {at}.")]))
           expect result.exit_code == if is_lost { 3 } else { 0 }
           files = result.stdout.lines().filter_map(line => {
             notice = json.parse(line) catch _ { panic("the output isn't JSON") }
@@ -602,19 +567,20 @@ test "an older board that's put back carries on after the last packet" {
   on_set(() => {
     _ = run_command(command, input: elif)
     older = scenarios.read_file_bytes("ep/board") else panic("there's no board")
-    _ = run_command(command, input: crew(9) + draft(1, "DEFNE", "No."))
+    _ = run_command(command, input: crew(9) + first_draft)
     write_file("ep/board", older)
-    expect run_command(command, input: draft(2, "DEFNE", "Yes.")) == one_packet(1, 11, "Elif", "7")
+    expect run_command(command, input: second_draft)
+      == CommandResult { stdout: saved_line(1) + packet_line(11, "Elif", ["7"]) }
   })
 }
 
 test "whatever fails in a new folder, the next run takes it, and keeps what was announced" {
   on_set(() => {
     Exec.register("format", Script { steps: [:read_to_end], code: 1 })
-    input = elif + draft(1, "DEFNE", "No.")
+    input = elif + first_draft
     stdout = simulate(() => run_command(command, input).stdout + run_command(command).stdout)
     before = all_files()
-    last = run_command(command, input: elif + draft(2, "DEFNE", "Yes."))
+    last = run_command(command, input: elif + second_draft)
     expect last.exit_code == 0 and last.stdout.contains(`"resend":false`)
     for number in 1..=2 {
       file = "ep/packets/{number}.txt"
@@ -625,9 +591,9 @@ test "whatever fails in a new folder, the next run takes it, and keeps what was 
 
 test "a cut notice whose file is gone is made again when its resend is due" {
   on_set(() => {
-    _ = run_command(command, input: elif + shoots_soon + draft(1, "DEFNE", "No."))
+    _ = run_command(command, input: elif + shoots_soon + first_draft)
     worker = start_command(command)
-    worker.type_text(confirm(1) + draft(2, "ÖMER", "Alone at last."))
+    worker.type_text(confirm("Elif", 1) + draft_without_defne)
     wait(1m)
     remove_file("ep/packets/2.pdf")
     if each(false, true) {
@@ -636,13 +602,12 @@ test "a cut notice whose file is gone is made again when its resend is due" {
     }
 
     expect_sent_in(9m + 40s, worker, [2], [2, 3])
-    expect worker.stdout().lines().last()
-      == `{"type":"packet","packet":3,"person":"Elif","file":"packets/3.pdf","scenes":["7"],"rush":true,"resend":false}`
+    expect worker.stdout().ends_with(packet_line(3, "Elif", ["7"], rush: true))
     expect read_file("ep/packets/3.pdf") == "PDF" and Exec.stdin_of(2).contains("CUT: ")
     expect_sent_in(10m - 1s, worker, [2, 3], [2, 3, 3])
 
     // Either number will do.
-    worker.type_text(confirm(each(2, 3)))
+    worker.type_text(confirm("Elif", each(2, 3)))
     wait(1h)
     expect sent(worker) == [2, 3, 3] and worker.stderr() == ""
     expect outdated_list().starts_with("Everybody")
@@ -652,14 +617,12 @@ test "a cut notice whose file is gone is made again when its resend is due" {
 test "a packet that may not have been announced is made again if its file is gone" {
   on_set(() => {
     first = start_command(command)
-    first.type_text(elif + shoots_soon + draft(1, "DEFNE", "No."))
+    first.type_text(elif + shoots_soon + first_draft)
     wait(1s)
     first.close_output()
     expect first.wait_for_exit(1m) == 3
     remove_file("ep/packets/1.pdf")
-    expect run_command(command).stdout.lines() == [
-      `{"type":"packet","packet":2,"person":"Elif","file":"packets/2.pdf","scenes":["7"],"rush":true,"resend":false}`,
-    ]
+    expect run_command(command).stdout == packet_line(2, "Elif", ["7"], rush: true)
   })
 }
 
@@ -669,11 +632,11 @@ test "a schedule line with no time is refused, and only null takes a scene off" 
       (`{"type":"schedule","scene":"7"}`, `{"type":"schedule","scene":"7","at":null}`)
     expect run_command(command, input: "{null_time}\n{no_time}\n") == CommandResult {
       exit_code: 1,
-      stdout: `{"type":"saved","lines":2}` + "\n",
+      stdout: saved_line(2),
       stderr: "line 2: \"at\": is needed\n",
     }
 
-    _ = run_command(command, input: elif + shoots_soon + draft(1, "DEFNE", "No."))
+    _ = run_command(command, input: elif + shoots_soon + first_draft)
     list = outdated_list()
     expect run_command(command, input: no_time).exit_code == 1 and outdated_list() == list
     expect run_command(command, input: null_time).exit_code == 0
@@ -681,60 +644,36 @@ test "a schedule line with no time is refused, and only null takes a scene off" 
   })
 }
 
-fn shot(scene: Str, filmed: Int) -> Text {
-  `{"type":"shot","scene":"` + scene + `","draft":` + "{filmed}}\n"
-}
-
-fn reshoot(scene: Str, at: Moment) -> Text { schedule(scene, at).replace("schedule", "reshoot") }
-
-// A draft of a scene that has a letter in it. Each speech is a speaker and their words.
-fn letter_scene(scene: Str, number: Int, speeches: [(Str, Str)]) -> Text {
-  spoken = speeches.map(((speaker, text)) => `{"speaker":"` + speaker + `","text":"` + text + `"}`)
-  `{"type":"draft","heading":"INT. YALI - NIGHT","cast":[],"props":["letter"],"scene":"`
-    + "{scene}\",\"draft\":{number},\"speeches\":[{spoken.join(",")}]}\n"
-}
-
-fn saved_line(lines: Int) -> Text { `{"type":"saved","lines":` + "{lines}}\n" }
-
-fn new_packet_line(packet: Int, person: Str, scenes: List<Text>, rush: Bool) -> Text {
-  """
-    \{"type":"packet","packet":{packet},"person":"{person}","file":"packets/{packet}.pdf","scenes":{json.encode(scenes)},"rush":{rush},"resend":false}
-
-    """
-}
-
 const one_helper = command + " --helpers 1"
-const long_past = Moment.from_seconds(1_578_308_400)  // This is 14:00 on 2020-01-06 in Istanbul.
-const far_ahead = long_past + 24h * 7305
 
 test "a shot scene goes out only as a cut, until it's reshot, with a new run at each step" {
   on_set(() => {
     morning = elif
-      + actor("Barış", "Ömer")
+      + baris
       + schedule("7", long_past)
       + schedule("8", long_past + 24h)
-      + letter_scene("6", 1, [("DEFNE", "Günaydın."), ("GARSON", "Çay?")])
+      + draft("6", 1, [("DEFNE", "Günaydın."), ("GARSON", "Çay?")])
       + shot("6", 1)
-      + letter_scene("7", 1, [("ÖMER", "Okudun mu?"), ("DEFNE", "Hayır.")])
-      + letter_scene("8", 1, [("DEFNE", "Gitti.")])
+      + draft("7", 1, [("ÖMER", "Okudun mu?"), ("DEFNE", "Hayır.")])
+      + draft("8", 1, [("DEFNE", "Gitti.")])
     expect run_command(one_helper, input: morning) == CommandResult {
       stdout: saved_line(8)
-        + new_packet_line(1, "Elif", ["7", "8"], rush: true)
-        + new_packet_line(2, "Barış", ["7"], rush: true),
+        + packet_line(1, "Elif", ["7", "8"], rush: true)
+        + packet_line(2, "Barış", ["7"], rush: true),
     }
 
     expect run_command(one_helper, input: shot("7", 1)) == CommandResult { stdout: saved_line(1) }
     expect run_command("{one_helper} --rush-resend 1ms")
-      == CommandResult { stdout: new_packet_line(3, "Elif", ["8"], rush: true) }
+      == CommandResult { stdout: packet_line(3, "Elif", ["8"], rush: true) }
 
-    evening = confirm(1)
-      + confirm(3)
-      + crew(1).replace(`"1"`, `"Can"`)
-      + letter_scene("7", 2, [("DEFNE", "Okumayacağım.")])
+    evening = confirm("Elif", 1)
+      + confirm("Elif", 3)
+      + person("Can", follows: ["props"])
+      + draft("7", 2, [("DEFNE", "Okumayacağım.")])
     expect run_command(one_helper, input: evening) == CommandResult {
       stdout: saved_line(4)
-        + new_packet_line(4, "Can", ["8"], rush: true)
-        + new_packet_line(5, "Barış", ["7"], rush: false),
+        + packet_line(4, "Can", ["8"], rush: true)
+        + packet_line(5, "Barış", ["7"]),
     }
 
     expect Exec.stdin_of(4).contains("\nCUT: ")
@@ -747,13 +686,9 @@ test "a shot scene goes out only as a cut, until it's reshot, with a new run at 
 
       """
 
-    next_day = confirm(4).replace("Elif", "Can")
-      + confirm(5).replace("Elif", "Barış")
-      + reshoot("7", far_ahead)
+    next_day = confirm("Can", 4) + confirm("Barış", 5) + reshoot("7", far_ahead)
     expect run_command(one_helper, input: next_day) == CommandResult {
-      stdout: saved_line(3)
-        + new_packet_line(6, "Elif", ["7"], rush: false)
-        + new_packet_line(7, "Can", ["7"], rush: false),
+      stdout: saved_line(3) + packet_line(6, "Elif", ["7"]) + packet_line(7, "Can", ["7"]),
     }
 
     expect Exec.stdin_of(5).contains("Marked against draft 1")
@@ -764,14 +699,14 @@ test "a shot scene goes out only as a cut, until it's reshot, with a new run at 
 test "wrong shot, reshoot and schedule lines are refused, and a mistaken shot line is undone" {
   on_set(() => {
     wrong = elif
-      + letter_scene("7", 2, [("DEFNE", "Hayır.")])
+      + draft("7", 2, [("DEFNE", "Hayır.")])
       + shot("7", 3)
       + shot("9", 1)
       + "\{\"type\":\"shot\",\"scene\":\"7\"}\n"
       + reshoot("7", long_past)
     expect run_command(one_helper, input: wrong) == CommandResult {
       exit_code: 1,
-      stdout: saved_line(6) + new_packet_line(1, "Elif", ["7"], rush: false),
+      stdout: saved_line(6) + packet_line(1, "Elif", ["7"]),
       stderr: """
         line 3: the scene has no draft with this number or a later one
         line 4: the scene has no draft with this number or a later one
@@ -781,15 +716,14 @@ test "wrong shot, reshoot and schedule lines are refused, and a mistaken shot li
         """,
     }
 
-    no_time = `{"type":"schedule","scene":"7","at":null}` + "\n"
-    moved = shot("7", 1) + no_time + schedule("7", far_ahead)
+    moved = shot("7", 1) + schedule("7", none) + schedule("7", far_ahead)
     expect run_command(one_helper, input: moved) == CommandResult {
       exit_code: 1,
       stdout: saved_line(3),
       stderr: "line 3: the scene is shot, so only a reshoot can change its time\n",
     }
 
-    undone = shot("7", 2) + shot("7", 2) + no_time.replace("schedule", "reshoot")
+    undone = shot("7", 2) + shot("7", 2) + reshoot("7", none)
     expect run_command(one_helper, input: undone) == CommandResult { stdout: saved_line(3) }
     expect outdated_list() == """
       NEEDED BY      SCENE  PERSON  CONFIRMED  NEEDS    STATUS
@@ -802,7 +736,7 @@ test "wrong shot, reshoot and schedule lines are refused, and a mistaken shot li
 test "helpers that finish just as their scene is shot send only the other scenes" {
   on_set(() => {
     worker = start_command(command)
-    scenes = ["7", "8"].map(name => letter_scene(name, 1, []) + schedule(name, long_past))
+    scenes = ["7", "8"].map(name => draft(name, 1, []) + schedule(name, long_past))
     worker.type_text(crew(3) + scenes.join(""))
     simulate(only: [], () => {
       wait(20s)
@@ -815,33 +749,32 @@ test "helpers that finish just as their scene is shot send only the other scenes
   })
 }
 
-fn lost(person: Str) -> Text { `{"type":"lost","person":"` + person + "\"}\n" }
-
 test "lost pages are sent again, and listed until they're confirmed, with a new run at each step" {
   on_set(() => {
     morning = elif
-      + actor("Barış", "Ömer")
+      + baris
       + schedule("7", long_past)
       + schedule("8", far_ahead)
-      + letter_scene("7", 1, [("ÖMER", "Okudun mu?"), ("DEFNE", "Hayır.")])
-      + letter_scene("8", 1, [("DEFNE", "Gitti.")])
+      + draft("7", 1, [("ÖMER", "Okudun mu?"), ("DEFNE", "Hayır.")])
+      + draft("8", 1, [("DEFNE", "Gitti.")])
     expect run_command(one_helper, input: morning) == CommandResult {
       stdout: saved_line(6)
-        + new_packet_line(1, "Elif", ["7"], rush: true)
-        + new_packet_line(2, "Barış", ["7"], rush: true)
-        + new_packet_line(3, "Elif", ["8"], rush: false),
+        + packet_line(1, "Elif", ["7"], rush: true)
+        + packet_line(2, "Barış", ["7"], rush: true)
+        + packet_line(3, "Elif", ["8"]),
     }
 
-    expect run_command(one_helper, input: confirm(1) + confirm(3) + lost("Elif")) == CommandResult {
-      stdout: saved_line(3)
-        + new_packet_line(4, "Elif", ["7"], rush: true)
-        + new_packet_line(5, "Elif", ["8"], rush: false),
-    }
+    expect run_command(one_helper, input: confirm("Elif", 1) + confirm("Elif", 3) + lost("Elif"))
+      == CommandResult {
+        stdout: saved_line(3)
+          + packet_line(4, "Elif", ["7"], rush: true)
+          + packet_line(5, "Elif", ["8"]),
+      }
 
-    expect run_command(one_helper, input: lost("Barış") + confirm(2).replace("Elif", "Barış"))
-      == CommandResult { stdout: saved_line(2) + new_packet_line(6, "Barış", ["7"], rush: true) }
+    expect run_command(one_helper, input: lost("Barış") + confirm("Barış", 2))
+      == CommandResult { stdout: saved_line(2) + packet_line(6, "Barış", ["7"], rush: true) }
 
-    noon = confirm(4) + confirm(5) + actor("Can", "Nihan") + lost("Can")
+    noon = confirm("Elif", 4) + confirm("Elif", 5) + person("Can", plays: ["Nihan"]) + lost("Can")
     expect run_command(one_helper, input: noon) == CommandResult { stdout: saved_line(4) }
     expect outdated_list() == """
       NEEDED BY             SCENE  PERSON  CONFIRMED  NEEDS       STATUS
@@ -855,11 +788,11 @@ test "lost pages are sent again, and listed until they're confirmed, with a new 
       stderr: "line 1: no person line has named this person\nline 2: \"person\": is needed\n",
     }
 
-    expect run_command(one_helper, input: letter_scene("8", 2, [("DEFNE", "Dönmeyecek.")]))
-      == one_packet(1, 7, "Elif", "8")
+    expect run_command(one_helper, input: draft("8", 2, [("DEFNE", "Dönmeyecek.")]))
+      == CommandResult { stdout: saved_line(1) + packet_line(7, "Elif", ["8"]) }
     expect run_command(one_helper, input: lost("Barış"))
-      == CommandResult { stdout: saved_line(1) + new_packet_line(8, "Barış", ["7"], rush: true) }
-    expect run_command(one_helper, input: confirm(7) + confirm(8).replace("Elif", "Barış"))
+      == CommandResult { stdout: saved_line(1) + packet_line(8, "Barış", ["7"], rush: true) }
+    expect run_command(one_helper, input: confirm("Elif", 7) + confirm("Barış", 8))
       == CommandResult { stdout: saved_line(2) }
     expect outdated_list() == "Everybody has confirmed their pages.\n"
 
@@ -876,7 +809,7 @@ test "lost pages are sent again, and listed until they're confirmed, with a new 
 
 test "helpers that finish just as one reader's pages are lost send that reader only a copy" {
   on_set(() => {
-    _ = run_command(command, input: crew(3) + letter_scene("7", 1, []))
+    _ = run_command(command, input: crew(3) + draft("7", 1, []))
     worker = start_command(command)
     worker.type_text(shoots_soon)
     simulate(only: [], () => {
@@ -895,8 +828,8 @@ test "helpers that finish just as one reader's pages are lost send that reader o
 test "whatever fails, a loss that was reported as saved brings a copy" {
   on_set(() => {
     Exec.register("format", Script { steps: [:read_to_end], code: 1 })
-    _ = run_command(command, input: elif + draft(1, "DEFNE", "No."))
-    first = simulate(() => run_command(command, input: confirm(1) + lost("Elif")))
+    _ = run_command(command, input: elif + first_draft)
+    first = simulate(() => run_command(command, input: confirm("Elif", 1) + lost("Elif")))
     second = run_command(command)
     expect second.exit_code == 0
     if first.stdout.contains(saved_line(2)) {
@@ -914,17 +847,17 @@ const shoot_day = far_ahead + 72h  // This is 14:00 on 2040-01-09 in Istanbul.
 fn lose_changed_pages() {
   first = elif
     + schedule("7", shoot_day)
-    + letter_scene("7", 1, [("DEFNE", "Evet.")])
-    + letter_scene("8", 1, [("DEFNE", "Gitti.")])
+    + draft("7", 1, [("DEFNE", "Evet.")])
+    + draft("8", 1, [("DEFNE", "Gitti.")])
   expect run_command(one_helper, input: first)
-    == CommandResult { stdout: saved_line(4) + new_packet_line(1, "Elif", ["7", "8"], rush: false) }
+    == CommandResult { stdout: saved_line(4) + packet_line(1, "Elif", ["7", "8"]) }
 
-  second = confirm(1)
-    + letter_scene("7", 2, [("DEFNE", "Hayır.")])
+  second = confirm("Elif", 1)
+    + draft("7", 2, [("DEFNE", "Hayır.")])
     + schedule("7", shoot_day - 5h)
     + lost("Elif")
   expect run_command(one_helper, input: second)
-    == CommandResult { stdout: saved_line(4) + new_packet_line(2, "Elif", ["7", "8"], rush: false) }
+    == CommandResult { stdout: saved_line(4) + packet_line(2, "Elif", ["7", "8"]) }
 }
 
 test "a fresh copy marks what has changed since its reader confirmed it, and is otherwise clean" {
@@ -986,15 +919,15 @@ fn pass_packets_on(worker: HostProcess, seconds: Int) {
 test "a cut is told, and the worker exits, though packets are moved away as they're announced" {
   on_set(() => {
     Exec.register("format", Script { steps: [:read_to_end, :sleep(1s), :stdout("PDF")] })
-    company = crew(12).replace("props", "speeches") + elif
-    scene = schedule("7", Clock.now() + 2h) + draft(1, "DEFNE", "No.")
+    company = crew(12, follows: "speeches") + elif
+    scene = schedule("7", Clock.now() + 2h) + first_draft
     _ = run_command(command, input: company + scene)
     crew_names = List.filled_by(12, n => "{n + 1}")
-    confirmations = List.filled_by(12, n => confirm(n + 1).replace("Elif", crew_names[n]))
-    expect run_command(command, input: confirmations.join("") + confirm(13)).exit_code == 0
+    confirmations = List.filled_by(12, n => confirm(crew_names[n], n + 1))
+    expect run_command(command, input: confirmations.join("") + confirm("Elif", 13)).exit_code == 0
 
     worker = start_command("{command} --rush-resend 3s")
-    worker.type_text(draft(2, "ÖMER", "Alone at last."))
+    worker.type_text(draft_without_defne)
     worker.close_input()
     pass_packets_on(worker, seconds: 6)
     expect readers(worker).sorted() == (crew_names + ["Elif"]).sorted()
@@ -1016,9 +949,9 @@ fn Crowd.start(self) -> HostProcess {
   Exec.register("format", Script { steps: [:read_to_end, :sleep(1s), :stdout("PDF")] })
   resends = "--resend {@resend_seconds}s --rush-resend {@resend_seconds}s"
   worker = start_command("{command} --gather 0s --helpers {@helpers} {resends}")
-  extras = List.filled_by(@size, n => actor("extra {n}", "Garson")).join("")
+  extras = List.filled_by(@size, n => person("extra {n}", plays: ["Garson"])).join("")
   shoots_at = Clock.now() + (if @is_rushed { 1h } else { 24h })
-  worker.type_text(extras + schedule("7", shoots_at) + draft(1, "GARSON", "Çay?"))
+  worker.type_text(extras + schedule("7", shoots_at) + draft("7", 1, [("GARSON", "Çay?")]))
   worker
 }
 
@@ -1031,14 +964,14 @@ test "however many repeats there are, a cut is told, and the worker exits when i
 ) {
   set_time_limit(120s)
   on_set(() => {
-    scene = schedule("8", Clock.now() + 1h * shoots_in) + letter_scene("8", 1, [("DEFNE", "Git.")])
+    scene = schedule("8", Clock.now() + 1h * shoots_in) + draft("8", 1, [("DEFNE", "Git.")])
     _ = run_command(command, input: elif + scene)
-    _ = run_command(command, input: confirm(1) + (if is_shot { shot("8", 1) } else { "" }))
+    _ = run_command(command, input: confirm("Elif", 1) + (if is_shot { shot("8", 1) } else { "" }))
     worker = crowd.start()
     pass_packets_on(worker, head_start)
 
     // She may wait for the others' first packets, and for one repeat of each, but no longer.
-    worker.type_text(letter_scene("8", 2, []))
+    worker.type_text(draft("8", 2, []))
     if is_last_line { worker.close_input() }
     pass_packets_on(worker, 2 * crowd.round_seconds() + 1)
     expect readers(worker).has("Elif") and Set.of(readers(worker)).size == crowd.size + 1
@@ -1063,7 +996,7 @@ test "however many repeats there are, everybody who hasn't confirmed gets them" 
 test "a reshoot's time is kept and sent when its lines are fed again after a crash" {
   on_set(() => {
     lose_changed_pages()
-    _ = run_command(command, input: confirm(2) + shot("7", 2))
+    _ = run_command(command, input: confirm("Elif", 2) + shot("7", 2))
     lines = schedule("7", shoot_day - 5h) + reshoot("7", shoot_day + 67h)
     first = start_command(command)
     first.close_output()
@@ -1081,8 +1014,8 @@ test "a reshoot of a scene that's already reopened sets its time" {
   on_set(() => {
     lose_changed_pages()
     lines = schedule("7", shoot_day - 5h) + reshoot("7", shoot_day + 67h)
-    expect run_command(one_helper, input: confirm(2) + shot("7", 2) + lines + lines)
-      == one_packet(6, 3, "Elif", "7")
+    expect run_command(one_helper, input: confirm("Elif", 2) + shot("7", 2) + lines + lines)
+      == CommandResult { stdout: saved_line(6) + packet_line(3, "Elif", ["7"]) }
     expect Exec.stdin_of(2).contains("\n-   Mon 2040-01-09 09:00\n+   Thu 2040-01-12 09:00\n")
   })
 }
@@ -1090,44 +1023,49 @@ test "a reshoot of a scene that's already reopened sets its time" {
 test "a scene that's put off after a mistaken shot line is undone is still rushed" {
   on_set(() => {
     shoots_at = Clock.now() + 20m
-    _ = run_command(command, input: elif + schedule("7", shoots_at) + draft(1, "DEFNE", "Evet."))
+    _ = run_command(
+      command,
+      input: elif + schedule("7", shoots_at) + draft("7", 1, [("DEFNE", "Evet.")]),
+    )
     worker = start_command(command)
-    worker.type_text(confirm(1) + shot("7", 1) + reshoot("7", shoots_at))
+    worker.type_text(confirm("Elif", 1) + shot("7", 1) + reshoot("7", shoots_at))
     wait(1s)
     worker.type_text(schedule("7", shoots_at + 168h))
     wait(30s)
-    expect worker.stdout().ends_with(new_packet_line(2, "Elif", ["7"], rush: true))
+    expect worker.stdout().ends_with(packet_line(2, "Elif", ["7"], rush: true))
   })
 }
 
 test "a late scene that's shot, reopened and put off is rushed, even if the lines are fed again" {
   on_set(() => {
-    first = elif + schedule("7", long_past) + letter_scene("7", 1, [("DEFNE", "Evet.")])
+    first = elif + schedule("7", long_past) + draft("7", 1, [("DEFNE", "Evet.")])
     expect run_command(one_helper, input: first)
-      == CommandResult { stdout: saved_line(3) + new_packet_line(1, "Elif", ["7"], rush: true) }
+      == CommandResult { stdout: saved_line(3) + packet_line(1, "Elif", ["7"], rush: true) }
 
-    lines = confirm(1) + shot("7", 1) + reshoot("7", long_past) + schedule("7", far_ahead + 168h)
+    lines =
+      confirm("Elif", 1) + shot("7", 1) + reshoot("7", long_past) + schedule("7", far_ahead + 168h)
     times = each(1, 2)
-    expect run_command(one_helper, input: lines.repeat(times)) == CommandResult {
-      stdout: saved_line(4 * times) + new_packet_line(2, "Elif", ["7"], rush: true),
-    }
+    expect run_command(one_helper, input: lines.repeat(times))
+      == CommandResult { stdout: saved_line(4 * times) + packet_line(2, "Elif", ["7"], rush: true) }
   })
 }
 
 test "a worker whose folder is renamed leaves the next episode alone, whose cuts are then told" {
   on_set(() => {
     first = start_command(command)
-    first.type_text(elif + shoots_soon + draft(1, "DEFNE", "No."))
+    first.type_text(elif + shoots_soon + first_draft)
     wait(1m)
     scenarios.main_host().run_function(() => io.rename("ep", "ep12"))
-    next_episode = actor("Barış", "Ömer") + draft(1, "ÖMER", "Alo?")
-    expect run_command(command, input: next_episode) == one_packet(2, 1, "Barış", "7")
+    next_episode = baris + draft("7", 1, [("ÖMER", "Alo?")])
+    expect run_command(command, input: next_episode)
+      == CommandResult { stdout: saved_line(2) + packet_line(1, "Barış", ["7"]) }
     list = outdated_list()
     wait(10m)
     expect outdated_list() == list
     expect first.wait_for_exit(1s) == 3 and sent(first) == [1]
     expect first.stderr() == "sides: the folder has been moved or replaced\n"
-    expect run_command(command, input: draft(2, "GARSON", "Çay?")) == one_packet(1, 2, "Barış", "7")
+    expect run_command(command, input: draft("7", 2, [("GARSON", "Çay?")]))
+      == CommandResult { stdout: saved_line(1) + packet_line(2, "Barış", ["7"]) }
     expect Exec.stdin_of(Exec.calls.size - 1).contains("\nCUT: ")
   })
 }
@@ -1150,20 +1088,23 @@ test "whenever a folder is replaced, the other is untouched, and its own episode
   head_start = each(10s, 1m)  // Its packet is being formatted, or is waiting to be confirmed.
   next = each("nothing", "a line", "the end of the input", "a signal")
   on_set(() => {
-    _ = run_command(command.replace("ep", "next"), input: crew(1) + draft(1, "ÖMER", "Alo?"))
+    _ = run_command(
+      command.replace("ep", "next"),
+      input: crew(1) + draft("7", 1, [("ÖMER", "Alo?")]),
+    )
     if is_link {
       _ = run_command(command.replace("ep", "this"))
       scenarios.main_host().run_function(() => file_details.make_symlink("this", "ep"))
     }
 
     worker = start_command(command)
-    worker.type_text(elif + shoots_soon + draft(1, "DEFNE", "No."))
+    worker.type_text(elif + shoots_soon + first_draft)
     wait(head_start)
     replace_folder(is_link)
     others = all_files().filter((name, _) => not name.starts_with("this/"))
     output = worker.stdout()
     match next {
-      "a line" => worker.type_text(draft(2, "DEFNE", "Yes."))
+      "a line" => worker.type_text(second_draft)
       "the end of the input" => worker.close_input()
       "a signal" => worker.signal(:term)
       else => {}
@@ -1172,7 +1113,7 @@ test "whenever a folder is replaced, the other is untouched, and its own episode
     expect worker.wait_for_exit(11m) == if next == "a signal" { 143 } else { 3 }
     expect worker.stdout() == output
     expect all_files().filter((name, _) => not name.starts_with("this/")) == others
-    last = run_command(command.replace("ep", "this"), input: draft(2, "DEFNE", "Yes."))
+    last = run_command(command.replace("ep", "this"), input: second_draft)
     expect last.exit_code == 0 and last.stdout.contains(`"person":"Elif"`)
   })
 }
@@ -1180,7 +1121,7 @@ test "whenever a folder is replaced, the other is untouched, and its own episode
 test "a name that's retyped with another apostrophe, a hidden character or no space cuts nobody" {
   on_set(() => {
     company =
-      actor("Elif", "Ali'nin annesi") + actor("Barış", "Ömer") + actor("Su", "Defne (çocuk)")
+      person("Elif", plays: ["Ali'nin annesi"]) + baris + person("Su", plays: ["Defne (çocuk)"])
     speakers: List<Text> = [
       "ALİ´NİN ANNESİ",
       "ALİ`NİN ANNESİ",
@@ -1191,12 +1132,12 @@ test "a name that's retyped with another apostrophe, a hidden character or no sp
       "DEFNE",
     ]
 
-    scenes = List.filled_by(7, n => letter_scene("{n + 1}", 1, [(speakers[n], "Gel.")]))
+    scenes = List.filled_by(7, n => draft("{n + 1}", 1, [(speakers[n], "Gel.")]))
     expect run_command(one_helper, input: company + scenes.join("")) == CommandResult {
       stdout: saved_line(10)
-        + new_packet_line(1, "Elif", ["1", "2", "3"], rush: false)
-        + new_packet_line(2, "Barış", ["4", "5"], rush: false)
-        + new_packet_line(3, "Su", ["6"], rush: false),
+        + packet_line(1, "Elif", ["1", "2", "3"])
+        + packet_line(2, "Barış", ["4", "5"])
+        + packet_line(3, "Su", ["6"]),
     }
 
     expect outdated_list().cut_text("\n\n").1 == "Scene 7: nobody plays DEFNE\n"
