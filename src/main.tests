@@ -15,21 +15,56 @@ import ./production { Production, Step, Version }
 
 with scenarios
 
-const command = "--folder ep --formatter format --extension pdf"
+pub fn command_for(folder: Str) -> Text { "--folder {folder} --formatter format --extension pdf" }
 
-fn on_set(scene: fn()) {
-  Exec.register("format", Script { steps: [:read_to_end, :sleep(20s), :stdout("PDF")] })
+pub const command = command_for("ep")
+pub const one_helper = command + " --helpers 1"
+
+pub fn on_set(scene: fn()) {
+  use_formatter(takes: 20s)
   scenarios.run(main, autostart: false, scene)
 }
 
+fn read_and_wait(time: Duration) -> List<exec.ScriptStep> {
+  if time > 0s { [:read_to_end, :sleep(time)] } else { [:read_to_end] }
+}
+
+// This formatter prints "PDF", whatever it's given. `Exec.stdin_of` has the text of each run.
+pub fn use_formatter(takes: Duration) {
+  Exec.register("format", Script { steps: read_and_wait(takes) + [:stdout("PDF")] })
+}
+
+// With this one, each packet's file has its plain text, so that a test can read it.
+pub fn use_failing_formatter(takes: Duration = 0s) {
+  Exec.register("format", Script { steps: read_and_wait(takes), code: 1 })
+}
+
 // The numbers of the packets that have gone out.
-fn sent(worker: HostProcess) -> List<Int> {
+pub fn sent(worker: HostProcess) -> List<Int> {
   worker.stdout().lines().filter_map(line => {
     (json.parse(line) catch _ { panic("the output isn't JSON") }).at("packet").as_int()
   })
 }
 
-fn outdated_list() -> Text { read_file("ep/outdated.txt") else panic("there's no list") }
+// The people whom packets have gone to, in order.
+pub fn readers(worker: HostProcess) -> List<Text> {
+  worker.stdout().lines().filter_map(line => copy line.cut_text(`"person":"`).1?.cut('"').0)
+}
+
+// Expects the packets that have gone out to change from `before` to `after`, `time` from now.
+pub fn expect_sent_in(time: Duration, worker: HostProcess, before: [Int], after: [Int]) {
+  wait(time - 1s)
+  expect sent(worker) == before
+  wait(2s)
+  expect sent(worker) == after
+}
+
+pub fn outdated_list() -> Text { read_file("ep/outdated.txt") else panic("there's no list") }
+
+// Every file on the machine, with its contents.
+pub fn all_files() -> Map<Text, List<u8>> {
+  scenarios.main_host().edit_disk(disk => copy disk.files)
+}
 
 test "a rewrite is formatted, sent, resent, and listed until it's confirmed" {
   on_set(() => {
@@ -121,8 +156,7 @@ test "a restart remembers what was confirmed, and sends what was being gathered"
 
 test "whatever fails, an actor who was sent a scene hears that they're cut" {
   on_set(() => {
-    // This formatter always fails, so that the packets can be read as plain text.
-    Exec.register("format", Script { steps: [:read_to_end], code: 1 })
+    use_failing_formatter()
     first = simulate(() => run_command(command, input: elif + first_draft))
     second = run_command(command, input: draft_without_defne)
     expect second.exit_code == 0
@@ -187,14 +221,6 @@ test "helpers that finish just as a new draft arrives send nothing" {
   })
 }
 
-// Expects the packets that have gone out to change from `before` to `after`, `time` from now.
-fn expect_sent_in(time: Duration, worker: HostProcess, before: [Int], after: [Int]) {
-  wait(time - 1s)
-  expect sent(worker) == before
-  wait(2s)
-  expect sent(worker) == after
-}
-
 test "each timing is kept to the second, whether it's given or left at its default" {
   (options, gather, resend, rush, rush_resend) = each(
     ("", 30m, 2h, 3h, 10m),
@@ -217,7 +243,7 @@ test "each timing is kept to the second, whether it's given or left at its defau
 test "a formatter is stopped when its time is up, and the packet goes as plain text" {
   (options, timeout) = each(("", 2m), ("--timeout 15s", 15s), ("--timeout 9m", 9m))
   on_set(() => {
-    Exec.register("format", Script { steps: [:read_to_end, :sleep(1h), :stdout("PDF")] })
+    use_formatter(takes: 1h)
     worker = start_command("{command} {options}")
     worker.type_text(elif + shoots_soon + first_draft)
     expect_sent_in(timeout, worker, [], [1])
@@ -249,17 +275,20 @@ test "a packet is a rush as soon as any one of its scenes is" {
   })
 }
 
-type Steps = List<Step> where it.size <= 30
-
-test "on generated days, every file and the list are right, and nothing is late" (steps: Steps) {
-  set_time_limit(120s)
+fn play_day(steps: [Step]) {
   on_set(() => {
-    // This formatter always fails, so that the packets can be read as plain text.
-    Exec.register("format", Script { steps: [:read_to_end, :sleep(20s)], code: 1 })
+    use_failing_formatter(takes: 20s)
     var day = Production.start(command)
     for step in steps { day.take_step(step) }
     day.wrap()
   })
+}
+
+type Steps = List<Step> where it.size <= 30
+
+test "on generated days, every file and the list are right, and nothing is late" (steps: Steps) {
+  set_time_limit(120s)
+  play_day(steps)
 }
 
 // Generated days seldom take one scene through all of this.
@@ -286,12 +315,7 @@ test "a scene is shot, recast, rewritten, reopened and put off, with a restart a
   ]
 
   steps.insert(each(0..=steps.size), :restart(is_killed: true))
-  on_set(() => {
-    Exec.register("format", Script { steps: [:read_to_end, :sleep(20s)], code: 1 })
-    var day = Production.start(command)
-    for step in steps { day.take_step(step) }
-    day.wrap()
-  })
+  play_day(steps)
 }
 
 test "pages are lost at any point as a scene is put off, recast, shot and reopened" {
@@ -315,12 +339,7 @@ test "pages are lost at any point as a scene is put off, recast, shot and reopen
   ]
 
   steps.insert(each(0..=steps.size), :lose(each(:elif, :can)))
-  on_set(() => {
-    Exec.register("format", Script { steps: [:read_to_end, :sleep(20s)], code: 1 })
-    var day = Production.start(command)
-    for step in steps { day.take_step(step) }
-    day.wrap()
-  })
+  play_day(steps)
 }
 
 test "a draft that's queued behind a lot of other input still overtakes its packet" {
@@ -339,7 +358,7 @@ test "a draft that's queued behind a lot of other input still overtakes its pack
 
 test "input that never falls silent doesn't hold up a packet" {
   on_set(() => {
-    Exec.register("format", Script { steps: [:read_to_end, :stdout("PDF")] })
+    use_formatter(takes: 0s)
     worker = start_command(command)
     worker.type_text(elif + shoots_soon + first_draft)
     for _ in 0..1000 {
@@ -353,7 +372,7 @@ test "input that never falls silent doesn't hold up a packet" {
 
 test "whatever fails as it starts, the worker doesn't forget what was confirmed" {
   on_set(() => {
-    Exec.register("format", Script { steps: [:read_to_end], code: 1 })
+    use_failing_formatter()
     _ = run_command(command, input: elif + first_draft)
     _ = run_command(command, input: confirm("Elif", 1))
     _ = simulate(() => run_command(command, input: elif))
@@ -502,9 +521,6 @@ test "the list names each speaker whom nobody plays, until somebody does" {
   })
 }
 
-// Every file on the machine, with its contents.
-fn all_files() -> Map<Text, List<u8>> { scenarios.main_host().edit_disk(disk => copy disk.files) }
-
 test "packets with no saved state stop the run, which changes nothing" {
   on_set(() => {
     if each(true, false) {
@@ -534,8 +550,7 @@ type Chores = List<Chore> where it.size <= 12
 
 test "whatever is done to the board, no announced packet is written over" (chores: Chores) {
   on_set(() => {
-    // This formatter always fails, so that each packet's file is different.
-    Exec.register("format", Script { steps: [:read_to_end], code: 1 })
+    use_failing_formatter()
     var announced = Map<Text, List<u8>>(), backup: List<u8>? = none
     for at, chore in chores {
       match chore {
@@ -576,7 +591,7 @@ test "an older board that's put back carries on after the last packet" {
 
 test "whatever fails in a new folder, the next run takes it, and keeps what was announced" {
   on_set(() => {
-    Exec.register("format", Script { steps: [:read_to_end], code: 1 })
+    use_failing_formatter()
     input = elif + first_draft
     stdout = simulate(() => run_command(command, input).stdout + run_command(command).stdout)
     before = all_files()
@@ -643,8 +658,6 @@ test "a schedule line with no time is refused, and only null takes a scene off" 
     expect Exec.stdin_of(1).contains("+   not scheduled\n")
   })
 }
-
-const one_helper = command + " --helpers 1"
 
 test "a shot scene goes out only as a cut, until it's reshot, with a new run at each step" {
   on_set(() => {
@@ -827,7 +840,7 @@ test "helpers that finish just as one reader's pages are lost send that reader o
 
 test "whatever fails, a loss that was reported as saved brings a copy" {
   on_set(() => {
-    Exec.register("format", Script { steps: [:read_to_end], code: 1 })
+    use_failing_formatter()
     _ = run_command(command, input: elif + first_draft)
     first = simulate(() => run_command(command, input: confirm("Elif", 1) + lost("Elif")))
     second = run_command(command)
@@ -900,11 +913,6 @@ test "a fresh copy marks what has changed since its reader confirmed it, and is 
   })
 }
 
-// The people whom packets have gone to, in order.
-fn readers(worker: HostProcess) -> List<Text> {
-  worker.stdout().lines().filter_map(line => copy line.cut_text(`"person":"`).1?.cut('"').0)
-}
-
 // Lets the time pass, and takes each packet's file away soon after it's announced.
 fn pass_packets_on(worker: HostProcess, seconds: Int) {
   for _ in 0..seconds {
@@ -918,7 +926,7 @@ fn pass_packets_on(worker: HostProcess, seconds: Int) {
 
 test "a cut is told, and the worker exits, though packets are moved away as they're announced" {
   on_set(() => {
-    Exec.register("format", Script { steps: [:read_to_end, :sleep(1s), :stdout("PDF")] })
+    use_formatter(takes: 1s)
     company = crew(12, follows: "speeches") + elif
     scene = schedule("7", Clock.now() + 2h) + first_draft
     _ = run_command(command, input: company + scene)
@@ -946,7 +954,7 @@ data Crowd { size: CrowdSize, helpers: Few, resend_seconds: Few, is_rushed: Bool
 fn Crowd.round_seconds(self) -> Int { @size.ceil_div(@helpers) + 1 }
 
 fn Crowd.start(self) -> HostProcess {
-  Exec.register("format", Script { steps: [:read_to_end, :sleep(1s), :stdout("PDF")] })
+  use_formatter(takes: 1s)
   resends = "--resend {@resend_seconds}s --rush-resend {@resend_seconds}s"
   worker = start_command("{command} --gather 0s --helpers {@helpers} {resends}")
   extras = List.filled_by(@size, n => person("extra {n}", plays: ["Garson"])).join("")
@@ -1088,12 +1096,9 @@ test "whenever a folder is replaced, the other is untouched, and its own episode
   head_start = each(10s, 1m)  // Its packet is being formatted, or is waiting to be confirmed.
   next = each("nothing", "a line", "the end of the input", "a signal")
   on_set(() => {
-    _ = run_command(
-      command.replace("ep", "next"),
-      input: crew(1) + draft("7", 1, [("ÖMER", "Alo?")]),
-    )
+    _ = run_command(command_for("next"), input: crew(1) + draft("7", 1, [("ÖMER", "Alo?")]))
     if is_link {
-      _ = run_command(command.replace("ep", "this"))
+      _ = run_command(command_for("this"))
       scenarios.main_host().run_function(() => file_details.make_symlink("this", "ep"))
     }
 
@@ -1113,7 +1118,7 @@ test "whenever a folder is replaced, the other is untouched, and its own episode
     expect worker.wait_for_exit(11m) == if next == "a signal" { 143 } else { 3 }
     expect worker.stdout() == output
     expect all_files().filter((name, _) => not name.starts_with("this/")) == others
-    last = run_command(command.replace("ep", "this"), input: second_draft)
+    last = run_command(command_for("this"), input: second_draft)
     expect last.exit_code == 0 and last.stdout.contains(`"person":"Elif"`)
   })
 }
