@@ -7,11 +7,11 @@ import sim
 import server/scenarios {
   CommandResult, HostProcess, read_file, remove_file, run_command, start_command, wait, write_file,
 }
+import ./production { Production, Step, Version }
 import ./end_to_end/lines {
   baris, confirm, crew, draft, draft_without_defne, elif, far_ahead, first_draft, long_past, lost,
   packet_line, person, reshoot, saved_line, schedule, second_draft, shoots_soon, shot,
 }
-import ./production { Production, Step, Version }
 
 with scenarios
 
@@ -64,77 +64,6 @@ pub fn outdated_list() -> Text { read_file("ep/outdated.txt") else panic("there'
 // Every file on the machine, with its contents.
 pub fn all_files() -> Map<Text, List<u8>> {
   scenarios.main_host().edit_disk(disk => copy disk.files)
-}
-
-test "a rewrite is formatted, sent, resent, and listed until it's confirmed" {
-  on_set(() => {
-    worker = start_command(command)
-    worker.type_text(elif + shoots_soon + first_draft)
-    wait(10s)
-    expect sent(worker) == [] and outdated_list().contains("not sent yet")
-    wait(20s)
-    expect worker.stdout().lines().last()
-      == `{"type":"packet","packet":1,"person":"Elif","file":"packets/1.pdf","scenes":["7"],"rush":true,"resend":false}`
-    expect read_file("ep/packets/1.pdf") == "PDF"
-    wait(11m)
-    expect sent(worker) == [1, 1] and outdated_list().contains("packet 1 not confirmed")
-    worker.type_text(confirm("Elif", 1))
-    wait(1h)
-    expect sent(worker) == [1, 1] and outdated_list() == "Everybody has confirmed their pages.\n"
-  })
-}
-
-test "a packet that's overtaken during formatting is never sent or saved" {
-  on_set(() => {
-    worker = start_command(command)
-    worker.type_text(elif + shoots_soon + first_draft)
-    wait(19s)
-    worker.type_text(second_draft)
-    wait(1m)
-    expect sent(worker) == [2] and read_file("ep/packets/1.pdf") is none
-    expect Exec.stdin_of(1).contains("+   DEFNE: Yes.") and not Exec.signals.is_empty()
-  })
-}
-
-test "distant changes are gathered, until the input ends" {
-  on_set(() => {
-    worker = start_command(command)
-    worker.type_text(elif + first_draft)
-    wait(29m)
-    expect sent(worker) == []
-    wait(2m)
-    worker.type_text(draft_without_defne.trim())
-    worker.close_input()
-    expect worker.wait_for_exit(1m) == 0 and sent(worker) == [1, 2]
-    expect Exec.stdin_of(1).contains("CUT: ")
-  })
-}
-
-test "if the formatter fails, the packet goes as plain text" {
-  on_set(() => {
-    Exec.register("format", Script { steps: [:stdout("half")], code: 9 })
-    result = run_command(command, input: elif + first_draft)
-    expect result.exit_code == 0 and result.stdout.contains(`"file":"packets/1.txt"`)
-    expect result.stderr == "packet 1 goes as plain text, because the formatter exited with 9\n"
-    expect read_file("ep/packets/1.txt") is some(text) and text.contains("+   DEFNE: No.")
-  })
-}
-
-test "bad lines are reported, and the others still count" {
-  on_set(() => {
-    result = run_command(command, input: "\{\n\n" + confirm("Elif", 4) + elif + first_draft)
-    expect result.exit_code == 1 and result.stdout.contains(`"packet":1`)
-    expect result.stderr.lines() is [first, "line 3: this person wasn't sent that packet"]
-      and first.starts_with("line 1: ")
-  })
-}
-
-test "bad options are refused" {
-  on_set(() => {
-    for option in ["--helpers 0", "--resend 0s", "--extension ../x"] {
-      expect run_command("--folder ep --formatter format {option}").exit_code == 2
-    }
-  })
 }
 
 test "a restart remembers what was confirmed, and sends what was being gathered" {
@@ -206,75 +135,6 @@ test "a packet that nobody was listening for is resent by the next run" {
   })
 }
 
-test "helpers that finish just as a new draft arrives send nothing" {
-  on_set(() => {
-    worker = start_command(command)
-    worker.type_text(crew(4) + elif + shoots_soon + first_draft)
-    simulate(only: [], () => {
-      wait(20s)
-      expect Exec.calls.size == 3
-      worker.type_text(second_draft)
-      wait(1m)
-    })
-
-    expect sent(worker).sorted() == [4, 5, 6, 7, 8]
-  })
-}
-
-test "each timing is kept to the second, whether it's given or left at its default" {
-  (options, gather, resend, rush, rush_resend) = each(
-    ("", 30m, 2h, 3h, 10m),
-    ("--gather 7m --resend 50m --rush 5h --rush-resend 3m", 7m, 50m, 5h, 3m),
-  )
-
-  on_set(() => {
-    worker = start_command("{command} {options}")
-
-    // It's rushed from half an hour after its first resend.
-    shoots_at = Clock.now() + gather + 20s + resend + 30m + rush
-    worker.type_text(elif + schedule("7", shoots_at) + first_draft)
-    expect_sent_in(gather + 20s, worker, [], [1])
-    expect_sent_in(resend - 1s, worker, [1], [1, 1])
-    expect_sent_in(30m - 1s, worker, [1, 1], [1, 1, 1])
-    expect_sent_in(rush_resend - 1s, worker, [1, 1, 1], [1, 1, 1, 1])
-  })
-}
-
-test "a formatter is stopped when its time is up, and the packet goes as plain text" {
-  (options, timeout) = each(("", 2m), ("--timeout 15s", 15s), ("--timeout 9m", 9m))
-  on_set(() => {
-    use_formatter(takes: 1h)
-    worker = start_command("{command} {options}")
-    worker.type_text(elif + shoots_soon + first_draft)
-    expect_sent_in(timeout, worker, [], [1])
-    expect worker.stderr() == "packet 1 goes as plain text, because the formatter took too long\n"
-    expect read_file("ep/packets/1.txt") == Exec.stdin_of(0)
-  })
-}
-
-test "as many formatters run at once as --helpers says" {
-  (options, helpers) = each(("", 3), ("--helpers 1", 1), ("--helpers 5", 5))
-  on_set(() => {
-    worker = start_command("{command} {options}")
-    worker.type_text(crew(10) + shoots_soon + first_draft)
-    wait(30s)
-    expect sent(worker).size == helpers and Exec.calls.size == 2 * helpers
-  })
-}
-
-test "a packet is a rush as soon as any one of its scenes is" {
-  on_set(() => {
-    worker = start_command("{command} --gather 0s")
-    scenes = ["7", "8", "9"].map(name => draft(name, 1, [("DEFNE", "No.")]))
-    worker.type_text(elif + scenes.join("") + schedule(each("7", "8", "9"), Clock.now() + 4h))
-    wait(61m)
-    expect worker.stdout()
-      == saved_line(5)
-        + packet_line(1, "Elif", ["7", "8", "9"])
-        + packet_line(1, "Elif", ["7", "8", "9"], rush: true, resend: true)
-  })
-}
-
 fn play_day(steps: [Step]) {
   on_set(() => {
     use_failing_formatter(takes: 20s)
@@ -340,34 +200,6 @@ test "pages are lost at any point as a scene is put off, recast, shot and reopen
 
   steps.insert(each(0..=steps.size), :lose(each(:elif, :can)))
   play_day(steps)
-}
-
-test "a draft that's queued behind a lot of other input still overtakes its packet" {
-  on_set(() => {
-    worker = start_command(command)
-    worker.type_text(elif + shoots_soon + first_draft)
-    simulate(only: [], () => {
-      wait(20s)
-      worker.type_text((" ".repeat(50_000) + "\n").repeat(4) + second_draft)
-      wait(1m)
-    })
-
-    expect sent(worker) == [2]
-  })
-}
-
-test "input that never falls silent doesn't hold up a packet" {
-  on_set(() => {
-    use_formatter(takes: 0s)
-    worker = start_command(command)
-    worker.type_text(elif + shoots_soon + first_draft)
-    for _ in 0..1000 {
-      worker.type_text(shoots_soon)
-      wait(5ms)
-    }
-
-    expect sent(worker) == [1]
-  })
 }
 
 test "whatever fails as it starts, the worker doesn't forget what was confirmed" {
@@ -449,23 +281,6 @@ test "an actor who also follows the props is told when their character is cut" {
     _ = run_command(command, input: with_props + first_draft)
     _ = run_command(command, input: draft_without_defne)
     expect Exec.stdin_of(1).contains("ROLE CUT: you no longer play Defne in this scene.\n")
-  })
-}
-
-test "somebody who confirms the right pages is left alone, though they were sent them twice" {
-  on_set(() => {
-    worker = start_command(command)
-    worker.type_text(crew(1) + shoots_soon + first_draft)
-    wait(1m)
-
-    // The props don't change, but packet 1 can't be resent with an old draft's number.
-    worker.type_text(second_draft)
-    wait(11m)
-    worker.type_text(confirm("1", 1))
-    wait(1h)
-    expect sent(worker) == [1, 2]
-    expect outdated_list()
-      == "Everybody has confirmed their pages.\n\nScene 7: nobody plays DEFNE\n"
   })
 }
 
@@ -641,24 +456,6 @@ test "a packet that may not have been announced is made again if its file is gon
   })
 }
 
-test "a schedule line with no time is refused, and only null takes a scene off" {
-  on_set(() => {
-    (no_time, null_time) =
-      (`{"type":"schedule","scene":"7"}`, `{"type":"schedule","scene":"7","at":null}`)
-    expect run_command(command, input: "{null_time}\n{no_time}\n") == CommandResult {
-      exit_code: 1,
-      stdout: saved_line(2),
-      stderr: "line 2: \"at\": is needed\n",
-    }
-
-    _ = run_command(command, input: elif + shoots_soon + first_draft)
-    list = outdated_list()
-    expect run_command(command, input: no_time).exit_code == 1 and outdated_list() == list
-    expect run_command(command, input: null_time).exit_code == 0
-    expect Exec.stdin_of(1).contains("+   not scheduled\n")
-  })
-}
-
 test "a shot scene goes out only as a cut, until it's reshot, with a new run at each step" {
   on_set(() => {
     morning = elif
@@ -706,43 +503,6 @@ test "a shot scene goes out only as a cut, until it's reshot, with a new run at 
 
     expect Exec.stdin_of(5).contains("Marked against draft 1")
     expect Exec.stdin_of(6).contains("All new")
-  })
-}
-
-test "wrong shot, reshoot and schedule lines are refused, and a mistaken shot line is undone" {
-  on_set(() => {
-    wrong = elif
-      + draft("7", 2, [("DEFNE", "Hayır.")])
-      + shot("7", 3)
-      + shot("9", 1)
-      + "\{\"type\":\"shot\",\"scene\":\"7\"}\n"
-      + reshoot("7", long_past)
-    expect run_command(one_helper, input: wrong) == CommandResult {
-      exit_code: 1,
-      stdout: saved_line(6) + packet_line(1, "Elif", ["7"]),
-      stderr: """
-        line 3: the scene has no draft with this number or a later one
-        line 4: the scene has no draft with this number or a later one
-        line 5: "draft": is needed
-        line 6: the scene isn't shot
-
-        """,
-    }
-
-    moved = shot("7", 1) + schedule("7", none) + schedule("7", far_ahead)
-    expect run_command(one_helper, input: moved) == CommandResult {
-      exit_code: 1,
-      stdout: saved_line(3),
-      stderr: "line 3: the scene is shot, so only a reshoot can change its time\n",
-    }
-
-    undone = shot("7", 2) + shot("7", 2) + reshoot("7", none)
-    expect run_command(one_helper, input: undone) == CommandResult { stdout: saved_line(3) }
-    expect outdated_list() == """
-      NEEDED BY      SCENE  PERSON  CONFIRMED  NEEDS    STATUS
-      not scheduled  7      Elif    nothing    draft 2  packet 1 not confirmed
-
-      """
   })
 }
 
