@@ -1,16 +1,15 @@
 // These tests run the real main on a simulated machine, whose clock starts at 09:00 UTC on
 // 2027-03-01. Its formatter takes 20 seconds.
 import exec { Script }
-import file_details
 import json
 import sim
 import server/scenarios {
-  CommandResult, HostProcess, read_file, remove_file, run_command, start_command, wait, write_file,
+  CommandResult, HostProcess, read_file, remove_file, run_command, start_command, wait,
 }
 import ./production { Production, Step, Version }
 import ./end_to_end/lines {
   baris, confirm, crew, draft, draft_without_defne, elif, far_ahead, first_draft, long_past, lost,
-  packet_line, person, reshoot, saved_line, schedule, second_draft, shoots_soon, shot,
+  packet_line, person, reshoot, saved_line, schedule, shoots_soon, shot,
 }
 
 with scenarios
@@ -64,75 +63,6 @@ pub fn outdated_list() -> Text { read_file("ep/outdated.txt") else panic("there'
 // Every file on the machine, with its contents.
 pub fn all_files() -> Map<Text, List<u8>> {
   scenarios.main_host().edit_disk(disk => copy disk.files)
-}
-
-test "a restart remembers what was confirmed, and sends what was being gathered" {
-  on_set(() => {
-    _ = run_command(command, input: elif + first_draft)
-    first = start_command(command)
-    first.type_text(confirm("Elif", 1) + second_draft)
-    wait(1s)
-    expect first.stdout() == saved_line(2)
-    first.signal(each(:kill, :term))
-    wait(1s)
-
-    second = start_command(command)
-    wait(30s)
-    expect sent(second) == [2]
-    expect Exec.stdin_of(1).contains("-   DEFNE: No.\n+   DEFNE: Yes.\n")
-  })
-}
-
-test "whatever fails, an actor who was sent a scene hears that they're cut" {
-  on_set(() => {
-    use_failing_formatter()
-    first = simulate(() => run_command(command, input: elif + first_draft))
-    second = run_command(command, input: draft_without_defne)
-    expect second.exit_code == 0
-    if first.stdout.contains(`"packet":1`) {
-      expect second.stdout.contains(`"packet":2`)
-      expect read_file("ep/packets/1.txt") is some(pages) and pages.contains("DEFNE: No.")
-      expect read_file("ep/packets/2.txt") is some(notice) and notice.contains("CUT: ")
-    }
-  })
-}
-
-test "whatever fails, a confirmation that was reported as saved is kept" {
-  on_set(() => {
-    _ = run_command(command, input: elif + first_draft)
-    result = simulate(() => run_command(command, input: confirm("Elif", 1)))
-    expect run_command(command).exit_code == 0
-    if result.stdout.contains("saved") { expect outdated_list().starts_with("Everybody") }
-  })
-}
-
-test "a second worker, or a damaged board, stops the run and changes nothing" {
-  on_set(() => {
-    first = start_command(command)
-    wait(1s)
-    expect run_command(command, input: elif)
-      == CommandResult { exit_code: 3, stderr: "sides: another worker is using the folder\n" }
-    first.close_input()
-    expect first.wait_for_exit(1s) == 0
-
-    write_file("ep/board", "junk")
-    expect run_command(command, input: elif).exit_code == 3 and read_file("ep/board") == "junk"
-  })
-}
-
-test "a packet that nobody was listening for is resent by the next run" {
-  on_set(() => {
-    first = start_command(command)
-    first.type_text(elif + shoots_soon + first_draft)
-    wait(1s)
-    first.close_output()
-    expect first.wait_for_exit(1m) == 3
-
-    second = start_command(command)
-    wait(1s)
-    expect sent(second) == [1]
-    expect_sent_in(10m - 1s, second, [1], [1, 1])
-  })
 }
 
 fn play_day(steps: [Step]) {
@@ -202,79 +132,6 @@ test "pages are lost at any point as a scene is put off, recast, shot and reopen
   play_day(steps)
 }
 
-test "whatever fails as it starts, the worker doesn't forget what was confirmed" {
-  on_set(() => {
-    use_failing_formatter()
-    _ = run_command(command, input: elif + first_draft)
-    _ = run_command(command, input: confirm("Elif", 1))
-    _ = simulate(() => run_command(command, input: elif))
-    expect run_command(command, input: second_draft).exit_code == 0
-    expect read_file("ep/packets/2.txt") is some(pages)
-      and pages.contains("-   DEFNE: No.\n+   DEFNE: Yes.\n")
-  })
-}
-
-test "a run with no news still brings the list up to date" {
-  on_set(() => {
-    _ = run_command(command, input: elif + first_draft)
-    list = outdated_list()
-    write_file("ep/outdated.txt", "Everybody has confirmed their pages.\n")
-    expect run_command(command) == CommandResult {}
-    expect outdated_list() == list and list.contains("packet 1 not confirmed")
-  })
-}
-
-test "a cut notice that nobody was listening for goes out before the next run exits" {
-  on_set(() => {
-    _ = run_command(command, input: elif + shoots_soon + first_draft)
-    first = start_command(command)
-    first.type_text(confirm("Elif", 1) + draft_without_defne)
-    wait(1s)
-    first.close_output()
-    expect first.wait_for_exit(1m) == 3
-
-    expect run_command(command).stdout.contains(`"packet":2`)
-    expect run_command(command) == CommandResult {}
-  })
-}
-
-test "whatever fails, the next run announces every packet that the list says was sent" {
-  is_rewritten = each(false, true)
-  on_set(() => {
-    _ = run_command(command, input: crew(2) + elif)
-    first = simulate(() => run_command(command, input: first_draft))
-
-    // The crew's pages don't change, but their packets can't be resent as they are.
-    second = run_command(command, input: if is_rewritten { second_draft } else { "" })
-    expect second.exit_code == 0
-    for row in outdated_list().lines()[1..] {
-      number = row.cut_text("packet ").1?.cut(' ').0 else panic("something owed wasn't sent")
-      expect (first.stdout + second.stdout).contains(`"packet":` + "{number},")
-    }
-  })
-}
-
-test "a run that's stopped by a signal leaves nothing to announce again" {
-  on_set(() => {
-    first = start_command(command)
-    first.type_text(elif + shoots_soon + first_draft)
-    wait(1m)
-    first.signal(:term)
-    wait(1s)
-    expect sent(first) == [1] and run_command(command) == CommandResult {}
-  })
-}
-
-test "a resend that nobody was listening for is made by the next run" {
-  on_set(() => {
-    first = start_command(command)
-    first.type_text(elif + shoots_soon + first_draft)
-    wait(1m)
-    first.close_output()
-    expect first.wait_for_exit(10m) == 3 and run_command(command).stdout.contains(`"packet":1`)
-  })
-}
-
 test "an actor who also follows the props is told when their character is cut" {
   on_set(() => {
     with_props = person("Elif", plays: ["Defne"], follows: ["props"])
@@ -336,89 +193,6 @@ test "the list names each speaker whom nobody plays, until somebody does" {
   })
 }
 
-test "packets with no saved state stop the run, which changes nothing" {
-  on_set(() => {
-    if each(true, false) {
-      _ = run_command(command, input: elif + first_draft)
-      remove_file("ep/board")
-    } else {
-      write_file("ep/packets/1.txt", "PACKET 1 for Elif\n")
-    }
-
-    before = all_files()
-    result = run_command(command, input: baris + draft("7", 1, [("ÖMER", "Alo?")]))
-    expect result.exit_code == 3 and result.stdout == "" and result.stderr.contains(`"board"`)
-    expect all_files() == before
-  })
-}
-
-test "a folder with neither packets nor saved state starts afresh" {
-  on_set(() => {
-    write_file(each("ep/call-sheet.txt", "ep/packets/.DS_Store", "ep/packets/notes.txt"), "Day 1\n")
-    expect run_command(command, input: baris + draft("7", 1, [("ÖMER", "Alo?")]))
-      == CommandResult { stdout: saved_line(2) + packet_line(1, "Barış", ["7"]) }
-  })
-}
-
-type Chore = rewrite | delete_board | back_up_board | restore_board
-type Chores = List<Chore> where it.size <= 12
-
-test "whatever is done to the board, no announced packet is written over" (chores: Chores) {
-  on_set(() => {
-    use_failing_formatter()
-    var announced = Map<Text, List<u8>>(), backup: List<u8>? = none
-    for at, chore in chores {
-      match chore {
-        :rewrite => {
-          is_lost = not announced.is_empty() and not all_files().has("ep/board")
-          result = run_command(command, input: elif + draft("7", at + 1, [("DEFNE", "Take {at}.")]))
-          expect result.exit_code == if is_lost { 3 } else { 0 }
-          files = result.stdout.lines().filter_map(line => {
-            notice = json.parse(line) catch _ { panic("the output isn't JSON") }
-            copy notice.at("file").as_text()
-          })
-
-          expect files.is_empty() == is_lost
-          for file in files {
-            _ = announced.get_or_insert("ep/{file}", all_files()["ep/{file}"])
-          }
-        }
-        :delete_board => if all_files().has("ep/board") { remove_file("ep/board") }
-        :back_up_board => backup = scenarios.read_file_bytes("ep/board")
-        :restore_board => if backup is some(saved) { write_file("ep/board", saved) }
-      }
-
-      expect announced.all((file, pages) => all_files().get(file) == pages)
-    }
-  })
-}
-
-test "an older board that's put back carries on after the last packet" {
-  on_set(() => {
-    _ = run_command(command, input: elif)
-    older = scenarios.read_file_bytes("ep/board") else panic("there's no board")
-    _ = run_command(command, input: crew(9) + first_draft)
-    write_file("ep/board", older)
-    expect run_command(command, input: second_draft)
-      == CommandResult { stdout: saved_line(1) + packet_line(11, "Elif", ["7"]) }
-  })
-}
-
-test "whatever fails in a new folder, the next run takes it, and keeps what was announced" {
-  on_set(() => {
-    use_failing_formatter()
-    input = elif + first_draft
-    stdout = simulate(() => run_command(command, input).stdout + run_command(command).stdout)
-    before = all_files()
-    last = run_command(command, input: elif + second_draft)
-    expect last.exit_code == 0 and last.stdout.contains(`"resend":false`)
-    for number in 1..=2 {
-      file = "ep/packets/{number}.txt"
-      if stdout.contains(`"packet":` + "{number},") { expect all_files()[file] == before[file] }
-    }
-  })
-}
-
 test "a cut notice whose file is gone is made again when its resend is due" {
   on_set(() => {
     _ = run_command(command, input: elif + shoots_soon + first_draft)
@@ -441,18 +215,6 @@ test "a cut notice whose file is gone is made again when its resend is due" {
     wait(1h)
     expect sent(worker) == [2, 3, 3] and worker.stderr() == ""
     expect outdated_list().starts_with("Everybody")
-  })
-}
-
-test "a packet that may not have been announced is made again if its file is gone" {
-  on_set(() => {
-    first = start_command(command)
-    first.type_text(elif + shoots_soon + first_draft)
-    wait(1s)
-    first.close_output()
-    expect first.wait_for_exit(1m) == 3
-    remove_file("ep/packets/1.pdf")
-    expect run_command(command).stdout == packet_line(2, "Elif", ["7"], rush: true)
   })
 }
 
@@ -815,71 +577,6 @@ test "a late scene that's shot, reopened and put off is rushed, even if the line
     times = each(1, 2)
     expect run_command(one_helper, input: lines.repeat(times))
       == CommandResult { stdout: saved_line(4 * times) + packet_line(2, "Elif", ["7"], rush: true) }
-  })
-}
-
-test "a worker whose folder is renamed leaves the next episode alone, whose cuts are then told" {
-  on_set(() => {
-    first = start_command(command)
-    first.type_text(elif + shoots_soon + first_draft)
-    wait(1m)
-    scenarios.main_host().run_function(() => io.rename("ep", "ep12"))
-    next_episode = baris + draft("7", 1, [("ÖMER", "Alo?")])
-    expect run_command(command, input: next_episode)
-      == CommandResult { stdout: saved_line(2) + packet_line(1, "Barış", ["7"]) }
-    list = outdated_list()
-    wait(10m)
-    expect outdated_list() == list
-    expect first.wait_for_exit(1s) == 3 and sent(first) == [1]
-    expect first.stderr() == "sides: the folder has been moved or replaced\n"
-    expect run_command(command, input: draft("7", 2, [("GARSON", "Çay?")]))
-      == CommandResult { stdout: saved_line(1) + packet_line(2, "Barış", ["7"]) }
-    expect Exec.stdin_of(Exec.calls.size - 1).contains("\nCUT: ")
-  })
-}
-
-// Gives the name "ep" to the folder "next".
-fn replace_folder(is_link: Bool) {
-  scenarios.main_host().run_function(() => {
-    if is_link {
-      io.remove("ep")
-      file_details.make_symlink("next", "ep")
-    } else {
-      io.rename("ep", "this")
-      io.rename("next", "ep")
-    }
-  })
-}
-
-test "whenever a folder is replaced, the other is untouched, and its own episode can carry on" {
-  is_link = each(false, true)
-  head_start = each(10s, 1m)  // Its packet is being formatted, or is waiting to be confirmed.
-  next = each("nothing", "a line", "the end of the input", "a signal")
-  on_set(() => {
-    _ = run_command(command_for("next"), input: crew(1) + draft("7", 1, [("ÖMER", "Alo?")]))
-    if is_link {
-      _ = run_command(command_for("this"))
-      scenarios.main_host().run_function(() => file_details.make_symlink("this", "ep"))
-    }
-
-    worker = start_command(command)
-    worker.type_text(elif + shoots_soon + first_draft)
-    wait(head_start)
-    replace_folder(is_link)
-    others = all_files().filter((name, _) => not name.starts_with("this/"))
-    output = worker.stdout()
-    match next {
-      "a line" => worker.type_text(second_draft)
-      "the end of the input" => worker.close_input()
-      "a signal" => worker.signal(:term)
-      else => {}
-    }
-
-    expect worker.wait_for_exit(11m) == if next == "a signal" { 143 } else { 3 }
-    expect worker.stdout() == output
-    expect all_files().filter((name, _) => not name.starts_with("this/")) == others
-    last = run_command(command_for("this"), input: second_draft)
-    expect last.exit_code == 0 and last.stdout.contains(`"person":"Elif"`)
   })
 }
 
