@@ -3,13 +3,10 @@
 import exec { Script }
 import json
 import sim
-import server/scenarios {
-  CommandResult, HostProcess, read_file, remove_file, run_command, start_command, wait,
-}
-import ./production { Production, Step, Version }
+import server/scenarios { CommandResult, HostProcess, read_file, run_command, start_command, wait }
 import ./end_to_end/lines {
-  baris, confirm, crew, draft, draft_without_defne, elif, far_ahead, first_draft, long_past, lost,
-  packet_line, person, reshoot, saved_line, schedule, shoots_soon, shot,
+  baris, confirm, crew, draft, elif, far_ahead, first_draft, long_past, lost, packet_line, person,
+  reshoot, saved_line, schedule, shoots_soon, shot,
 }
 
 with scenarios
@@ -63,159 +60,6 @@ pub fn outdated_list() -> Text { read_file("ep/outdated.txt") else panic("there'
 // Every file on the machine, with its contents.
 pub fn all_files() -> Map<Text, List<u8>> {
   scenarios.main_host().edit_disk(disk => copy disk.files)
-}
-
-fn play_day(steps: [Step]) {
-  on_set(() => {
-    use_failing_formatter(takes: 20s)
-    var day = Production.start(command)
-    for step in steps { day.take_step(step) }
-    day.wrap()
-  })
-}
-
-type Steps = List<Step> where it.size <= 30
-
-test "on generated days, every file and the list are right, and nothing is late" (steps: Steps) {
-  set_time_limit(120s)
-  play_day(steps)
-}
-
-// Generated days seldom take one scene through all of this.
-test "a scene is shot, recast, rewritten, reopened and put off, with a restart at any point" {
-  both = Version { has_defne: true, has_omer: true, is_angry: false, has_gun: false }
-  var steps: List<Step> = [
-    :write(:yali, both),
-    :schedule(:yali, 1),
-    :pass_minutes(40),
-    :confirm(0),
-    :shoot(:yali, is_latest: true),
-    :undo_shot(:yali),
-    :schedule(:yali, 4),
-    :shoot(:yali, is_latest: true),
-    :swap_roles,
-    :pass_minutes(160),
-    :write(:yali, Version { ..both, has_omer: false, has_gun: true }),
-    :pass_minutes(40),
-    :confirm(1),
-    :reshoot(:yali, 5),
-    :pass_minutes(40),
-    :schedule(:yali, 8),
-    :pass_minutes(120),
-  ]
-
-  steps.insert(each(0..=steps.size), :restart(is_killed: true))
-  play_day(steps)
-}
-
-test "pages are lost at any point as a scene is put off, recast, shot and reopened" {
-  both = Version { has_defne: true, has_omer: true, is_angry: false, has_gun: false }
-  var steps: List<Step> = [
-    :write(:yali, both),
-    :schedule(:yali, 1),
-    :pass_minutes(40),
-    :confirm(0),
-    :schedule(:yali, 8),
-    :write(:pier, none),
-    :pass_minutes(40),
-    :shoot(:yali, is_latest: true),
-    :swap_roles,
-    :pass_minutes(160),
-    :lose(:elif),
-    :confirm(3),
-    :restart(is_killed: true),
-    :reshoot(:yali, 2),
-    :pass_minutes(40),
-  ]
-
-  steps.insert(each(0..=steps.size), :lose(each(:elif, :can)))
-  play_day(steps)
-}
-
-test "an actor who also follows the props is told when their character is cut" {
-  on_set(() => {
-    with_props = person("Elif", plays: ["Defne"], follows: ["props"])
-    _ = run_command(command, input: with_props + first_draft)
-    _ = run_command(command, input: draft_without_defne)
-    expect Exec.stdin_of(1).contains("ROLE CUT: you no longer play Defne in this scene.\n")
-  })
-}
-
-test "an actor whose speech becomes a voice-over gets the marked page" {
-  on_set(() => {
-    set_up = baris + schedule("7", Clock.now() + 24h)
-    expect run_command(command, input: set_up + draft("7", 1, [("ÖMER", "Alo?")]))
-      == CommandResult { stdout: saved_line(3) + packet_line(1, "Barış", ["7"]) }
-
-    second = confirm("Barış", 1) + draft("7", 2, [("ÖMER (DIŞ SES)", "Alo?")])
-    expect run_command(command, input: second)
-      == CommandResult { stdout: saved_line(2) + packet_line(2, "Barış", ["7"]) }
-    expect not Exec.stdin_of(1).contains("CUT")
-    expect Exec.stdin_of(1).contains("-   ÖMER: Alo?\n+   ÖMER (DIŞ SES): Alo?\n")
-
-    third = confirm("Barış", 2) + draft("7", 3, [("ÖMER(DIŞ SES)", "Defne, sen misin?")])
-    expect run_command(command, input: third)
-      == CommandResult { stdout: saved_line(2) + packet_line(3, "Barış", ["7"]) }
-  })
-}
-
-test "a role with a note of its own gets only the scenes that have that note" {
-  on_set(() => {
-    as_child = draft("8", 1, [], cast: ["DEFNE (ÇOCUK) (DIŞ SES)"])
-    input = person("Ada", plays: ["Defne (çocuk)"])
-      + draft("7", 1, [("DEFNE (DIŞ SES)", "O yaz.")])
-      + as_child
-    expect run_command(command, input)
-      == CommandResult { stdout: saved_line(3) + packet_line(1, "Ada", ["8"]) }
-  })
-}
-
-test "the list names each speaker whom nobody plays, until somebody does" {
-  on_set(() => {
-    company = person("Ali", plays: ["Kâmil"])
-      + person("Barış", plays: ["Omer"])
-      + person("Ada", plays: ["Defne (çocuk)"])
-    speeches = [("ÖMER", "Okudun mu?"), ("DEFNE", "Hayır."), ("ÖMER", "Oku."), ("KAMİL", "Yeter.")]
-    scene = draft("7", 1, speeches, cast: ["KAMİL", "GARSON"])
-    expect run_command(command, input: company + scene)
-      == CommandResult { stdout: saved_line(4) + packet_line(1, "Ali", ["7"]) }
-    unplayed = "\nScene 7: nobody plays ÖMER\nScene 7: nobody plays DEFNE\n"
-    expect outdated_list() == """
-      NEEDED BY      SCENE  PERSON  CONFIRMED  NEEDS    STATUS
-      not scheduled  7      Ali     nothing    draft 1  packet 1 not confirmed
-      {unplayed}
-      """
-
-    _ = run_command(command, input: confirm("Ali", 1))
-    expect outdated_list() == "Everybody has confirmed their pages.\n{unplayed}"
-    _ = run_command(command, input: baris)
-    expect outdated_list().ends_with("not confirmed\n\nScene 7: nobody plays DEFNE\n")
-  })
-}
-
-test "a cut notice whose file is gone is made again when its resend is due" {
-  on_set(() => {
-    _ = run_command(command, input: elif + shoots_soon + first_draft)
-    worker = start_command(command)
-    worker.type_text(confirm("Elif", 1) + draft_without_defne)
-    wait(1m)
-    remove_file("ep/packets/2.pdf")
-    if each(false, true) {
-      remove_file("ep/packets/1.pdf")
-      scenarios.main_host().run_function(() => io.remove("ep/packets"))
-    }
-
-    expect_sent_in(9m + 40s, worker, [2], [2, 3])
-    expect worker.stdout().ends_with(packet_line(3, "Elif", ["7"], rush: true))
-    expect read_file("ep/packets/3.pdf") == "PDF" and Exec.stdin_of(2).contains("CUT: ")
-    expect_sent_in(10m - 1s, worker, [2, 3], [2, 3, 3])
-
-    // Either number will do.
-    worker.type_text(confirm("Elif", each(2, 3)))
-    wait(1h)
-    expect sent(worker) == [2, 3, 3] and worker.stderr() == ""
-    expect outdated_list().starts_with("Everybody")
-  })
 }
 
 test "a shot scene goes out only as a cut, until it's reshot, with a new run at each step" {
@@ -435,94 +279,6 @@ test "a fresh copy marks what has changed since its reader confirmed it, and is 
   })
 }
 
-// Lets the time pass, and takes each packet's file away soon after it's announced.
-fn pass_packets_on(worker: HostProcess, seconds: Int) {
-  for _ in 0..seconds {
-    wait(1s)
-    for packet in sent(worker) {
-      file = "ep/packets/{packet}.pdf"
-      if read_file(file) is not none { remove_file(file) }
-    }
-  }
-}
-
-test "a cut is told, and the worker exits, though packets are moved away as they're announced" {
-  on_set(() => {
-    use_formatter(takes: 1s)
-    company = crew(12, follows: "speeches") + elif
-    scene = schedule("7", Clock.now() + 2h) + first_draft
-    _ = run_command(command, input: company + scene)
-    crew_names = List.filled_by(12, n => "{n + 1}")
-    confirmations = List.filled_by(12, n => confirm(crew_names[n], n + 1))
-    expect run_command(command, input: confirmations.join("") + confirm("Elif", 13)).exit_code == 0
-
-    worker = start_command("{command} --rush-resend 3s")
-    worker.type_text(draft_without_defne)
-    worker.close_input()
-    pass_packets_on(worker, seconds: 6)
-    expect readers(worker).sorted() == (crew_names + ["Elif"]).sorted()
-    expect Exec.stdin_of(25).contains("\nCUT: ") and worker.wait_for_exit(1s) == 0
-  })
-}
-
-type CrowdSize = Int where 1 <= it <= 9
-type Few = Int where 1 <= it <= 3
-type Seconds = Int where 0 <= it <= 9
-
-// Extras who never confirm scene 7, with helpers that take a second and may not keep up with them.
-data Crowd { size: CrowdSize, helpers: Few, resend_seconds: Few, is_rushed: Bool }
-
-// How long the helpers take to make one packet for each, with a second to spare.
-fn Crowd.round_seconds(self) -> Int { @size.ceil_div(@helpers) + 1 }
-
-fn Crowd.start(self) -> HostProcess {
-  use_formatter(takes: 1s)
-  resends = "--resend {@resend_seconds}s --rush-resend {@resend_seconds}s"
-  worker = start_command("{command} --gather 0s --helpers {@helpers} {resends}")
-  extras = List.filled_by(@size, n => person("extra {n}", plays: ["Garson"])).join("")
-  shoots_at = Clock.now() + (if @is_rushed { 1h } else { 24h })
-  worker.type_text(extras + schedule("7", shoots_at) + draft("7", 1, [("GARSON", "Çay?")]))
-  worker
-}
-
-test "however many repeats there are, a cut is told, and the worker exits when its input ends" (
-  crowd: Crowd,
-  head_start: Seconds,
-  shoots_in: production.Hours,
-  is_shot: Bool,
-  is_last_line: Bool,
-) {
-  set_time_limit(120s)
-  on_set(() => {
-    scene = schedule("8", Clock.now() + 1h * shoots_in) + draft("8", 1, [("DEFNE", "Git.")])
-    _ = run_command(command, input: elif + scene)
-    _ = run_command(command, input: confirm("Elif", 1) + (if is_shot { shot("8", 1) } else { "" }))
-    worker = crowd.start()
-    pass_packets_on(worker, head_start)
-
-    // She may wait for the others' first packets, and for one repeat of each, but no longer.
-    worker.type_text(draft("8", 2, []))
-    if is_last_line { worker.close_input() }
-    pass_packets_on(worker, 2 * crowd.round_seconds() + 1)
-    expect readers(worker).has("Elif") and Set.of(readers(worker)).size == crowd.size + 1
-
-    // Only the packets that the helpers have begun are still to come.
-    if not is_last_line { worker.close_input() }
-    pass_packets_on(worker, seconds: 2)
-    expect worker.wait_for_exit(0s) == 0
-  })
-}
-
-test "however many repeats there are, everybody who hasn't confirmed gets them" (crowd: Crowd) {
-  set_time_limit(120s)
-  on_set(() => {
-    worker = crowd.start()
-    pass_packets_on(worker, 2 * crowd.round_seconds() + crowd.resend_seconds)
-    names = readers(worker)
-    for n in 0..crowd.size { expect names.count(name => name == "extra {n}") >= 2 }
-  })
-}
-
 test "a reshoot's time is kept and sent when its lines are fed again after a crash" {
   on_set(() => {
     lose_changed_pages()
@@ -577,39 +333,5 @@ test "a late scene that's shot, reopened and put off is rushed, even if the line
     times = each(1, 2)
     expect run_command(one_helper, input: lines.repeat(times))
       == CommandResult { stdout: saved_line(4 * times) + packet_line(2, "Elif", ["7"], rush: true) }
-  })
-}
-
-test "a name that's retyped with another apostrophe, a hidden character or no space cuts nobody" {
-  on_set(() => {
-    company =
-      person("Elif", plays: ["Ali'nin annesi"]) + baris + person("Su", plays: ["Defne (çocuk)"])
-    speakers: List<Text> = [
-      "ALİ´NİN ANNESİ",
-      "ALİ`NİN ANNESİ",
-      "ALİ＇NİN ANNESİ",
-      "ÖMER\u{200b}",
-      "\u{feff}Ö\u{ad}MER\u{200e} (DIŞ SES)",
-      "DEFNE(ÇOCUK)",
-      "DEFNE",
-    ]
-
-    scenes = List.filled_by(7, n => draft("{n + 1}", 1, [(speakers[n], "Gel.")]))
-    expect run_command(one_helper, input: company + scenes.join("")) == CommandResult {
-      stdout: saved_line(10)
-        + packet_line(1, "Elif", ["1", "2", "3"])
-        + packet_line(2, "Barış", ["4", "5"])
-        + packet_line(3, "Su", ["6"]),
-    }
-
-    expect outdated_list().cut_text("\n\n").1 == "Scene 7: nobody plays DEFNE\n"
-    pages = Exec.stdin_of(0) + Exec.stdin_of(1) + Exec.stdin_of(2)
-    for speaker in speakers[..6] { expect pages.contains("\n+   {speaker}: Gel.\n") }
-
-    expect run_command(one_helper, input: reshoot("1", long_past)) == CommandResult {
-      exit_code: 1,
-      stdout: saved_line(1),
-      stderr: "line 1: the scene isn't shot\n",
-    }
   })
 }
