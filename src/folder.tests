@@ -1,3 +1,4 @@
+import time
 import ./samples { actor, defne_says }
 import ./script { Draft }
 
@@ -44,4 +45,26 @@ test "a board that an earlier build saved is still read, with all that was sent 
   state.reshoot("7", board.never_needed)
   state.schedule("7", none)
   expect state.needed_at(elif) is none
+}
+
+// A later build saved this. Elif confirmed scene 7 for the 1st of January 2040 in packet 1. It was
+// shot and reopened for the 2nd, which she confirmed in packet 2, and then moved to the 3rd, which
+// she was sent in packet 3. A second shot line was undone, and the scene was put off to the 4th, of
+// which packet 4 told her.
+const reshot_board: [u8] = embed "golden/reshot.board"
+
+test "an earlier build's board still knows which pages were sent since a reshoot" {
+  var state = decode(reshot_board) else panic("it was refused")
+  elif = board.Slot { person: "Elif", scene: "7" }
+  second = time.parse("2040-01-02T09:00:00Z") else panic("that's a time")
+  expect state.needed_at(elif) == second
+  expect state.call_time(elif, now: second + 1h) == second + 24h
+
+  // The undoing is fed again, and then there's a reshoot for a new time.
+  state.mark_shot("7", 1)
+  state.reshoot("7", second + 24h)
+  expect state.needed_at(elif) == second
+  state.mark_shot("7", 1)
+  state.reshoot("7", second + 96h)
+  expect state.needed_at(elif) == second + 96h
 }

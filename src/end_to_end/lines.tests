@@ -29,6 +29,10 @@ pub fn draft(scene: Str, number: Int, speeches: [(Str, Str)], cast: List<Text> =
   line("draft", fields.join(","))
 }
 
+pub fn omit(scene: Str, number: Int) -> Text {
+  line("omit", "\"scene\":{quoted(scene)},\"draft\":{number}")
+}
+
 fn scene_and_time(scene: Str, at: Moment?) -> Text {
   time = at.map(moment => "\"{moment}\"") else "null"
   "\"scene\":{quoted(scene)},\"at\":{time}"
