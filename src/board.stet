@@ -39,7 +39,7 @@ pub type Board {
     number < @next_packet and has_no_repeats(record.scenes)
   }
 
-  claim every _, scene in @scenes { scene.reshoots >= 0 }
+  claim every _, scene in @scenes { scene.rebookings >= 0 }
 
   // Only a confirmation moves the version that changes are marked against.
   claim every method except [confirm] {
@@ -71,7 +71,7 @@ pub table Refusal   | message: LogLine {
   not_their_packet  | "this person wasn't sent that packet"
   no_such_draft     | "the scene has no draft with this number or a later one"
   already_shot      | "the scene is shot, so only a reshoot can change its time"
-  not_shot          | "the scene isn't shot"
+  never_shot        | "the scene isn't shot"
   no_such_person    | "no person line has named this person"
 }
 
@@ -165,7 +165,7 @@ pub fn Board.reshoot(edit self, name: Str, shoots_at: Moment?) {
         } else if had.undone_at.has(shoots_at) {
           Scene { ..had, filmed: none, shoots_at }
         } else {
-          Scene { ..had, filmed: none, shoots_at, reshoots: had.reshoots + 1, undone_at: [] }
+          Scene { ..had, filmed: none, shoots_at, rebookings: had.rebookings + 1, undone_at: [] }
         }
   } else {
     identical(self, old self)
@@ -173,13 +173,13 @@ pub fn Board.reshoot(edit self, name: Str, shoots_at: Moment?) {
 
   claim @only_scene_differs(name, old self)
 
-  if not @was_ever_shot(name) { fail Refusal.not_shot }
+  if not @was_ever_shot(name) { fail Refusal.never_shot }
   edit scene = @scenes[name]
   if scene.filmed is not none {
     // An undoing is remembered, since it may be fed again after later lines have moved the scene.
     if scene.shoots_at == shoots_at { scene.undone_at.push(shoots_at) }
     if not scene.undone_at.has(shoots_at) {
-      scene.reshoots += 1
+      scene.rebookings += 1
       scene.undone_at = []
     }
   }
@@ -196,10 +196,12 @@ pub fn Board.is_shot(self, scene: Str) -> Bool {
 
 pub fn Board.was_ever_shot(self, scene: Str) -> Bool {
   @scenes.get(scene) is some(known)
-    and (known.filmed is not none or known.reshoots > 0 or not known.undone_at.is_empty())
+    and (known.filmed is not none or known.rebookings > 0 or not known.undone_at.is_empty())
 }
 
-fn reshoots_in(scenes: Map<Text, Scene>, scene: Str) -> Int { scenes.get(scene)?.reshoots else 0 }
+fn rebookings_in(scenes: Map<Text, Scene>, scene: Str) -> Int {
+  scenes.get(scene)?.rebookings else 0
+}
 
 // People are never removed. One who leaves is given no duties, and so is told that they're cut.
 pub fn Board.assign(edit self, person: Str, duties: Duties) {
@@ -417,7 +419,7 @@ pub fn Board.record_sent(edit self, packet: Packet, file: Str, now: Moment) {
   claim every sheet in packet.sheets {
     @holding(packet.slot(sheet)).unconfirmed
       == (old self).holding(packet.slot(sheet)).unconfirmed
-        + [Sent { packet: packet.number, sheet, reshoots: reshoots_in(@scenes, sheet.scene) }]
+        + [Sent { packet: packet.number, sheet, rebookings: rebookings_in(@scenes, sheet.scene) }]
   }
 
   claim every slot: Slot {
@@ -443,7 +445,11 @@ pub fn Board.record_sent(edit self, packet: Packet, file: Str, now: Moment) {
     invariant every done in packet.sheets[..at] {
       holding_in(@holdings, packet.slot(done)).unconfirmed
         == holding_in(old @holdings, packet.slot(done)).unconfirmed + [
-          Sent { packet: packet.number, sheet: done, reshoots: reshoots_in(@scenes, done.scene) },
+          Sent {
+            packet: packet.number,
+            sheet: done,
+            rebookings: rebookings_in(@scenes, done.scene),
+          },
         ]
     }
 
@@ -453,8 +459,8 @@ pub fn Board.record_sent(edit self, packet: Packet, file: Str, now: Moment) {
     }
 
     slot = Slot { person: packet.person, scene: sheet.scene }
-    reshoots = reshoots_in(@scenes, sheet.scene)
-    @holdings.get_or_insert(slot, Holding.new()).record_sent(packet.number, sheet, reshoots)
+    rebookings = rebookings_in(@scenes, sheet.scene)
+    @holdings.get_or_insert(slot, Holding.new()).record_sent(packet.number, sheet, rebookings)
   }
 
   scenes = packet.scenes()
@@ -462,16 +468,16 @@ pub fn Board.record_sent(edit self, packet: Packet, file: Str, now: Moment) {
   @unannounced.add(packet.number)
 }
 
-// The scene shoots at this time, or a page that the person was sent since its last reshoot for a
-// new time says that it does. A shot scene has no such time, and so is distant.
+// The scene shoots at this time, or a page that the person was sent since its last rebooking says
+// that it does. A shot scene has no such time, and so is distant.
 spec fn Board.is_time_for(self, slot: Slot, at: Moment) -> Bool {
   held = @holding(slot)
-  reshoots = reshoots_in(@scenes, slot.scene)
+  rebookings = rebookings_in(@scenes, slot.scene)
   not @is_shot(slot.scene)
     and (@scenes.get(slot.scene)?.shoots_at == at
-      or (held.confirmed_reshoots == reshoots and held.confirmed?.shoots_at == at)
+      or (held.confirmed_rebookings == rebookings and held.confirmed?.shoots_at == at)
       or any sent in held.unconfirmed {
-        sent.reshoots == reshoots and sent.sheet.page?.shoots_at == at
+        sent.rebookings == rebookings and sent.sheet.page?.shoots_at == at
       })
 }
 
@@ -484,7 +490,7 @@ pub fn Board.needed_at(self, slot: Slot) -> Moment? {
   }
 
   if @is_shot(slot.scene) { return none }
-  var times = @holding(slot).times(reshoots_in(@scenes, slot.scene))
+  var times = @holding(slot).times(rebookings_in(@scenes, slot.scene))
   if @scenes.get(slot.scene)?.shoots_at is some(at) { times.push(at) }
   times.min()
 }
@@ -501,7 +507,7 @@ pub fn Board.call_time(self, slot: Slot, now: Moment) -> Moment? {
   }
 
   if @is_shot(slot.scene) { return none }
-  var times = @holding(slot).times(reshoots_in(@scenes, slot.scene)).filter(at => at >= now)
+  var times = @holding(slot).times(rebookings_in(@scenes, slot.scene)).filter(at => at >= now)
   if @scenes.get(slot.scene)?.shoots_at is some(at) { times.push(at) }
   times.min()
 }

@@ -191,8 +191,8 @@ test "a cut that's taken back while the scene is shot isn't sent again" {
 
 test "only a scene that was shot can be reopened, and that any number of times" {
   var board = board_after_first_packet()
-  expect board.reshoot("9", none) fails :not_shot
-  expect board.reshoot("7", Moment.epoch()) fails :not_shot
+  expect board.reshoot("9", none) fails :never_shot
+  expect board.reshoot("7", Moment.epoch()) fails :never_shot
   for _ in 0..3 {
     board.mark_shot("7", 1)
     board.reshoot("7", none)

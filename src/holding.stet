@@ -17,9 +17,11 @@ pub data Sheet {
   is_fresh_copy: Bool = false,
 }
 
-// `reshoots` is how many the scene had had when the sheet was first sent. It `is_lost` if the
-// person has lost their pages since then.
-pub data Sent { packet: PacketNumber, sheet: Sheet, reshoots: Int = 0, is_lost: Bool = false }
+// `rebookings` is the scene's count of them when the sheet was first sent. The sheet `is_lost` if
+// the person has lost their pages since then.
+pub data Sent { packet: PacketNumber, sheet: Sheet, rebookings: Int = 0, is_lost: Bool = false }
+
+pub Sent is Bytes { rebookings as "reshoots" }
 
 // A cut notice has no page to replace, so the old one still serves.
 pub fn Sent.is_lost_page(self) -> Bool { @is_lost and @sheet.page is not none }
@@ -29,13 +31,13 @@ pub fn Sent.is_lost_page(self) -> Bool { @is_lost and @sheet.page is not none }
 pub type Holding {
   pub readonly confirmed: Page? = none,
   pub readonly unconfirmed: List<Sent> = [],
-  // The `reshoots` that the confirmed page was sent with.
-  pub readonly confirmed_reshoots: Int = 0,
+  // The `rebookings` that the confirmed page was sent with.
+  pub readonly confirmed_rebookings: Int = 0,
   // They lost a page of the scene, and have confirmed nothing that was sent after that.
   pub readonly is_lost: Bool = false,
 }
 
-pub Holding is Bytes
+pub Holding is Bytes { confirmed_rebookings as "confirmed_reshoots" }
 
 pub type Standing =
   | settled                    // They've confirmed the right page, and were sent no other since.
@@ -77,12 +79,12 @@ pub fn Holding.standing(self, wanted: Page?) -> Standing {
   if reads_the_same(latest.sheet.page, wanted) { :unconfirmed(latest.packet) } else { :owed }
 }
 
-pub fn Holding.record_sent(edit self, packet: PacketNumber, sheet: Sheet, reshoots: Int) {
-  claim @confirmed == old @confirmed and @confirmed_reshoots == old @confirmed_reshoots
-  claim @unconfirmed == old @unconfirmed + [Sent { packet, sheet, reshoots }]
+pub fn Holding.record_sent(edit self, packet: PacketNumber, sheet: Sheet, rebookings: Int) {
+  claim @confirmed == old @confirmed and @confirmed_rebookings == old @confirmed_rebookings
+  claim @unconfirmed == old @unconfirmed + [Sent { packet, sheet, rebookings }]
   claim @is_lost == old @is_lost
 
-  @unconfirmed.push(Sent { packet, sheet, reshoots })
+  @unconfirmed.push(Sent { packet, sheet, rebookings })
 }
 
 // Whether the person may be working from any page of the scene.
@@ -110,7 +112,7 @@ pub fn Holding.lose(edit self) {
 pub spec fn Holding.is_after_confirming(self, packet: PacketNumber, before: Holding) -> Bool {
   if before.unconfirmed.find_where(sent => sent.packet == packet) is some(at) {
     @confirmed == before.unconfirmed[at].sheet.page
-      and @confirmed_reshoots == before.unconfirmed[at].reshoots
+      and @confirmed_rebookings == before.unconfirmed[at].rebookings
       and @is_lost == (before.is_lost and before.unconfirmed[at].is_lost)
       and @unconfirmed == before.unconfirmed[at + 1..]
   } else {
@@ -125,7 +127,7 @@ pub fn Holding.confirm(edit self, packet: PacketNumber) {
 
   position = @unconfirmed.find_where(sent => sent.packet == packet) else return
   @confirmed = @unconfirmed[position].sheet.page
-  @confirmed_reshoots = @unconfirmed[position].reshoots
+  @confirmed_rebookings = @unconfirmed[position].rebookings
   if not @unconfirmed[position].is_lost { @is_lost = false }
   @unconfirmed.remove_range(0, position + 1)
 }
@@ -145,13 +147,13 @@ pub proof fn lost_page_stays_owed(
 }
 
 // The shooting times on the pages that the person may be working from, but for those that were sent
-// before the last of the scene's `reshoots`.
-pub fn Holding.times(self, reshoots: Int) -> List<Moment> {
+// before the last of the scene's `rebookings`.
+pub fn Holding.times(self, rebookings: Int) -> List<Moment> {
   var times = @unconfirmed.filter_map(sent => {
-    if sent.reshoots == reshoots { sent.sheet.page?.shoots_at } else { none }
+    if sent.rebookings == rebookings { sent.sheet.page?.shoots_at } else { none }
   })
 
-  if @confirmed_reshoots == reshoots and @confirmed?.shoots_at is some(at) { times.push(at) }
+  if @confirmed_rebookings == rebookings and @confirmed?.shoots_at is some(at) { times.push(at) }
   times
 }
 

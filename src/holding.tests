@@ -9,7 +9,7 @@ fn holding_sent(pages: [Page?]) -> Holding {
   var holding = Holding.new()
   for index, each_page in pages {
     sheet = Sheet { scene: "7", draft: 1, against: none, page: each_page }
-    holding.record_sent(index + 1, sheet, reshoots: 0)
+    holding.record_sent(index + 1, sheet, rebookings: 0)
   }
 
   holding

@@ -200,7 +200,7 @@ fn Day.shoot(edit self, name: Str) {
 
 fn Day.reshoot(edit self, name: Str, at: Moment) {
   if not @scenes[name].was_ever_shot {
-    expect @board.reshoot(name, at) fails :not_shot
+    expect @board.reshoot(name, at) fails :never_shot
     return
   }
 

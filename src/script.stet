@@ -1,4 +1,5 @@
 // Scenes, people, and the page that each person should have of each scene.
+import bytes { Bytes }
 import unicode
 
 // A speech with no speaker is a stage direction.
@@ -11,14 +12,18 @@ pub type DraftNumber = Int where it >= 1
 // A draft with no content omits the scene from the episode.
 pub data Draft { number: DraftNumber, content: Content? }
 
-// A scene can be scheduled before it's written, and written before it's scheduled.
+// A scene can be scheduled before it's written, and written before it's scheduled. A reshoot line
+// that reopens it for a new time is a rebooking, and one that keeps its time is an undoing.
 pub data Scene {
   draft: Draft? = none,
   shoots_at: Moment? = none,
   filmed: DraftNumber? = none,    // While the scene is shot, the draft that it was shot from.
-  reshoots: Int = 0,              // How many times it has been reopened for a new time.
-  undone_at: List<Moment?> = [],  // The scene's time at each undoing of a shot line since then.
+  rebookings: Int = 0,            // Times on pages from before the last of these don't count.
+  undone_at: List<Moment?> = [],  // The scene's time at each undoing since the last rebooking.
 }
+
+// Folders keep the count under its first name, here and in holding.stet.
+pub Scene is Bytes { rebookings as "reshoots" }
 
 pub type Part = cast | speeches | props
 
