@@ -150,9 +150,21 @@ pub fn Board.mark_shot(edit self, name: Str, filmed: DraftNumber) {
   @scenes[name].filmed = filmed
 }
 
+// What a reshoot line amounts to, for a scene that has been shot at some time.
+type Reshoot =
+  | already_reopened  // It's just a new time, as a schedule line would be.
+  | undoing           // It keeps the scene's time, so the shot line was a mistake.
+  | undoing_again     // It may be an earlier undoing, fed again after later lines moved the scene.
+  | rebooking         // The scene is to be shot anew, so the times on earlier pages stop counting.
+
+fn reshoot_of(scene: Scene, shoots_at: Moment?) -> Reshoot {
+  if scene.filmed is none { return :already_reopened }
+  if scene.shoots_at == shoots_at { return :undoing }
+  if scene.undone_at.has(shoots_at) { :undoing_again } else { :rebooking }
+}
+
 // Reopens a shot scene. Who holds what was kept up all along, so everybody is then owed what they
-// would be had it never been shot. If it's for a new time, the times on the pages sent so far stop
-// counting. A scene that's already reopened, as when the line is fed again, just gets the time.
+// would be had it never been shot.
 pub fn Board.reshoot(edit self, name: Str, shoots_at: Moment?) {
   claim succeeds == (old self).was_ever_shot(name)
   claim if succeeds {
@@ -175,10 +187,10 @@ pub fn Board.reshoot(edit self, name: Str, shoots_at: Moment?) {
 
   if not @was_ever_shot(name) { fail Refusal.never_shot }
   edit scene = @scenes[name]
-  if scene.filmed is not none {
-    // An undoing is remembered, since it may be fed again after later lines have moved the scene.
-    if scene.shoots_at == shoots_at { scene.undone_at.push(shoots_at) }
-    if not scene.undone_at.has(shoots_at) {
+  match reshoot_of(scene, shoots_at) {
+    :already_reopened | :undoing_again => {}
+    :undoing => scene.undone_at.push(shoots_at)
+    :rebooking => {
       scene.rebookings += 1
       scene.undone_at = []
     }
@@ -481,6 +493,16 @@ spec fn Board.is_time_for(self, slot: Slot, at: Moment) -> Bool {
       })
 }
 
+// Every time at which the person may expect the scene to shoot.
+fn Board.times(self, slot: Slot) -> List<Moment> {
+  claim every at: Moment { result.has(at) == @is_time_for(slot, at) }
+
+  if @is_shot(slot.scene) { return [] }
+  var times = @holding(slot).times(rebookings_in(@scenes, slot.scene))
+  if @scenes.get(slot.scene)?.shoots_at is some(at) { times.push(at) }
+  times
+}
+
 // When the person needs to know by. If a scene is put off, that's still the time on their pages, or
 // they'd turn up for it.
 pub fn Board.needed_at(self, slot: Slot) -> Moment? {
@@ -489,10 +511,7 @@ pub fn Board.needed_at(self, slot: Slot) -> Moment? {
     if @is_time_for(slot, at) { result is some(first) and first <= at }
   }
 
-  if @is_shot(slot.scene) { return none }
-  var times = @holding(slot).times(rebookings_in(@scenes, slot.scene))
-  if @scenes.get(slot.scene)?.shoots_at is some(at) { times.push(at) }
-  times.min()
+  @times(slot).min()
 }
 
 // When the person may next be on set for the scene. Nobody will turn up for an old time that has
@@ -506,10 +525,7 @@ pub fn Board.call_time(self, slot: Slot, now: Moment) -> Moment? {
     }
   }
 
-  if @is_shot(slot.scene) { return none }
-  var times = @holding(slot).times(rebookings_in(@scenes, slot.scene)).filter(at => at >= now)
-  if @scenes.get(slot.scene)?.shoots_at is some(at) { times.push(at) }
-  times.min()
+  @times(slot).filter(at => at >= now or @scenes.get(slot.scene)?.shoots_at == at).min()
 }
 
 fn Board.open_slots_of(self, person: Text) -> List<Slot> {
