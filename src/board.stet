@@ -16,6 +16,12 @@ pub spec fn Packet.slot(self, sheet: Sheet) -> Slot { Slot { person: @person, sc
 // The record of a packet that has been sent. `file` has its formatted pages.
 pub data Dispatch { person: Text, scenes: List<Text>, file: Text, last_sent: Moment }
 
+// This is saved as `last_sent` if a crash may have kept a packet from being announced. It makes a
+// resend due, whatever the interval.
+const long_ago = Moment.from_seconds(-500_000_000_000)
+
+pub fn Dispatch.may_be_unannounced(self) -> Bool { @last_sent <= long_ago }
+
 pub type Board {
   pub readonly scenes: Map<Text, Scene> = Map(),
   pub readonly people: Map<Text, Duties> = Map(),
@@ -76,13 +82,6 @@ pub table Refusal   | message: LogLine {
 }
 
 const empty_holding = Holding.new()
-
-// Later than any shooting time, whose year has four digits, so that scenes which have none sort
-// last.
-pub const never_needed = Moment.from_seconds(500_000_000_000)
-
-// A packet that was last sent at this time is due for a resend, whatever the interval.
-pub const long_ago = Moment.from_seconds(-500_000_000_000)
 
 fn has_no_repeats(scenes: [Text]) -> Bool {
   every i in 0..scenes.size {

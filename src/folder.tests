@@ -42,7 +42,7 @@ test "a board that an earlier build saved is still read, with all that was sent 
   state.reshoot("7", none)
   expect state.needed_at(elif) == shoots_at
   state.mark_shot("7", 3)
-  state.reshoot("7", board.never_needed)
+  state.reshoot("7", Moment.epoch())
   state.schedule("7", none)
   expect state.needed_at(elif) is none
 }

@@ -252,7 +252,7 @@ fn Day.take_step(edit self, step: Step) {
   @formatting.retain(number => not dropped.has(number))
   plan = @planner.plan(edit @board, @now, helpers - @formatting.size, _ => true)
   @formatting += plan.started.map(packet => packet.number)
-  expect @formatting.size <= helpers and plan.wake_at > @now
+  expect @formatting.size <= helpers and not (plan.wake_at is some(at) and at <= @now)
   for number in plan.resent {
     @judge(@sent.first_where(packet => packet.number == number) else panic("it was never sent"))
   }

@@ -2,10 +2,11 @@
 // shot, and of the speakers whom nobody plays.
 import printf
 import unicode
-import ./board { Board, Slot, never_needed }
+import ./board { Board, Slot }
 import ./holding { Holding }
 import ./marks { shooting_time }
 import ./script { Page, Scene, is_played_as }
+import ./times { soonest_first }
 
 fn confirmed_text(confirmed: Page?) -> Text {
   if confirmed is some(page) { "draft {page.draft}" } else { "nothing" }
@@ -54,8 +55,12 @@ fn rows(board: Board, take slots: List<Slot>) -> List<List<Text>> {
   claim every slot in old slots { result.has(row(board, slot)) }
 
   slots.sort_by(slot => {
-    needed_at = board.needed_at(slot) else never_needed
-    (board.is_shot(slot.scene), needed_at, slot.scene[..], slot.person[..])
+    (
+      board.is_shot(slot.scene),
+      soonest_first(board.needed_at(slot)),
+      slot.scene[..],
+      slot.person[..],
+    )
   })
 
   header: List<Text> = ["NEEDED BY", "SCENE", "PERSON", "CONFIRMED", "NEEDS", "STATUS"]

@@ -1,7 +1,8 @@
 // Decides when packets are made, and which scenes travel together. It uses no ports, and nothing in
 // it has to outlast a restart.
-import ./board { Board, Packet, Slot, long_ago, never_needed }
+import ./board { Board, Dispatch, Packet, Slot }
 import ./holding { PacketNumber }
+import ./times { earlier, soonest_first }
 
 pub data Policy {
   gather: Duration,       // How long a change to a distant scene waits for others.
@@ -10,29 +11,40 @@ pub data Policy {
   rush_resend: Duration,  // The same, for one with a scene that's about to shoot.
 }
 
-// When a scene stops being distant.
-fn Policy.rush_from(self, needed_at: Moment?) -> Moment {
-  if needed_at is some(at) { at - @rush } else { never_needed }
-}
+// When a scene stops being distant. One with no time never does.
+fn Policy.rush_from(self, needed_at: Moment?) -> Moment? { needed_at.map(at => at - @rush) }
 
 pub fn Policy.is_rush(self, needed_at: Moment?, now: Moment) -> Bool {
-  claim if needed_at is some(at) {
-    result == (at - @rush <= now)
-  } else {
-    result == (now >= never_needed)
-  }
+  claim result == (needed_at is some(at) and at - @rush <= now)
 
-  @rush_from(needed_at) <= now
+  @rush_from(needed_at) is some(start) and start <= now
 }
 
 fn Policy.resend_at(self, last_sent: Moment, needed_at: Moment?) -> Moment {
-  min(last_sent + @resend, max(last_sent + @rush_resend, @rush_from(needed_at)))
+  rush_from = @rush_from(needed_at) else return last_sent + @resend
+  min(last_sent + @resend, max(last_sent + @rush_resend, rush_from))
+}
+
+// A repeat has only pages that its reader was already sent. Anything else is news, and so is a page
+// that a crash may have kept from being announced.
+type Purpose = news | repeat(last_sent: Moment)
+
+fn Purpose.last_sent(self) -> Moment? {
+  if self is :repeat(at) { at } else { none }
+}
+
+// The purpose of a packet that serves both.
+fn Purpose.joined(self, other: Purpose) -> Purpose {
+  if self is :repeat(a) and other is :repeat(b) { :repeat(min(a, b)) } else { :news }
+}
+
+fn purpose_of_replacing(dispatch: Dispatch) -> Purpose {
+  if dispatch.may_be_unannounced() { :news } else { :repeat(dispatch.last_sent) }
 }
 
 // A slot that needs a packet. More changes don't put `gather_until` off. `setbacks` counts the
-// packets that it has spoiled since it was last sent. `last_sent` is when the right page last went
-// out, or `long_ago` if it hasn't, or if a crash may have kept it from being announced.
-data Wait { gather_until: Moment, setbacks: Int = 0, last_sent: Moment = long_ago }
+// packets that it has spoiled since it was last sent.
+data Wait { gather_until: Moment, setbacks: Int = 0, purpose: Purpose = :news }
 
 // A scene that's rewritten faster than it can be formatted would hold up the rest of its packet,
 // and the helpers, for as long as that went on. So it travels alone, and lets others go first.
@@ -42,15 +54,15 @@ fn Wait.is_restless(self) -> Bool { @setbacks >= 3 }
 // travel apart from distant ones, whose rewrites could otherwise overtake their packet.
 data Group { person: Text, is_rush: Bool, restless_scene: Text? }
 
-data Batch {
-  scenes: List<Text> = [],
-  due: Moment = never_needed,
-  call_time: Moment = never_needed,
-  last_sent: Moment = never_needed,
-}
+data Batch { scenes: List<Text> = [], due: Moment, call_time: Moment?, purpose: Purpose }
 
-// A repeat has only pages that its reader was already sent. Any other batch has news.
-fn Batch.is_repeat(self) -> Bool { @last_sent > long_ago }
+fn Batch.is_repeat(self) -> Bool { @purpose is :repeat(_) }
+
+// A batch is a repeat only if each of its scenes is, and counts from the one that has waited
+// longest.
+spec fn Batch.serves(self, purpose: Purpose) -> Bool {
+  if @purpose is :repeat(first) { purpose is :repeat(last_sent) and first <= last_sent }
+}
 
 // The order in which the helpers take batches. A rushed repeat goes before distant news, unless it
 // `had_turn` while that news was due. Otherwise repeats could fill the helpers for good.
@@ -66,13 +78,13 @@ pub type Planner {
   pub readonly policy: Policy,
   waits: Map<Slot, Wait> = Map(),
   formatting: Map<PacketNumber, Packet> = Map(),
-  repeats_end: Moment = never_needed,  // A resend that falls due after this gets no new packet.
+  repeats_end: Moment? = none,  // A resend that falls due after this gets no new packet.
 }
 
 pub data Plan {
   started: List<Packet> = [],       // These are for the helpers.
   resent: List<PacketNumber> = [],  // These go out again as they are.
-  wake_at: Moment = never_needed,   // When to plan again, if nothing else happens.
+  wake_at: Moment? = none,          // When to plan again, if nothing else happens.
 }
 
 pub fn Planner.new(policy: Policy) -> Planner { Planner { policy } }
@@ -125,36 +137,40 @@ fn Planner.resend(
   resent
 }
 
+fn Planner.is_left_to_next_run(self, due: Moment) -> Bool {
+  @repeats_end is some(end) and due > end
+}
+
 // Brings `waits` into line with the board, and returns when the next resend is due.
-fn Planner.note_waits(edit self, board: Board, open: [Slot], now: Moment) -> Moment {
+fn Planner.note_waits(edit self, board: Board, open: [Slot], now: Moment) -> Moment? {
   // No open slot is forgotten: it waits for a packet, or its resend has a time to wake for, or is
   // left to the next run.
   claim every slot in open {
     @waits.has(slot)
       or (board.standing(slot) is :unconfirmed(packet)
-        and (result <= @resend_at(board, slot, packet)
-          or @resend_at(board, slot, packet) > @repeats_end))
+        and ((result is some(wake_at) and wake_at <= @resend_at(board, slot, packet))
+          or (@repeats_end is some(end) and @resend_at(board, slot, packet) > end)))
   }
 
   // What somebody hasn't been sent is never taken for a repeat.
   claim every slot, wait in @waits {
-    if board.standing(slot) is :owed { wait.last_sent == long_ago }
+    if board.standing(slot) is :owed { wait.purpose is :news }
   }
 
-  var waits = Map<Slot, Wait>(), next_resend = never_needed
+  var waits = Map<Slot, Wait>(), next_resend: Moment? = none
   for slot in open {
     if board.standing(slot) is :unconfirmed(packet) {
       // A packet that's still due couldn't go out as it was, so this scene needs a new one.
       due = @resend_at(board, slot, packet)
       if due > now {
-        next_resend = min(next_resend, due)
-      } else if due <= @repeats_end {
+        next_resend = earlier(next_resend, due)
+      } else if not @is_left_to_next_run(due) {
         wait = @waits.get(slot) else Wait { gather_until: now }
-        waits[slot] = Wait { ..wait, last_sent: board.dispatches[packet].last_sent }
+        waits[slot] = Wait { ..wait, purpose: purpose_of_replacing(board.dispatches[packet]) }
       }
     } else {
       wait = @waits.get(slot) else Wait { gather_until: now + @policy.gather }
-      waits[slot] = Wait { ..wait, last_sent: long_ago }
+      waits[slot] = Wait { ..wait, purpose: :news }
     }
   }
 
@@ -179,10 +195,10 @@ fn Planner.batches(self, board: Board, now: Moment) -> List<(Group, Batch)> {
   claim every i in 0..result.size {
     every j in 0..i {
       if result[i].0.is_rush and not result[j].0.is_rush {
-        result[i].1.is_repeat()
+        result[i].1.purpose is :repeat(last_sent)
           and not result[j].1.is_repeat()
           and (result[i].0.restless_scene is not none or any (group, news) in result {
-            not group.is_rush and not news.is_repeat() and news.due <= result[i].1.last_sent
+            not group.is_rush and not news.is_repeat() and news.due <= last_sent
           })
       }
     }
@@ -191,8 +207,8 @@ fn Planner.batches(self, board: Board, now: Moment) -> List<(Group, Batch)> {
   // A repeat goes before news only if it's the more urgent, and only once while that news is due.
   claim every i in 0..result.size {
     every j in 0..i {
-      if result[j].1.is_repeat() and not result[i].1.is_repeat() {
-        result[j].0.is_rush and not result[i].0.is_rush and result[j].1.last_sent < result[i].1.due
+      if result[j].1.purpose is :repeat(last_sent) and not result[i].1.is_repeat() {
+        result[j].0.is_rush and not result[i].0.is_rush and last_sent < result[i].1.due
       }
     }
   }
@@ -200,9 +216,7 @@ fn Planner.batches(self, board: Board, now: Moment) -> List<(Group, Batch)> {
   // Every waiting slot is in one, unless a helper has it. One slot's news makes it no repeat.
   claim every slot, wait in @waits {
     @slots_in_formatting().has(slot) or any (group, batch) in result {
-      group.person == slot.person
-        and batch.scenes.has(slot.scene)
-        and batch.last_sent <= wait.last_sent
+      group.person == slot.person and batch.scenes.has(slot.scene) and batch.serves(wait.purpose)
     }
   }
 
@@ -219,7 +233,7 @@ fn Planner.batches(self, board: Board, now: Moment) -> List<(Group, Batch)> {
       _rest.has(done) or busy.has(done) or any group, batch in batches {
         group.person == done.person
           and batch.scenes.has(done.scene)
-          and batch.last_sent <= its_wait.last_sent
+          and batch.serves(its_wait.purpose)
       }
     }
 
@@ -231,11 +245,13 @@ fn Planner.batches(self, board: Board, now: Moment) -> List<(Group, Batch)> {
       restless_scene: if wait.is_restless() { slot.scene } else { none },
     }
 
-    edit batch = batches.get_or_insert(group, Batch {})
+    due = min(wait.gather_until, @policy.rush_from(needed_at) else wait.gather_until)
+    call_time = board.call_time(slot, now)
+    edit batch = batches.get_or_insert(group, Batch { due, call_time, purpose: wait.purpose })
     batch.scenes.push(slot.scene)
-    batch.due = min(batch.due, min(wait.gather_until, @policy.rush_from(needed_at)))
-    batch.call_time = min(batch.call_time, board.call_time(slot, now) else never_needed)
-    batch.last_sent = min(batch.last_sent, wait.last_sent)
+    batch.due = min(batch.due, due)
+    batch.call_time = earlier(batch.call_time, call_time)
+    batch.purpose = batch.purpose.joined(wait.purpose)
   }
 
   unsorted = batches.map((group, batch) => (group, batch))
@@ -243,7 +259,8 @@ fn Planner.batches(self, board: Board, now: Moment) -> List<(Group, Batch)> {
   unsorted.sorted_by(((group, batch)) => {
     // A restless repeat might never go out, so its spoiled packets count as its turn.
     is_restless = group.restless_scene is not none
-    had_turn = is_restless or (news_due is some(due) and due <= batch.last_sent)
+    had_turn = is_restless
+      or (news_due is some(due) and batch.purpose is :repeat(last_sent) and due <= last_sent)
 
     // A scene that's rushed only for an old time that has passed isn't about to shoot.
     is_about_to_shoot = @policy.is_rush(batch.call_time, now)
@@ -251,8 +268,8 @@ fn Planner.batches(self, board: Board, now: Moment) -> List<(Group, Batch)> {
       rank(group.is_rush, batch.is_repeat(), had_turn),
       not is_about_to_shoot,
       is_restless,
-      batch.call_time,
-      batch.last_sent,  // Repeats that are as urgent take turns.
+      soonest_first(batch.call_time),
+      soonest_first(batch.purpose.last_sent()),  // Repeats that are as urgent take turns.
     )
   })
 }
@@ -276,7 +293,7 @@ pub fn Planner.plan(
   plan.wake_at = @note_waits(board, open, now)
   for (group, batch) in @batches(board, now) {
     if batch.due > now {
-      plan.wake_at = min(plan.wake_at, batch.due)
+      plan.wake_at = earlier(plan.wake_at, batch.due)
     } else if plan.started.size < free_helpers {
       packet = board.new_packet(group.person, batch.scenes)
       @formatting[packet.number] = packet

@@ -8,7 +8,7 @@ type Office {
   board: Board,
   planner: Planner,
   now: Moment = start,
-  wake_at: Moment = start,
+  wake_at: Moment? = start,
   has_files: Bool = true,
 }
 
@@ -153,7 +153,7 @@ test "a packet is resent until it's confirmed, and more often as its scenes draw
   expect office.plan(3h) == "1 again" and office.wake_at == start + 3h + 10m
   expect office.plan(3h + 10m, free_helpers: 0) == "1 again"
   office.board.confirm("Elif", 1)
-  expect office.plan(24h) == "" and office.wake_at == never_needed
+  expect office.plan(24h) == "" and office.wake_at is none
 }
 
 test "a packet with an outdated scene isn't resent, and its other scenes get a new one" {
@@ -255,7 +255,7 @@ test "a packet with a shot scene isn't resent, and its other scenes get a new on
   expect office.plan(10m) == "2 Elif 9" and office.finish(2)
   expect office.plan(20m) == "2 again"
   office.board.mark_shot("9", 1)
-  expect office.plan(24h) == "" and office.wake_at == never_needed
+  expect office.plan(24h) == "" and office.wake_at is none
 }
 
 test "shooting a scene doesn't overtake the notice of a cut from it" {
@@ -275,7 +275,7 @@ test "a cut from a shot scene is gathered and resent as a distant one, whatever 
   expect office.plan(30m) == "2 Elif 7" and office.finish(2)
   expect office.plan(149m) == "" and office.plan(150m) == "2 again"
   office.board.confirm("Elif", 2)
-  expect office.plan(24h) == "" and office.wake_at == never_needed
+  expect office.plan(24h) == "" and office.wake_at is none
 }
 
 test "a cut from a shot scene goes after a distant scene that has a time" {
@@ -322,7 +322,7 @@ test "a copy is gathered and resent like any change" {
   expect office.plan(259m) == ""
   expect office.plan(260m) == if is_confirmed { "2 again" } else { "3 Elif 7+9" }
   office.board.confirm("Elif", 2)
-  expect office.plan(24h) == "" and office.wake_at == never_needed
+  expect office.plan(24h) == "" and office.wake_at is none
 }
 
 test "a copy is rushed for its scene's time, or for the old time on the page that was lost" {
@@ -395,7 +395,7 @@ test "once repeats have ended, later ones get no new packet, but can be resent a
   office.planner.end_repeats(after: start + 10m)
   expect office.plan(11m) == "2 Elif 7+9" and office.finish(2)
   expect office.plan(20m) == "" and office.wake_at == start + 21m
-  expect office.plan(21m) == "" and office.wake_at == never_needed
+  expect office.plan(21m) == "" and office.wake_at is none
   office.has_files = true
   expect office.plan(22m) == "2 again"
 }

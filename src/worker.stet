@@ -100,16 +100,20 @@ pub fn run(take folder: Folder, settings: Settings) -> Int {
   worker.refused_lines
 }
 
-fn Worker.wait(edit self, wake_at: Moment) {
+fn Worker.wait(edit self, wake_at: Moment?) {
   has_ended = @input.has_ended
   (_, read, _) =
-    tasks.race(() => @helpers.wait(), () => input.wait(has_ended), () => clock.sleep_until(wake_at))
+    tasks.race(() => @helpers.wait(), () => input.wait(has_ended), () => sleep_until(wake_at))
 
   @input.accept(read)
 }
 
-// Deals with all that has happened, and returns when the next round is due.
-fn Worker.round(edit self) -> Moment {
+fn sleep_until(wake_at: Moment?) {
+  if wake_at is some(at) { _ = clock.sleep_until(at) } else { _ = tasks.sleep(forever) }
+}
+
+// Deals with all that has happened, and returns when the next round is due, if one is.
+fn Worker.round(edit self) -> Moment? {
   claim before Board.record_announced(_) { Worker.publish returned _ }
 
   // The input comes first. Any draft that arrived before a helper finished is then on the board by
