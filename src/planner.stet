@@ -1,8 +1,9 @@
 // Decides when packets are made, and which scenes travel together. It uses no ports, and nothing in
 // it has to outlast a restart.
-import ./board { Board, Dispatch, Packet, Slot }
+import ./batching { Batch, Group, Purpose, in_queue_order, purpose_of_replacing }
+import ./board { Board, Packet, Slot }
 import ./holding { PacketNumber }
-import ./times { earlier, soonest_first }
+import ./times { earlier }
 
 pub data Policy {
   gather: Duration,       // How long a change to a distant scene waits for others.
@@ -25,23 +26,6 @@ fn Policy.resend_at(self, last_sent: Moment, needed_at: Moment?) -> Moment {
   min(last_sent + @resend, max(last_sent + @rush_resend, rush_from))
 }
 
-// A repeat has only pages that its reader was already sent. Anything else is news, and so is a page
-// that a crash may have kept from being announced.
-type Purpose = news | repeat(last_sent: Moment)
-
-fn Purpose.last_sent(self) -> Moment? {
-  if self is :repeat(at) { at } else { none }
-}
-
-// The purpose of a packet that serves both.
-fn Purpose.joined(self, other: Purpose) -> Purpose {
-  if self is :repeat(a) and other is :repeat(b) { :repeat(min(a, b)) } else { :news }
-}
-
-fn purpose_of_replacing(dispatch: Dispatch) -> Purpose {
-  if dispatch.may_be_unannounced() { :news } else { :repeat(dispatch.last_sent) }
-}
-
 // A slot that needs a packet. More changes don't put `gather_until` off. `setbacks` counts the
 // packets that it has spoiled since it was last sent.
 data Wait { gather_until: Moment, setbacks: Int = 0, purpose: Purpose = :news }
@@ -49,30 +33,6 @@ data Wait { gather_until: Moment, setbacks: Int = 0, purpose: Purpose = :news }
 // A scene that's rewritten faster than it can be formatted would hold up the rest of its packet,
 // and the helpers, for as long as that went on. So it travels alone, and lets others go first.
 fn Wait.is_restless(self) -> Bool { @setbacks >= 3 }
-
-// Scenes that would go in one packet, which starts as soon as any of them is due. Rushed scenes
-// travel apart from distant ones, whose rewrites could otherwise overtake their packet.
-data Group { person: Text, is_rush: Bool, restless_scene: Text? }
-
-data Batch { scenes: List<Text> = [], due: Moment, call_time: Moment?, purpose: Purpose }
-
-fn Batch.is_repeat(self) -> Bool { @purpose is :repeat(_) }
-
-// A batch is a repeat only if each of its scenes is, and counts from the one that has waited
-// longest.
-spec fn Batch.serves(self, purpose: Purpose) -> Bool {
-  if @purpose is :repeat(first) { purpose is :repeat(last_sent) and first <= last_sent }
-}
-
-// The order in which the helpers take batches. A rushed repeat goes before distant news, unless it
-// `had_turn` while that news was due. Otherwise repeats could fill the helpers for good.
-table rank(is_rush: Bool, is_repeat: Bool, had_turn: Bool) -> Int {
-  true  | false | _     => 0
-  true  | true  | false => 1
-  false | false | _     => 2
-  true  | true  | true  => 3
-  false | true  | _     => 4
-}
 
 pub type Planner {
   pub readonly policy: Policy,
@@ -178,106 +138,72 @@ fn Planner.note_waits(edit self, board: Board, open: [Slot], now: Moment) -> Mom
   next_resend
 }
 
-// The packets that could be made, with the most pressing first.
-fn Planner.batches(self, board: Board, now: Moment) -> List<(Group, Batch)> {
+// The batch has the slot. It's a repeat only if the slot is one, and then counts as last sent no
+// later than the slot was.
+spec fn carries(batch: Batch, slot: Slot, wait: Wait) -> Bool {
+  batch.group.person == slot.person
+    and batch.scenes.has(slot.scene)
+    and if batch.purpose is :repeat(first) {
+      wait.purpose is :repeat(last_sent) and first <= last_sent
+    }
+}
+
+// Groups the waiting scenes into the packets that could be made.
+fn Planner.batches(self, board: Board, now: Moment) -> List<Batch> {
   // Rushed scenes travel apart from distant ones, and are due at once.
-  claim every (group, batch) in result {
+  claim every batch in result {
     every scene in batch.scenes {
-      group.is_rush == @policy.is_rush(board.needed_at(Slot { person: group.person, scene }), now)
+      batch.group.is_rush
+        == @policy.is_rush(board.needed_at(Slot { person: batch.group.person, scene }), now)
     }
   }
 
-  claim every (group, batch) in result {
-    if group.is_rush { batch.due <= now }
+  claim every batch in result {
+    if batch.group.is_rush { batch.due <= now }
   }
 
-  // They go first, but for a repeat that's restless, or has gone out since distant news fell due.
-  claim every i in 0..result.size {
-    every j in 0..i {
-      if result[i].0.is_rush and not result[j].0.is_rush {
-        result[i].1.purpose is :repeat(last_sent)
-          and not result[j].1.is_repeat()
-          and (result[i].0.restless_scene is not none or any (group, news) in result {
-            not group.is_rush and not news.is_repeat() and news.due <= last_sent
-          })
-      }
-    }
-  }
-
-  // A repeat goes before news only if it's the more urgent, and only once while that news is due.
-  claim every i in 0..result.size {
-    every j in 0..i {
-      if result[j].1.purpose is :repeat(last_sent) and not result[i].1.is_repeat() {
-        result[j].0.is_rush and not result[i].0.is_rush and last_sent < result[i].1.due
-      }
-    }
-  }
-
-  // Every waiting slot is in one, unless a helper has it. One slot's news makes it no repeat.
+  // Every waiting slot is in one, unless a helper has it.
   claim every slot, wait in @waits {
-    @slots_in_formatting().has(slot) or any (group, batch) in result {
-      group.person == slot.person and batch.scenes.has(slot.scene) and batch.serves(wait.purpose)
-    }
+    @slots_in_formatting().has(slot) or any batch in result { carries(batch, slot, wait) }
   }
 
   busy = @slots_in_formatting()
   var batches = Map<Group, Batch>()
   for slot, wait in @waits {
     invariant every group, batch in batches {
-      (if group.is_rush { batch.due <= now }) and every scene in batch.scenes {
-        group.is_rush == @policy.is_rush(board.needed_at(Slot { person: group.person, scene }), now)
-      }
+      batch.group == group
+        and (if group.is_rush { batch.due <= now })
+        and every scene in batch.scenes {
+          group.is_rush
+            == @policy.is_rush(board.needed_at(Slot { person: group.person, scene }), now)
+        }
     }
 
     invariant every done, its_wait in @waits {
-      _rest.has(done) or busy.has(done) or any group, batch in batches {
-        group.person == done.person
-          and batch.scenes.has(done.scene)
-          and batch.serves(its_wait.purpose)
-      }
+      _rest.has(done)
+        or busy.has(done)
+        or any _, batch in batches { carries(batch, done, its_wait) }
     }
 
     if busy.has(slot) { continue }
     needed_at = board.needed_at(slot)
+    call_time = board.call_time(slot, now)
+    due = min(wait.gather_until, @policy.rush_from(needed_at) else wait.gather_until)
     group = Group {
       person: slot.person,
       is_rush: @policy.is_rush(needed_at, now),
       restless_scene: if wait.is_restless() { slot.scene } else { none },
     }
 
-    due = min(wait.gather_until, @policy.rush_from(needed_at) else wait.gather_until)
-    call_time = board.call_time(slot, now)
-    edit batch = batches.get_or_insert(group, Batch { due, call_time, purpose: wait.purpose })
+    edit batch = batches.get_or_insert_by(group, () => Batch { group, purpose: wait.purpose, due })
     batch.scenes.push(slot.scene)
+    batch.purpose = batch.purpose.joined(wait.purpose)
     batch.due = min(batch.due, due)
     batch.call_time = earlier(batch.call_time, call_time)
-    batch.purpose = batch.purpose.joined(wait.purpose)
+    batch.is_about_to_shoot = @policy.is_rush(batch.call_time, now)
   }
 
-  unsorted = batches.map((group, batch) => (group, batch))
-  news_due = distant_news_due(unsorted)
-  unsorted.sorted_by(((group, batch)) => {
-    // A restless repeat might never go out, so its spoiled packets count as its turn.
-    is_restless = group.restless_scene is not none
-    had_turn = is_restless
-      or (news_due is some(due) and batch.purpose is :repeat(last_sent) and due <= last_sent)
-
-    // A scene that's rushed only for an old time that has passed isn't about to shoot.
-    is_about_to_shoot = @policy.is_rush(batch.call_time, now)
-    (
-      rank(group.is_rush, batch.is_repeat(), had_turn),
-      not is_about_to_shoot,
-      is_restless,
-      soonest_first(batch.call_time),
-      soonest_first(batch.purpose.last_sent()),  // Repeats that are as urgent take turns.
-    )
-  })
-}
-
-// When the first of the distant batches that have news is due.
-fn distant_news_due(batches: [(Group, Batch)]) -> Moment? {
-  news = batches.filter(((group, batch)) => not group.is_rush and not batch.is_repeat())
-  news.map(((_, batch)) => batch.due).min()
+  batches.values()
 }
 
 // `has_file` says whether a packet's file is still there to be resent.
@@ -291,11 +217,11 @@ pub fn Planner.plan(
   open = board.open_slots()
   var plan = Plan { resent: @resend(edit board, open, now, has_file) }
   plan.wake_at = @note_waits(board, open, now)
-  for (group, batch) in @batches(board, now) {
+  for batch in in_queue_order(@batches(board, now)) {
     if batch.due > now {
       plan.wake_at = earlier(plan.wake_at, batch.due)
     } else if plan.started.size < free_helpers {
-      packet = board.new_packet(group.person, batch.scenes)
+      packet = board.new_packet(batch.group.person, batch.scenes)
       @formatting[packet.number] = packet
       plan.started.push(packet)
     }
