@@ -78,44 +78,60 @@ fn marked_page(against: Page?, page: Page) -> Text {
   text
 }
 
+// How a sheet's page is shown. `confirmed` is the page that its reader last confirmed.
+type Marking =
+  | all_new                            // They've confirmed none, so every line is marked as new.
+  | changed(confirmed: read Page)      // What differs is marked.
+  | taken_back(confirmed: read Page)   // They were sent a change that no longer stands.
+  | clean_copy                         // A fresh copy with no change, or with nothing confirmed.
+  | marked_copy(confirmed: read Page)  // A fresh copy in which what differs is marked.
+
+fn marking_of(sheet: Sheet, page: Page) -> Marking {
+  confirmed = sheet.against else return if sheet.is_fresh_copy { :clean_copy } else { :all_new }
+  if reads_the_same(page, confirmed) {
+    if sheet.is_fresh_copy { :clean_copy } else { :taken_back(confirmed) }
+  } else {
+    if sheet.is_fresh_copy { :marked_copy(confirmed) } else { :changed(confirmed) }
+  }
+}
+
+const fresh_copy_notice = "Fresh copy: this replaces the pages that you lost."
+
 fn marked_against(confirmed: Page) -> Text {
   "Marked against draft {confirmed.draft}, which you confirmed."
 }
 
-fn explanation(sheet: Sheet) -> Text {
-  if sheet.page is none {
-    return "CUT: this scene no longer needs you. Throw away your pages of it."
-  }
-
-  if sheet.is_fresh_copy {
-    notice = "Fresh copy: this replaces the pages that you lost."
-    if sheet.against is some(confirmed) and not reads_the_same(sheet.page, confirmed) {
-      return "{notice}\n{marked_against(confirmed)}"
-    }
-
-    return notice
-  }
-
-  against = sheet.against else return "All new: you have no confirmed pages of this scene."
-  if reads_the_same(sheet.page, against) {
-    "Back to draft {against.draft}, as you confirmed it. Ignore the changes sent since."
-  } else {
-    marked_against(against)
+fn Marking.explanation(self) -> Text {
+  match self {
+    :all_new => "All new: you have no confirmed pages of this scene."
+    :changed(confirmed) => marked_against(confirmed)
+    :taken_back(confirmed) =>
+      "Back to draft {confirmed.draft}, as you confirmed it. Ignore the changes sent since."
+    :clean_copy => fresh_copy_notice
+    :marked_copy(confirmed) => "{fresh_copy_notice}\n{marked_against(confirmed)}"
   }
 }
+
+fn Marking.page_text(self, page: Page) -> Text {
+  match self {
+    :all_new => marked_page(against: none, page)
+    :changed(confirmed) | :marked_copy(confirmed) => marked_page(against: confirmed, page)
+    :taken_back(_) | :clean_copy => marked_page(against: page, page)
+  }
+}
+
+const cut_notice = "CUT: this scene no longer needs you. Throw away your pages of it."
 
 fn role_cut_notice(role: Str) -> Text {
   "ROLE CUT: you no longer play {printable(role)} in this scene.\n"
 }
 
 fn sheet_text(sheet: Sheet) -> Text {
+  title = "SCENE {printf.replace_control_chars(sheet.scene)}, draft {sheet.draft}"
+  page = sheet.page else return "{title}\n{cut_notice}\n"
+  marking = marking_of(sheet, page)
   notices = sheet.cut_roles.map(role => role_cut_notice(role)).join("")
-
-  // A page that's marked against itself is clean.
-  against = if sheet.is_fresh_copy and sheet.against is none { sheet.page } else { sheet.against }
-  pages = sheet.page.map(page => notices + marked_page(against, page)) else ""
-  name = printf.replace_control_chars(sheet.scene)
-  "SCENE {name}, draft {sheet.draft}\n{explanation(sheet)}\n{pages}"
+  "{title}\n{marking.explanation()}\n{notices}{marking.page_text(page)}"
 }
 
 pub fn packet_text(packet: Packet) -> Text {
