@@ -1,9 +1,9 @@
 // Writes a packet as plain text, with its changes marked.
 import diff
-import printf
 import zone
 import ./board { Packet }
 import ./holding { Sheet }
+import ./printing
 import ./script { Page, Speech, reads_the_same }
 
 // Istanbul has kept UTC+3 all year since 2016.
@@ -36,25 +36,9 @@ fn Section.items(self, page: Page) -> List<Text> {
   }
 }
 
-// The other ways in which editors break a line.
-const line_breaks: List<Text> = ["\r\n", "\r", "\u{b}", "\u{c}", "\u{85}", "\u{2028}", "\u{2029}"]
-
-fn with_plain_spacing(item: Str) -> Text {
-  var plain = item.replace("\t", " ")
-  for line_break in line_breaks { plain = plain.replace(line_break, "\n") }
-  plain
-}
-
-// A left-to-right mark comes in with pasted names, and disguises nothing, so it's left as it is.
-fn printable(line: Str) -> Text {
-  line.split_text("\u{200e}").map(part => printf.replace_control_chars(part)).join("\u{200e}")
-}
-
 // Every line of the item gets the mark, so that nothing in a script can pass for one.
 fn marked(mark: Str, item: Str) -> Text {
-  // Without an empty line before it, a name would lose a U+FEFF that it begins with.
-  text = "\n{with_plain_spacing(item)}"
-  text.lines()[1..].map(line => "{mark}   {printable(line)}\n").join("")
+  printing.page_lines(item).map(line => "{mark}   {line}\n").join("")
 }
 
 fn marked_items(before: [Text], after: [Text]) -> Text {
@@ -123,11 +107,11 @@ fn Marking.page_text(self, page: Page) -> Text {
 const cut_notice = "CUT: this scene no longer needs you. Throw away your pages of it."
 
 fn role_cut_notice(role: Str) -> Text {
-  "ROLE CUT: you no longer play {printable(role)} in this scene.\n"
+  "ROLE CUT: you no longer play {printing.page_line(role)} in this scene.\n"
 }
 
 fn sheet_text(sheet: Sheet) -> Text {
-  title = "SCENE {printf.replace_control_chars(sheet.scene)}, draft {sheet.draft}"
+  title = "SCENE {printing.label(sheet.scene)}, draft {sheet.draft}"
   page = sheet.page else return "{title}\n{cut_notice}\n"
   marking = marking_of(sheet, page)
   notices = sheet.cut_roles.map(role => role_cut_notice(role)).join("")
@@ -139,7 +123,7 @@ pub fn packet_text(packet: Packet) -> Text {
   claim every sheet in packet.sheets { result.contains(sheet_text(sheet)) }
 
   """
-    PACKET {packet.number} for {printf.replace_control_chars(packet.person)}
+    PACKET {packet.number} for {printing.label(packet.person)}
     These pages replace any others that you have of the same scenes. Please confirm them.
     A line with + is new, and one with - is gone.
 

@@ -1,10 +1,10 @@
 // The assistants' list of who holds outdated pages, of the scenes that have a newer draft than was
 // shot, and of the speakers whom nobody plays.
-import printf
 import unicode
 import ./board { Board, Slot }
 import ./holding { Holding }
 import ./marks { shooting_time }
+import ./printing
 import ./script { Page, Scene, is_played_as }
 import ./times { soonest_first }
 
@@ -83,7 +83,7 @@ fn table_of(board: Board) -> Text {
 
 fn late_rewrite_line(scene: Str, filmed: Int, latest: Int) -> Text {
   line = "Scene {scene}: shot from draft {filmed}, but the latest is draft {latest}"
-  printf.replace_control_chars(line) + "\n"
+  printing.label(line) + "\n"
 }
 
 // The shot scenes whose latest draft is newer than the one filmed, by name, with those two numbers.
@@ -110,7 +110,7 @@ fn late_rewrite_of(name: Text, scene: Scene) -> (Text, Int, Int)? {
 }
 
 fn unplayed_line(scene: Str, speaker: Str) -> Text {
-  printf.replace_control_chars("Scene {scene}: nobody plays {speaker}") + "\n"
+  printing.label("Scene {scene}: nobody plays {speaker}") + "\n"
 }
 
 // The scenes and their speakers whom nobody plays, by scene and then by first speech.
