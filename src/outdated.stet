@@ -8,27 +8,47 @@ import ./printing
 import ./script { Page, Scene, is_played_as }
 import ./times { soonest_first }
 
+data Row { needed_by: Text, scene: Text, person: Text, confirmed: Text, needs: Text, status: Text }
+
+const header = Row {
+  needed_by: "NEEDED BY",
+  scene: "SCENE",
+  person: "PERSON",
+  confirmed: "CONFIRMED",
+  needs: "NEEDS",
+  status: "STATUS",
+}
+
+fn cells(take row: Row) -> List<Text> {
+  claim result is [_, scene, person, _, needs, _]
+    and scene == (old row).scene
+    and person == (old row).person
+    and needs == (old row).needs
+
+  Row { needed_by, scene, person, confirmed, needs, status } = take row
+  [needed_by, scene, person, confirmed, needs, status]
+}
+
 fn confirmed_text(confirmed: Page?) -> Text {
   if confirmed is some(page) { "draft {page.draft}" } else { "nothing" }
 }
 
 fn needs_text(held: Holding, wanted: Page?) -> Text {
   page = wanted else return "cut notice"
-  needs: Text = if held.is_lost { "fresh copy" } else { "draft {page.draft}" }
+  needs: Text = if held.needs_copy(wanted) { "fresh copy" } else { "draft {page.draft}" }
   has_moved = held.confirmed is some(confirmed) and confirmed.shoots_at != page.shoots_at
   if has_moved { "{needs}, new time" } else { needs }
 }
 
-fn row(board: Board, slot: Slot) -> List<Text> {
+fn row(board: Board, slot: Slot) -> Row {
   proved require board.standing(slot) is not :settled
-  claim result is [_, scene, person, ..] and scene == slot.scene and person == slot.person
+  claim result.scene == slot.scene and result.person == slot.person
   claim if board.holding(slot).is_lost and board.wanted(slot) is some(page) {
-    result is [_, _, _, _, needs, _]
-      and if board.holding(slot).confirmed is some(had) and had.shoots_at != page.shoots_at {
-        needs == "fresh copy, new time"
-      } else {
-        needs == "fresh copy"
-      }
+    if board.holding(slot).confirmed is some(had) and had.shoots_at != page.shoots_at {
+      result.needs == "fresh copy, new time"
+    } else {
+      result.needs == "fresh copy"
+    }
   }
 
   status = match board.standing(slot) {
@@ -37,22 +57,26 @@ fn row(board: Board, slot: Slot) -> List<Text> {
     :settled => panic("a settled slot isn't open")
   }
 
-  [
-    if board.is_shot(slot.scene) { "shot" } else { shooting_time(board.needed_at(slot)) },
-    slot.scene,
-    slot.person,
-    confirmed_text(board.holding(slot).confirmed),
-    needs_text(board.holding(slot), board.wanted(slot)),
+  Row {
+    needed_by: if board.is_shot(slot.scene) {
+      "shot"
+    } else {
+      shooting_time(board.needed_at(slot))
+    },
+    scene: slot.scene,
+    person: slot.person,
+    confirmed: confirmed_text(board.holding(slot).confirmed),
+    needs: needs_text(board.holding(slot), board.wanted(slot)),
     status,
-  ]
+  }
 }
 
-// The heading, and a row for each person and scene, with the most pressing first and shot scenes
-// last.
+// The cells of the header, and of a row for each person and scene, with the most pressing first and
+// shot scenes last.
 fn rows(board: Board, take slots: List<Slot>) -> List<List<Text>> {
   proved require every slot in slots { board.standing(slot) is not :settled }
   claim result.size == (old slots).size + 1
-  claim every slot in old slots { result.has(row(board, slot)) }
+  claim every slot in old slots { result.has(cells(row(board, slot))) }
 
   slots.sort_by(slot => {
     (
@@ -63,8 +87,7 @@ fn rows(board: Board, take slots: List<Slot>) -> List<List<Text>> {
     )
   })
 
-  header: List<Text> = ["NEEDED BY", "SCENE", "PERSON", "CONFIRMED", "NEEDS", "STATUS"]
-  [header] + slots.map(slot => row(board, slot))
+  [cells(header)] + slots.map(slot => cells(row(board, slot)))
 }
 
 const all_clear = "Everybody has confirmed their pages.\n"
@@ -81,47 +104,53 @@ fn table_of(board: Board) -> Text {
   if slots.is_empty() { all_clear } else { unicode.format_table(rows(board, slots), []) }
 }
 
-fn late_rewrite_line(scene: Str, filmed: Int, latest: Int) -> Text {
-  line = "Scene {scene}: shot from draft {filmed}, but the latest is draft {latest}"
-  printing.label(line) + "\n"
+// A shot scene whose latest draft is newer than the one filmed.
+data LateRewrite { scene: Text, filmed: Int, latest: Int }
+
+fn LateRewrite.line(self) -> Text {
+  printing.label("Scene {@scene}: shot from draft {@filmed}, but the latest is draft {@latest}")
+    + "\n"
 }
 
-// The shot scenes whose latest draft is newer than the one filmed, by name, with those two numbers.
-fn late_rewrites(board: Board) -> List<(Text, Int, Int)> {
+// These are in order of scene name.
+fn late_rewrites(board: Board) -> List<LateRewrite> {
   claim every name, scene in board.scenes {
     if scene.filmed is some(filmed) and scene.draft is some(latest) and latest.number > filmed {
-      result.has((name, filmed, latest.number))
+      result.has(LateRewrite { scene: name, filmed, latest: latest.number })
     }
   }
 
-  claim every (name, filmed, latest) in result {
-    board.scenes.get(name)?.filmed == filmed
-      and board.scenes.get(name)?.draft?.number == latest
-      and latest > filmed
+  claim every late in result {
+    board.scenes.get(late.scene)?.filmed == late.filmed
+      and board.scenes.get(late.scene)?.draft?.number == late.latest
+      and late.latest > late.filmed
   }
 
   board.scenes.keys().sorted().filter_map(name => late_rewrite_of(name, board.scenes[name]))
 }
 
-fn late_rewrite_of(name: Text, scene: Scene) -> (Text, Int, Int)? {
-  filmed: Int = try scene.filmed
-  latest: Int = try scene.draft?.number
-  if latest > filmed { (name, filmed, latest) } else { none }
+fn late_rewrite_of(name: Text, scene: Scene) -> LateRewrite? {
+  filmed = try scene.filmed
+  latest = try scene.draft?.number
+  if latest > filmed { LateRewrite { scene: name, filmed, latest } } else { none }
 }
 
-fn unplayed_line(scene: Str, speaker: Str) -> Text {
-  printing.label("Scene {scene}: nobody plays {speaker}") + "\n"
+// A speaker whom nobody plays.
+data Unplayed { scene: Text, speaker: Text }
+
+fn Unplayed.line(self) -> Text {
+  printing.label("Scene {@scene}: nobody plays {@speaker}") + "\n"
 }
 
-// The scenes and their speakers whom nobody plays, by scene and then by first speech.
-fn unplayed(board: Board) -> List<(Text, Text)> {
+// These are in order of scene name, and then of first speech.
+fn unplayed(board: Board) -> List<Unplayed> {
   // Every speaker in the latest draft of a scene that isn't shot is here, unless somebody plays
   // them. That person then has a page of the scene, by `script.speaker_has_page`.
   claim every name, scene in board.scenes {
     if scene.filmed is none and scene.draft?.content is some(content) {
       every speech in content.speeches {
         if speech.speaker is some(speaker) {
-          result.has((name, speaker)) or any _, duties in board.people {
+          result.has(Unplayed { scene: name, speaker }) or any _, duties in board.people {
             any role in duties.plays { is_played_as(speaker, role) }
           }
         }
@@ -143,18 +172,19 @@ fn unplayed(board: Board) -> List<(Text, Text)> {
   found
 }
 
-fn unplayed_in(name: Text, scene: Scene, roles: [Text]) -> List<(Text, Text)> {
+fn unplayed_in(name: Text, scene: Scene, roles: [Text]) -> List<Unplayed> {
   claim if scene.filmed is none and scene.draft?.content is some(content) {
     every speech in content.speeches {
       if speech.speaker is some(speaker) {
-        result.has((name, speaker)) or any role in roles { is_played_as(speaker, role) }
+        result.has(Unplayed { scene: name, speaker })
+          or any role in roles { is_played_as(speaker, role) }
       }
     }
   }
 
   if scene.filmed is not none { return [] }
   content = scene.draft?.content else return []
-  content.unplayed_speakers(roles).map(speaker => (name, speaker))
+  content.unplayed_speakers(roles).map(speaker => Unplayed { scene: name, speaker })
 }
 
 pub fn report(board: Board) -> Text {
@@ -163,14 +193,10 @@ pub fn report(board: Board) -> Text {
     result == table_of(board)
   }
 
-  claim every (scene, filmed, latest) in late_rewrites(board) {
-    result.contains(late_rewrite_line(scene, filmed, latest))
-  }
+  claim every late in late_rewrites(board) { result.contains(late.line()) }
+  claim every speaker in unplayed(board) { result.contains(speaker.line()) }
 
-  claim every (scene, speaker) in unplayed(board) { result.contains(unplayed_line(scene, speaker)) }
-
-  late =
-    late_rewrites(board).map(((scene, filmed, latest)) => late_rewrite_line(scene, filmed, latest))
-  lines = late + unplayed(board).map(((scene, speaker)) => unplayed_line(scene, speaker))
+  late_lines = late_rewrites(board).map(late => late.line())
+  lines = late_lines + unplayed(board).map(speaker => speaker.line())
   if lines.is_empty() { table_of(board) } else { "{table_of(board)}\n{lines.join("")}" }
 }
