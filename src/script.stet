@@ -41,6 +41,7 @@ fn is_invisible(sign: Char) -> Bool {
 // The name with plain spaces and apostrophes, nothing invisible, and no space before a "(".
 fn plain_name(name: Str) -> Text {
   var plain = "", has_gap = false
+  plain.reserve(name.size)
   for sign in name.chars {
     if sign.is_space() {
       has_gap = true
@@ -87,29 +88,44 @@ spec fn Content.lists_or_speaks(self, character: Str) -> Bool {
   }
 }
 
-// A character who speaks is in the scene, even if the cast list forgets them.
-fn Content.has_character(self, character: Str) -> Bool {
-  claim result == @lists_or_speaks(character)
+// Each spelling comes once, in order of first speech. A key is slow to make, and most speeches
+// repeat a name.
+fn Content.speakers(self) -> Set<Str> {
+  claim every speech in @speeches {
+    if speech.speaker is some(name) { result.has(name) }
+  }
 
-  // A key is slow to make, and most speeches repeat a name.
-  var names: List<Str> = @cast.map(name => name[..])
+  claim every name in result {
+    any speech in @speeches { speech.speaker is some(speaker) and speaker == name }
+  }
+
+  var names = Set<Str>()
+  names.reserve(8)  // This runs for every actor and scene, and few scenes have more speakers.
   for at, speech in @speeches {
     invariant every done in @speeches[..at] {
       if done.speaker is some(name) { names.has(name) }
     }
 
     invariant every name in names {
-      @cast.has(name) or any done in @speeches { done.speaker is some(speaker) and speaker == name }
+      any done in @speeches { done.speaker is some(speaker) and speaker == name }
     }
 
-    if speech.speaker is some(name) { names.push_unique(name) }
+    if speech.speaker is some(name) { names.add(name) }
   }
 
-  key = character_key(character)
-  names.any(name => is_part_for(character_key(name), key))
+  names
 }
 
-// The speakers that none of the roles is for. Each spelling comes once, in order of first speech.
+// A character who speaks is in the scene, even if the cast list forgets them.
+fn Content.has_character(self, character: Str) -> Bool {
+  claim result == @lists_or_speaks(character)
+
+  key = character_key(character)
+  @cast.any(name => is_part_for(character_key(name), key))
+    or @speakers().any(name => not @cast.has(name) and is_part_for(character_key(name), key))
+}
+
+// The speakers that none of the roles is for.
 pub fn Content.unplayed_speakers(self, roles: [Text]) -> List<Text> {
   claim every speech in @speeches {
     if speech.speaker is some(name) {
@@ -117,20 +133,13 @@ pub fn Content.unplayed_speakers(self, roles: [Text]) -> List<Text> {
     }
   }
 
-  var speakers = Set<Text>()
-  for at, speech in @speeches {
-    invariant every done in @speeches[..at] {
-      if done.speaker is some(name) { speakers.has(name) }
-    }
-
-    if speech.speaker is some(name) { speakers.add(name) }
-  }
-
   role_keys = roles.map(role => character_key(role))
-  speakers.keys().filter(name => {
+  unplayed = @speakers().keys().filter(name => {
     key = character_key(name)
     not role_keys.any(role_key => is_part_for(key, role_key))
   })
+
+  unplayed.map(name => copy name)
 }
 
 // Returns none if the person has nothing to do with the scene.
