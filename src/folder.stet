@@ -18,17 +18,19 @@ pub fn Folder.open(path: Path) -> Folder {
   }
 
   folder = Folder { path, top, lock }
-  folder.top.make_folders(folder.locate("packets"))
+  folder.top.make_folders(folder.resolve_unless_moved("packets"))
   folder
 }
 
-// Follows any links in the name, which `top` wouldn't. It fails if the folder is no longer at its
-// path, since whatever reads the output would look there, and pass on another episode's packets.
-fn Folder.locate(self, name: Str) -> Text {
-  if not (io.stat(@path) is some(there) and @top.stat() is some(own) and there.is_same_file(own)) {
-    fail error.other("the folder has been moved or replaced")
-  }
+fn Folder.has_moved(self) -> Bool {
+  not (io.stat(@path) is some(there) and @top.stat() is some(own) and there.is_same_file(own))
+}
 
+// Follows any links in the name, which `top` wouldn't. Every read and write begins here, so this is
+// what stops a worker whose folder has moved. Whatever reads the output would still look at `path`,
+// and pass on another episode's packets.
+fn Folder.resolve_unless_moved(self, name: Str) -> Text {
+  if @has_moved() { fail error.other("the folder has been moved or replaced") }
   file_details.resolve_inside_text(@path, name, :follow)
 }
 
@@ -54,7 +56,7 @@ fn packet_number(name: Str) -> Size? {
 
 // The highest number that a packet's file has.
 pub fn Folder.last_packet(self) -> Size? {
-  @top.list_names(@locate("packets")).filter_map(name => packet_number(name)).max()
+  @top.list_names(@resolve_unless_moved("packets")).filter_map(name => packet_number(name)).max()
 }
 
 pub fn Folder.load_board(self) -> Board {
@@ -64,7 +66,7 @@ pub fn Folder.load_board(self) -> Board {
       or any io.Folder.read(_, _, _) returned contents { decode(contents) == result }
   }
 
-  name = @locate("board")
+  name = @resolve_unless_moved("board")
   saved = @top.read(name) catch io.Error { reason: :missing, .. } {
     // No crash leaves packets alone, since news is saved before any packet that's made from it.
     if @last_packet() is not none {
@@ -82,7 +84,7 @@ pub fn Folder.save_board(self, state: Board) {
     any io.Folder.save(_, _, saved, _, _) returned _ { saved == encode(state) }
   }
 
-  @top.save(@locate("board"), encode(state))
+  @top.save(@resolve_unless_moved("board"), encode(state))
 }
 
 // Returns the file's name inside the folder.
@@ -92,7 +94,7 @@ pub fn Folder.save_packet(self, number: PacketNumber, extension: Str, pages: [u8
   }
 
   // Somebody may have moved all the packets away, folder and all.
-  packets = @locate("packets")
+  packets = @resolve_unless_moved("packets")
   if not @top.exists(packets) { @top.make_folders(packets) }
 
   name = "{number}.{extension}"
@@ -103,7 +105,7 @@ pub fn Folder.save_packet(self, number: PacketNumber, extension: Str, pages: [u8
 // `file` is a name that `save_packet` returned. One that can't be reached is as good as gone, and
 // if the whole folder is at fault, saving the new packet will say so.
 pub fn Folder.has_packet(self, file: Str) -> Bool {
-  found = @top.stat(@locate(file)) catch _ { return false }
+  found = @top.stat(@resolve_unless_moved(file)) catch _ { return false }
   found?.kind == :file
 }
 
@@ -112,5 +114,5 @@ pub fn Folder.save_outdated(self, report: Str) {
     any io.Folder.save(_, _, saved, _, _) returned _ { saved == report.bytes }
   }
 
-  @top.save(@locate("outdated.txt"), report)
+  @top.save(@resolve_unless_moved("outdated.txt"), report)
 }

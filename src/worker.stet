@@ -49,17 +49,8 @@ pub fn run(take folder: Folder, settings: Settings) -> Int {
   claim never uses Stdout except [Worker.publish]
   claim never uses Board.record_sent except [Worker.send]
 
-  // The worker removes no file, and writes over none but the board and the list.
-  claim never uses files except [
-    files.read,
-    io.Folder.save_new,
-    io.Folder.make_folders,
-    Folder.save_board,
-    Folder.save_outdated,
-    Helpers.start,
-  ]
-
-  // It writes only through a folder that's open, and never by a path, which could lead to another.
+  // The worker removes no file. It writes only through a folder that's open, and never by a path,
+  // which could lead to another.
   claim never uses files except [
     files.read,
     io.Folder.save,
@@ -67,6 +58,9 @@ pub fn run(take folder: Folder, settings: Settings) -> Int {
     io.Folder.make_folders,
     Helpers.start,
   ]
+
+  // Of those, only `save` can write over a file, and it's kept for the board and the list.
+  claim never uses io.Folder.save except [Folder.save_board, Folder.save_outdated]
 
   saved = folder.load_board()
   folder.save_outdated(outdated.report(saved))
