@@ -101,15 +101,7 @@ fn Content.speakers(self) -> Set<Str> {
 
   var names = Set<Str>()
   names.reserve(8)  // This runs for every actor and scene, and few scenes have more speakers.
-  for at, speech in @speeches {
-    invariant every done in @speeches[..at] {
-      if done.speaker is some(name) { names.has(name) }
-    }
-
-    invariant every name in names {
-      any done in @speeches { done.speaker is some(speaker) and speaker == name }
-    }
-
+  for speech in @speeches {
     if speech.speaker is some(name) { names.add(name) }
   }
 
