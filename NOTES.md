@@ -84,8 +84,7 @@ There are no open questions about the spec.
 - A `shot` line may name any number up to the latest draft's, even one that the worker never saw. An
   `omit` counts as a draft. Another `shot` line replaces the number.
 - A `CUT` or `ROLE CUT` notice for a shot scene is like one for a distant scene, whether the cut came
-  before or after the `shot` line. Somebody whose cut is taken back while the scene is shot hears
-  nothing more until a reshoot.
+  before or after the `shot` line.
 - After a reshoot, gathering starts afresh, and a resend that fell due meanwhile goes at once.
 - Once a scene is reopened for a new time, the times on pages that were first sent before then count
   for nothing, even if those pages are confirmed or resent afterward.
